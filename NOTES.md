@@ -1,0 +1,19 @@
+# Notes
+
+## Open questions about the spec
+- **Is a pair made when the word appears, or when the pipe opens?** We take it as both. The match has
+  to be clear at each moment, so a rival who turns up in between gets the word withdrawn.
+- **How private is "private"?** We take it to mean that no other device can read or write the pipe.
+  The relay itself sees the bytes, so devices that don't trust it have to encrypt them.
+- **What is a clear margin?** The spec gives no numbers. Ours were chosen against simulated tappers,
+  and should be tried on recordings of real ones.
+
+## Rules that must always hold
+1. I'm paired with someone only if we are each other's best match, by a clear margin, among everyone
+   who is waiting. If that's in doubt, I'm asked for more taps.
+2. What my clock reads doesn't matter: shifting all my timestamps by the same amount never changes my
+   score.
+3. No data passes until both of us have confirmed the word that is on our screens.
+4. My partner sees the same word as I do, and nobody else is being shown it.
+5. What I send goes to my partner and to nobody else, whole and in order.
+6. One missed or doubled tap doesn't keep me from my partner.

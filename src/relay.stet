@@ -1,0 +1,36 @@
+// The state that all connections share, and its rules. A change runs on a draft, so if it fails or
+// panics, the state stays as it was and the other connections carry on.
+import shared_state { SharedState, Table, Visitor }
+import ./protocol { Ending }
+import ./rhythm { Rhythm, TapTime }
+
+pub shared port Shared = SharedState<Relay>
+
+// This names one connection. It's never reused, and never sent to a device.
+pub type DeviceId = Int
+
+data Device { rhythm: Rhythm = Rhythm() }
+
+pub type Relay { devices: Table<DeviceId, Device> = Table(), next_id: DeviceId = 0 }
+
+fn Relay.visit_tables(edit self, edit visitor: Visitor) { @devices.visit(edit visitor) }
+
+pub fn new() -> SharedState<Relay> { shared_state.new(Relay {}, Relay.visit_tables) }
+
+pub fn Relay.arrive(edit self) -> DeviceId {
+  id = @next_id
+  @next_id += 1
+  @devices.put(id, Device {})
+  id
+}
+
+pub fn Relay.leave(edit self, id: DeviceId) { @devices.remove(id) }
+
+pub fn Relay.add_taps(edit self, id: DeviceId, times: [TapTime]) fails Ending {
+  @devices.at_to_edit(id).rhythm.add_taps(times) catch problem {
+    fail match problem {
+      :out_of_order => Ending.taps_out_of_order
+      :too_many => Ending.too_many_taps
+    }
+  }
+}

@@ -1,17 +1,13 @@
 // The state that all connections share, and its rules. A change runs on a draft, so if it fails or
 // panics, the state stays as it was and the other connections carry on.
 import shared_state { SharedState, Table, Visitor }
+import ./device { Device, DeviceId, Devices }
 import ./protocol { Ending }
-import ./rhythm { Rhythm, TapTime }
+import ./rhythm { TapTime }
 
 pub shared port Shared = SharedState<Relay>
 
-// This names one connection. It's never reused, and never sent to a device.
-pub type DeviceId = Int
-
-data Device { rhythm: Rhythm = Rhythm() }
-
-pub type Relay { devices: Table<DeviceId, Device> = Table(), next_id: DeviceId = 0 }
+pub type Relay { devices: Devices = Table(), next_id: DeviceId = 0 }
 
 fn Relay.visit_tables(edit self, edit visitor: Visitor) { @devices.visit(edit visitor) }
 

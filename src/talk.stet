@@ -3,8 +3,9 @@ import net
 import shared_state
 import tasks
 import server/listener
+import ./device { DeviceId }
 import ./protocol { Ending }
-import ./relay { DeviceId, Shared }
+import ./relay { Shared }
 
 pub const options: listener.Options = listener.Options {
   shutdown_timeout: 4s,

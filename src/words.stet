@@ -1,0 +1,29 @@
+// Confirmation words, such as "amber-otter", which two people compare by eye.
+
+const adjectives: [Str] = [
+  "amber", "brave", "calm", "dusty", "eager", "fuzzy", "golden", "happy",
+  "icy", "jolly", "kind", "lucky", "mellow", "noble", "orange", "proud",
+  "quick", "royal", "silver", "tiny", "urban", "velvet", "wild", "young",
+  "zesty", "blue", "crimson", "gentle", "humble", "polar", "smart", "witty",
+]
+
+const animals: [Str] = [
+  "ant", "badger", "camel", "dolphin", "eagle", "fox", "giraffe", "heron",
+  "iguana", "jaguar", "koala", "lobster", "moose", "newt", "otter", "panda",
+  "quail", "rabbit", "salmon", "tiger", "urchin", "viper", "walrus", "yak",
+  "zebra", "bison", "crab", "duck", "gecko", "hippo", "penguin", "turtle",
+]
+
+pub const count = adjectives.size * animals.size
+
+pub type Word = Int where 0 <= it < count
+
+pub fn spell(word: Word) -> Text {
+  "{adjectives[word / animals.size]}-{animals[word % animals.size]}"
+}
+
+// Returns a random word that isn't taken, or none if they all are.
+pub fn pick(taken: Set<Word>) -> Word? {
+  free = List.filled_by(count, i => Word(i)).filter(word => not taken.has(word))
+  if free.is_empty() { none } else { free[Random.below(free.size)] }
+}

@@ -1,0 +1,11 @@
+const all_words = List.filled_by(count, i => Word(i))
+
+test "no two words are spelled alike" {
+  expect Set.of(all_words.map(word => spell(word))).size == 1024
+  expect spell(14) == "amber-otter"
+}
+
+test "the last free word is found, and after that there's none" (last: Word) {
+  expect pick(Set.of(all_words.filter(word => word != last))) == last
+  expect pick(Set.of(all_words)) is none
+}

@@ -1,6 +1,8 @@
 // These tests run the real main on a simulated network and clock, so a wait takes no time and a
 // race can be repeated.
-import server/scenarios { checkpoint, send_sigterm, write_bytes }
+import server/scenarios { checkpoint, close, send_sigterm, wait, write_bytes }
+import ./rhythm { TapTime }
+import ./tappers { other_tune, shifted, tune }
 
 with scenarios
 
@@ -13,6 +15,12 @@ fn send(device: Str, text: Str) -> Text { write_bytes(device, text, 100ms).bytes
 
 fn receive(device: Str) -> Text { send(device, "") }
 
+fn taps_line(times: [TapTime]) -> Text { "taps {times.map(time => "{time}").join(" ")}\n" }
+
+fn tap(device: Str, times: [TapTime]) { expect send(device, taps_line(times)) == "heard\n" }
+
+fn settle() { wait(1s) }
+
 // Sends text, and expects the relay to give this reason and close the connection.
 fn expect_goodbye(device: Str, text: Str, reason: Str) {
   reply = write_bytes(device, text, 100ms)
@@ -22,7 +30,7 @@ fn expect_goodbye(device: Str, text: Str, reason: Str) {
 
 test "taps are acknowledged, and bad input closes the connection" {
   with_server(() => {
-    expect send("ann", "taps 0 300\r\ntaps 900\n") == "waiting\nwaiting\n"
+    expect send("ann", "taps 0 300\r\ntaps 900\n") == "heard\nheard\n"
     expect_goodbye("ann", "taps 899\n", "taps-out-of-order")
     expect_goodbye("bob", "taps{" 1".repeat(65)}\n", "too-many-taps")
     expect_goodbye("cat", "hello\ntaps 1\n", "bad-command")
@@ -32,11 +40,74 @@ test "taps are acknowledged, and bad input closes the connection" {
 
 test "a shutdown says goodbye to a waiting device, and doesn't wait for it" {
   with_server(() => {
-    expect send("ann", "taps 0 300\n") == "waiting\n"
+    expect send("ann", "taps 0 300\n") == "heard\n"
     since = checkpoint()
     send_sigterm()
     expect since.exit_codes() == [0]
     expect checkpoint().at - since.at < 1000
     expect receive("ann") == "bye shutting-down\n"
+  })
+}
+
+test "a device is told that it's alone, once its taps have settled" {
+  with_server(() => {
+    tap("ann", tune)
+    tap("bob", other_tune)
+    expect receive("ann") == ""
+    settle()
+    expect receive("ann") == "alone\n" and receive("bob") == "alone\n"
+  })
+}
+
+test "a short rhythm or a steady beat needs more taps, even if both devices agree" {
+  times = each(copy tune[..4], List.filled_by(30, i => TapTime(i * 400)))
+  with_server(() => {
+    for device in ["ann", "bob"] { tap(device, times) }
+    settle()
+    expect receive("ann") == "more\n" and receive("bob") == "more\n"
+  })
+}
+
+test "a device that was alone is asked for more when a doubtful match turns up" {
+  with_server(() => {
+    tap("ann", tune)
+    settle()
+    expect receive("ann") == "alone\n"
+    tap("bob", shifted(tune[..4], 999) + [TapTime(2999), TapTime(3500), TapTime(3800)])
+    settle()
+    expect receive("ann") == "more\n" and receive("bob") == "more\n"
+  })
+}
+
+test "a device that has left is no longer compared" {
+  with_server(() => {
+    tap("ann", tune)
+    tap("bob", tune)
+    close("bob")
+    settle()
+    expect receive("ann") == "alone\n"
+  })
+}
+
+test "half a line doesn't hold up a verdict" {
+  with_server(() => {
+    expect send("ann", taps_line(tune) + "taps 90") == "heard\n"
+    settle()
+    expect receive("ann") == "alone\n"
+    expect send("ann", "00\n") == "heard\n"
+  })
+}
+
+test "a device expires a minute after its last taps" {
+  with_server(() => {
+    expect receive("silent") == ""
+    tap("ann", [0])
+    wait(50s)
+    expect send("ann", "taps 1\n") == "more\nheard\n"
+    wait(58s)
+    expect_goodbye("silent", "", "expired")
+    expect receive("ann") == "more\n"
+    wait(2s)
+    expect_goodbye("ann", "", "expired")
   })
 }

@@ -1,11 +1,11 @@
 // What a device and the relay say to each other, and how it's spelled. README.md describes it.
 import ./rhythm { TapTime }
 
-pub const max_line_size = 2048  // This has room for a whole rhythm of the longest timestamps.
+const max_line_size = 2048  // This has room for a whole rhythm of the longest timestamps.
 
 pub type Command = taps(List<TapTime>)
 
-pub type Message = waiting | bye(Ending)
+pub type Message = heard | alone | more | bye(Ending)
 
 // Why the relay is closing a connection.
 pub table Ending    | label: Str {
@@ -17,29 +17,37 @@ pub table Ending    | label: Str {
   shutting_down     | "shutting-down"
 }
 
-pub fn parse_command(line: [u8]) -> Command? {
-  words = (try line.utf8()).words().list()
-  match words {
-    ["taps", _, ..] => :taps(try parse_times(words[1..]))
+// Returns the command that the input begins with and its size, or none if it hasn't all arrived.
+pub fn next_command(input: [u8]) -> (Command, Size)? fails Ending {
+  line_end = input.first_items(max_line_size).find('\n') else {
+    if input.size >= max_line_size { fail :bad_command }
+    return none
+  }
+
+  text = input[..line_end].utf8() else fail :bad_command
+  (parse_line(text.words().list()) else fail :bad_command, line_end + 1)
+}
+
+fn parse_line(parts: [Str]) -> Command? {
+  match parts {
+    ["taps", _, ..] => :taps(try parse_times(parts[1..]))
     else => none
   }
 }
 
-fn parse_times(words: [Str]) -> List<TapTime>? {
+fn parse_times(parts: [Str]) -> List<TapTime>? {
   var times = List<TapTime>()
-  for word in words { times.push(try TapTime.of(try word.to_int())) }
+  for part in parts { times.push(try TapTime.of(try part.to_int())) }
   times
 }
 
 pub fn encode(message: Message) -> List<u8> {
   match message {
-    :waiting => line("waiting")
+    :heard => line("heard")
+    :alone => line("alone")
+    :more => line("more")
     :bye(ending) => line("bye {ending.label}")
   }
 }
 
 fn line(text: Str) -> List<u8> { concat([text, "\n"]) }
-
-expect parse_command("taps -5 0 250") == :taps([-5, 0, 250])
-expect parse_command("taps 9007199254740992") == :taps([1 << 53])
-expect parse_command(each("", "taps", "taps 1.5", "taps 9007199254740993", "tap 1", "\xff")) is none

@@ -1,32 +1,86 @@
 // The state that all connections share, and its rules. A change runs on a draft, so if it fails or
 // panics, the state stays as it was and the other connections carry on.
-import shared_state { SharedState, Table, Visitor }
+import shared_state { SharedState, Table, Tx, Visitor }
 import ./device { Device, DeviceId, Devices }
-import ./protocol { Ending }
+import ./matching
+import ./outboxes { Outboxes }
+import ./protocol { Ending, Message }
 import ./rhythm { TapTime }
 
 pub shared port Shared = SharedState<Relay>
 
-pub type Relay { devices: Devices = Table(), next_id: DeviceId = 0 }
+// A device that has been dismissed keeps just its outbox, until its task has sent the goodbye.
+pub type Relay {
+  waiting: Devices = Table(),
+  outboxes: Outboxes = Outboxes(),
+  next_id: DeviceId = 0,
+}
 
-fn Relay.visit_tables(edit self, edit visitor: Visitor) { @devices.visit(edit visitor) }
+fn Relay.visit_tables(edit self, edit visitor: Visitor) {
+  @waiting.visit(edit visitor)
+  @outboxes.visit(edit visitor)
+}
 
 pub fn new() -> SharedState<Relay> { shared_state.new(Relay {}, Relay.visit_tables) }
+
+// ## Coming and going
 
 pub fn Relay.arrive(edit self) -> DeviceId {
   id = @next_id
   @next_id += 1
-  @devices.put(id, Device {})
+  @waiting.put(id, Device {})
+  @outboxes.add(id)
   id
 }
 
-pub fn Relay.leave(edit self, id: DeviceId) { @devices.remove(id) }
+// Ends the device's part in everything, and has its task say goodbye.
+pub fn Relay.dismiss(edit self, edit tx: Tx, id: DeviceId, ending: Ending) {
+  @waiting.remove(id)
+  @outboxes.post(edit tx, id, :bye(ending))
+}
 
-pub fn Relay.add_taps(edit self, id: DeviceId, times: [TapTime]) fails Ending {
-  @devices.at_to_edit(id).rhythm.add_taps(times) catch problem {
+// The device's connection has closed.
+pub fn Relay.leave(edit self, id: DeviceId) {
+  @waiting.remove(id)
+  @outboxes.remove(id)
+}
+
+pub fn Relay.has_messages(self, id: DeviceId) -> Bool { @outboxes.backlog(id) > 0 }
+
+pub fn Relay.collect_messages(edit self, id: DeviceId) -> List<Message> { @outboxes.collect(id) }
+
+// ## Finding a partner
+
+pub fn Relay.add_taps(edit self, edit tx: Tx, id: DeviceId, times: [TapTime]) fails Ending {
+  edit device = @waiting.get_to_edit(id) else return
+  device.rhythm.add_taps(times) catch problem {
     fail match problem {
       :out_of_order => Ending.taps_out_of_order
       :too_many => Ending.too_many_taps
     }
   }
+
+  device.stage = :tapping
+  @outboxes.post(edit tx, id, :heard)
+}
+
+// Compares the device's taps with everyone else's, and tells it where it stands.
+pub fn Relay.judge(edit self, edit tx: Tx, id: DeviceId) {
+  device = @waiting.get(id) else return
+  if matching.is_too_plain(device.rhythm) { return @ask_for_more(edit tx, id) }
+
+  best = matching.closest(@waiting, id) else {
+    @waiting.at_to_edit(id).stage = :alone
+    return @outboxes.post(edit tx, id, :alone)
+  }
+
+  @ask_for_more(edit tx, id)
+  if @waiting.at(best).stage is :alone { @ask_for_more(edit tx, best) }
+}
+
+fn Relay.ask_for_more(edit self, edit tx: Tx, id: DeviceId) {
+  edit device = @waiting.at_to_edit(id)
+  if device.stage is :asked { return }
+  device.stage = :asked
+  @outboxes.post(edit tx, id, :more)
 }

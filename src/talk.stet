@@ -4,8 +4,13 @@ import shared_state
 import tasks
 import server/listener
 import ./device { DeviceId }
-import ./protocol { Ending }
+import ./outboxes
+import ./protocol { Command, Ending, Message }
 import ./relay { Shared }
+
+// Taps are judged this long after they arrive, so that the partner's and any rival's are in too.
+const settling_time = 1s
+const waiting_timeout = 60s
 
 pub const options: listener.Options = listener.Options {
   shutdown_timeout: 4s,
@@ -14,27 +19,78 @@ pub const options: listener.Options = listener.Options {
 }
 
 // However the connection ends, even in a panic, its Session is dropped and the device leaves.
-unique type Session { id: DeviceId } cleanup leave(id)
+unique type Session {
+  id: DeviceId,
+  expires_at: MonotonicTime,
+  judge_at: MonotonicTime? = none,  // This is set while the device has taps that are settling.
+} cleanup leave(id)
 
 fn leave(id: DeviceId) { shared_state.change(Shared, (relay, _) => relay.leave(id)) }
 
 pub fn handle_connection(edit connection: listener.Connection) {
-  session = Session { id: shared_state.change(Shared, (relay, _) => relay.arrive()) }
+  var session = Session {
+    id: shared_state.change(Shared, (relay, _) => relay.arrive()),
+    expires_at: Clock.monotonic() + waiting_timeout,
+  }
+
   loop {
-    connection.mark_idle()
-    line = connection.read_line(protocol.max_line_size)
-    run_command(session.id, line) catch ending {
-      return connection.send(protocol.encode(:bye(ending)))
+    for message in session.collect_messages() {
+      connection.send(protocol.encode(message))
+      if message is :bye(_) { return }
     }
 
-    connection.send(protocol.encode(:waiting))
+    connection.mark_idle()
+    if listener.is_draining() { fail listener.EndReason.draining }
+    if session.wait_for_input(edit connection) { session.read_command(edit connection) }
+    session.run_timers()
   }
 }
 
-fn run_command(id: DeviceId, line: [u8]) fails Ending {
-  match protocol.parse_command(line) else fail Ending.bad_command {
-    :taps(times) => shared_state.change(Shared, (relay, _) => relay.add_taps(id, times))
+fn has_messages(id: DeviceId) -> Bool { shared_state.read(Shared, relay => relay.has_messages(id)) }
+
+fn Session.collect_messages(self) -> List<Message> {
+  shared_state.change(Shared, (relay, _) => relay.collect_messages(@id))
+}
+
+// Returns false if a message or a timer comes first.
+fn Session.wait_for_input(self, edit connection: listener.Connection) -> Bool {
+  timeout = (@judge_at else @expires_at) - Clock.monotonic()
+  key = outboxes.wake_key(@id)
+  connection.wait_for_more_input_or(key, timeout, () => has_messages(@id)) is :input
+}
+
+fn Session.read_command(edit self, edit connection: listener.Connection) {
+  {
+    (command, size) = protocol.next_command(connection.buffered()) else return
+    connection.skip(size)
+    @run_command(command)
+  } catch ending {
+    @dismiss(ending)
   }
+}
+
+fn Session.run_command(edit self, command: Command) fails Ending {
+  match command {
+    :taps(times) => {
+      shared_state.change(Shared, (relay, tx) => relay.add_taps(edit tx, @id, times))
+      @judge_at = Clock.monotonic() + settling_time
+      @expires_at = Clock.monotonic() + waiting_timeout
+    }
+  }
+}
+
+fn Session.run_timers(edit self) {
+  now = Clock.monotonic()
+  if @judge_at is some(due) and now >= due {
+    @judge_at = none
+    shared_state.change(Shared, (relay, tx) => relay.judge(edit tx, @id))
+  } else if now >= @expires_at {
+    @dismiss(:expired)
+  }
+}
+
+fn Session.dismiss(self, ending: Ending) {
+  shared_state.change(Shared, (relay, tx) => relay.dismiss(edit tx, @id, ending))
 }
 
 // The listener calls this whenever a connection ends, unless handle_connection returned normally.

@@ -19,7 +19,7 @@ fn main() {
 
   client = net.connect("127.0.0.1", port)
   client.add("taps 0 300 900\n".bytes)
-  if (client.next() else []) != "waiting\n" { panic("the taps weren't acknowledged") }
+  if (client.next() else []) != "heard\n" { panic("the taps weren't acknowledged") }
 
   // On Windows, :term is a kill.
   stopped = exec.stop(server, :term, 10s)

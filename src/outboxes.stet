@@ -1,0 +1,32 @@
+// The messages that each device has yet to be sent. Only a device's own task writes to its socket,
+// so its messages stay in order, and a slow device doesn't delay the others.
+import shared_state { Table, Tx, Visitor }
+import tasks
+import ./device { DeviceId }
+import ./protocol { Message }
+
+const changed = tasks.Notify.new()
+
+pub type Outboxes { boxes: Table<DeviceId, List<Message>> = Table() }
+
+pub fn Outboxes.new() -> Outboxes { Outboxes {} }
+
+pub fn Outboxes.visit(edit self, edit visitor: Visitor) { @boxes.visit(edit visitor) }
+
+// The device's task waits on this.
+pub fn wake_key(id: DeviceId) -> tasks.Notify { changed.derive(id) }
+
+pub fn Outboxes.add(edit self, id: DeviceId) { @boxes.put(id, []) }
+
+pub fn Outboxes.remove(edit self, id: DeviceId) { @boxes.remove(id) }
+
+pub fn Outboxes.backlog(self, id: DeviceId) -> Size { @boxes.at(id).size }
+
+pub fn Outboxes.post(edit self, edit tx: Tx, id: DeviceId, take message: Message) {
+  @boxes.at_to_edit(id).push(message)
+  tx.wake_all(wake_key(id))
+}
+
+pub fn Outboxes.collect(edit self, id: DeviceId) -> List<Message> {
+  replace(edit @boxes.at_to_edit(id), [])
+}

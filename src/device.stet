@@ -1,6 +1,7 @@
 // What the relay knows about a device that's waiting for a partner.
 import shared_state { Table }
 import ./rhythm { Rhythm }
+import ./words { Word }
 
 // This names one connection. It's never reused, and never sent to a device.
 pub type DeviceId = Int
@@ -9,7 +10,19 @@ pub type Stage =
   | tapping  // Its latest taps haven't been judged yet.
   | alone    // It was told that no other rhythm resembles its own.
   | asked    // It was asked for more taps.
+  | offered(Offer)
 
-pub data Device { rhythm: Rhythm = Rhythm(), stage: Stage = :tapping }
+// A word that's on this device's screen and on its partner's.
+pub data Offer { partner: DeviceId, word: Word }
+
+pub data Device {
+  rhythm: Rhythm = Rhythm(),
+  stage: Stage = :tapping,
+  shown_words: List<Word> = [],  // every word that it has been offered
+}
+
+pub fn Device.offer(self) -> Offer? {
+  if @stage is :offered(offer) { offer } else { none }
+}
 
 pub type Devices = Table<DeviceId, Device>

@@ -2,7 +2,7 @@
 // race can be repeated.
 import server/scenarios { checkpoint, close, send_sigterm, wait, write_bytes }
 import ./rhythm { TapTime }
-import ./tappers { other_tune, shifted, tune }
+import ./tappers { encore, other_tune, shifted, tune }
 
 with scenarios
 
@@ -20,6 +20,22 @@ fn taps_line(times: [TapTime]) -> Text { "taps {times.map(time => "{time}").join
 fn tap(device: Str, times: [TapTime]) { expect send(device, taps_line(times)) == "heard\n" }
 
 fn settle() { wait(1s) }
+
+// Expects both devices to have just been shown the same word, and returns it.
+fn expect_word(a: Str, b: Str) -> Text {
+  line = receive(a)
+  expect receive(b) == line
+  ["word", word] = line.words().list() else panic("{a} got no word, but {line}")
+  word
+}
+
+// Has two devices tap together on different clocks, and returns their word.
+fn tap_together(a: Str, b: Str, times: [TapTime]) -> Text {
+  tap(a, times)
+  tap(b, shifted(times, 1_799_000_000_000))
+  settle()
+  expect_word(a, b)
+}
 
 // Sends text, and expects the relay to give this reason and close the connection.
 fn expect_goodbye(device: Str, text: Str, reason: Str) {
@@ -109,5 +125,88 @@ test "a device expires a minute after its last taps" {
     expect receive("ann") == "more\n"
     wait(2s)
     expect_goodbye("ann", "", "expired")
+  })
+}
+
+test "each pair gets its own word" {
+  with_server(() => {
+    expect tap_together("ann", "bob", tune) != tap_together("cat", "dan", other_tune)
+    expect receive("ann") == ""
+  })
+}
+
+test "a device that was alone gets a word when its partner turns up" {
+  with_server(() => {
+    tap("ann", tune)
+    wait(59s)
+    expect receive("ann") == "alone\n"
+    tap("bob", tune)
+    wait(1s)
+    expect_goodbye("ann", "", "expired")
+
+    expect receive("bob") == "alone\n"
+    wait(55s)
+    tap("cat", tune)
+    settle()
+    _ = expect_word("bob", "cat")
+    wait(55s)  // The word has given them another minute.
+    expect receive("bob") == ""
+  })
+}
+
+test "a copycat makes the match doubtful, and more taps shake it off" {
+  with_server(() => {
+    for device in ["ann", "eve", "bob"] { tap(device, tune) }
+    settle()
+    for device in ["ann", "eve", "bob"] { expect receive(device) == "more\n" }
+
+    for device in ["ann", "bob"] { tap(device, encore) }
+    settle()
+    _ = expect_word("ann", "bob")
+    expect receive("eve") == ""
+  })
+}
+
+test "a partner whose extra taps are late isn't handed to the copycat" {
+  with_server(() => {
+    for device in ["eve", "bob"] { tap(device, tune) }
+    tap("ann", tune + encore)
+    settle()
+    for device in ["ann", "eve", "bob"] { expect receive(device) == "more\n" }
+  })
+}
+
+test "a rival who turns up late gets the word withdrawn" {
+  with_server(() => {
+    first_word = tap_together("ann", "eve", tune)
+    tap("bob", tune)
+    settle()
+    for device in ["ann", "eve"] { expect receive(device) == "withdrawn\nmore\n" }
+    expect receive("bob") == "more\n"
+
+    for device in ["ann", "bob"] { tap(device, encore) }
+    settle()
+    expect expect_word("ann", "bob") != first_word
+  })
+}
+
+test "a word stands through more taps that agree, and not through ones that don't" {
+  with_server(() => {
+    _ = tap_together("ann", "bob", tune[..7])
+    tap("ann", tune[7..])
+    settle()
+    expect receive("ann") == ""
+
+    tap("bob", shifted([3100, 3200, 4900, 5000, 7000, 7100], 1_799_000_000_000))
+    settle()
+    expect receive("ann") == "withdrawn\nmore\n"
+  })
+}
+
+test "a device that has a word is told when its partner leaves" {
+  with_server(() => {
+    _ = tap_together("ann", "bob", tune)
+    close("bob")
+    expect_goodbye("ann", "", "partner-left")
   })
 }

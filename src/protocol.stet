@@ -1,17 +1,19 @@
 // What a device and the relay say to each other, and how it's spelled. README.md describes it.
 import ./rhythm { TapTime }
+import ./words { Word }
 
 const max_line_size = 2048  // This has room for a whole rhythm of the longest timestamps.
 
 pub type Command = taps(List<TapTime>)
 
-pub type Message = heard | alone | more | bye(Ending)
+pub type Message = heard | alone | more | word(Word) | withdrawn | bye(Ending)
 
 // Why the relay is closing a connection.
 pub table Ending    | label: Str {
   bad_command       | "bad-command"
   taps_out_of_order | "taps-out-of-order"
   too_many_taps     | "too-many-taps"
+  partner_left      | "partner-left"
   expired           | "expired"
   busy              | "busy"
   shutting_down     | "shutting-down"
@@ -46,6 +48,8 @@ pub fn encode(message: Message) -> List<u8> {
     :heard => line("heard")
     :alone => line("alone")
     :more => line("more")
+    :word(word) => line("word {words.spell(word)}")
+    :withdrawn => line("withdrawn")
     :bye(ending) => line("bye {ending.label}")
   }
 }

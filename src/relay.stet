@@ -1,11 +1,12 @@
 // The state that all connections share, and its rules. A change runs on a draft, so if it fails or
 // panics, the state stays as it was and the other connections carry on.
 import shared_state { SharedState, Table, Tx, Visitor }
-import ./device { Device, DeviceId, Devices }
+import ./device { Device, DeviceId, Devices, Offer }
 import ./matching
 import ./outboxes { Outboxes }
 import ./protocol { Ending, Message }
 import ./rhythm { TapTime }
+import ./words { Word }
 
 pub shared port Shared = SharedState<Relay>
 
@@ -35,15 +36,24 @@ pub fn Relay.arrive(edit self) -> DeviceId {
 
 // Ends the device's part in everything, and has its task say goodbye.
 pub fn Relay.dismiss(edit self, edit tx: Tx, id: DeviceId, ending: Ending) {
+  if @partner_of(id) is some(partner) {
+    @waiting.remove(partner)
+    @outboxes.post(edit tx, partner, :bye(:partner_left))
+  }
+
   @waiting.remove(id)
   @outboxes.post(edit tx, id, :bye(ending))
 }
 
 // The device's connection has closed.
-pub fn Relay.leave(edit self, id: DeviceId) {
-  @waiting.remove(id)
+pub fn Relay.leave(edit self, edit tx: Tx, id: DeviceId) {
+  @dismiss(edit tx, id, :partner_left)
   @outboxes.remove(id)
 }
+
+fn Relay.offer_to(self, id: DeviceId) -> Offer? { (try @waiting.get(id)).offer() }
+
+fn Relay.partner_of(self, id: DeviceId) -> DeviceId? { @offer_to(id)?.partner }
 
 pub fn Relay.has_messages(self, id: DeviceId) -> Bool { @outboxes.backlog(id) > 0 }
 
@@ -60,18 +70,29 @@ pub fn Relay.add_taps(edit self, edit tx: Tx, id: DeviceId, times: [TapTime]) fa
     }
   }
 
-  device.stage = :tapping
+  if device.stage is not :offered(_) { device.stage = :tapping }
   @outboxes.post(edit tx, id, :heard)
 }
 
 // Compares the device's taps with everyone else's, and tells it where it stands.
 pub fn Relay.judge(edit self, edit tx: Tx, id: DeviceId) {
+  @withdraw_if_doubtful(edit tx, id)
   device = @waiting.get(id) else return
+  if device.stage is :offered(_) { return }
   if matching.is_too_plain(device.rhythm) { return @ask_for_more(edit tx, id) }
 
   best = matching.closest(@waiting, id) else {
     @waiting.at_to_edit(id).stage = :alone
     return @outboxes.post(edit tx, id, :alone)
+  }
+
+  @withdraw_if_doubtful(edit tx, best)
+  if @offer_to(best) is none and matching.is_clear_match(@waiting, id, best) {
+    if @fresh_word(id, best) is some(word) {
+      @show_word(edit tx, id, Offer { partner: best, word })
+      @show_word(edit tx, best, Offer { partner: id, word })
+      return
+    }
   }
 
   @ask_for_more(edit tx, id)
@@ -83,4 +104,33 @@ fn Relay.ask_for_more(edit self, edit tx: Tx, id: DeviceId) {
   if device.stage is :asked { return }
   device.stage = :asked
   @outboxes.post(edit tx, id, :more)
+}
+
+// If two pairs had the same word, each person could be joined to an impostor and not see it. And if
+// a device saw a word twice, a late confirmation of the first would pass for one of the second.
+fn Relay.fresh_word(self, a: DeviceId, b: DeviceId) -> Word? {
+  var taken = Set.of(@waiting.at(a).shown_words + @waiting.at(b).shown_words)
+  @waiting.each((_, device) => {
+    if device.offer() is some(offer) { taken.add(offer.word) }
+  })
+
+  words.pick(taken)
+}
+
+fn Relay.show_word(edit self, edit tx: Tx, id: DeviceId, offer: Offer) {
+  edit device = @waiting.at_to_edit(id)
+  device.stage = :offered(offer)
+  device.shown_words.push(offer.word)
+  @outboxes.post(edit tx, id, :word(offer.word))
+}
+
+// Taps that came after the word was offered, from either device or a rival, may have spoiled the
+// match.
+fn Relay.withdraw_if_doubtful(edit self, edit tx: Tx, id: DeviceId) {
+  offer = @offer_to(id) else return
+  if matching.is_clear_match(@waiting, id, offer.partner) { return }
+  for member in [id, offer.partner] {
+    @outboxes.post(edit tx, member, :withdrawn)
+    @ask_for_more(edit tx, member)
+  }
 }

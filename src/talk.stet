@@ -25,7 +25,9 @@ unique type Session {
   judge_at: MonotonicTime? = none,  // This is set while the device has taps that are settling.
 } cleanup leave(id)
 
-fn leave(id: DeviceId) { shared_state.change(Shared, (relay, _) => relay.leave(id)) }
+fn leave(id: DeviceId) {
+  shared_state.change(Shared, (relay, tx) => relay.leave(edit tx, id))
+}
 
 pub fn handle_connection(edit connection: listener.Connection) {
   var session = Session {
@@ -37,6 +39,7 @@ pub fn handle_connection(edit connection: listener.Connection) {
     for message in session.collect_messages() {
       connection.send(protocol.encode(message))
       if message is :bye(_) { return }
+      if message is :word(_) { session.expires_at = Clock.monotonic() + waiting_timeout }
     }
 
     connection.mark_idle()

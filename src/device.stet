@@ -13,7 +13,7 @@ pub type Stage =
   | offered(Offer)
 
 // A word that's on this device's screen and on its partner's.
-pub data Offer { partner: DeviceId, word: Word }
+pub data Offer { partner: DeviceId, word: Word, is_confirmed: Bool = false }
 
 pub data Device {
   rhythm: Rhythm = Rhythm(),

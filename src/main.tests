@@ -1,6 +1,7 @@
 // These tests run the real main on a simulated network and clock, so a wait takes no time and a
 // race can be repeated.
-import server/scenarios { checkpoint, close, send_sigterm, wait, write_bytes }
+import tasks
+import server/scenarios { checkpoint, close, send_sigterm, wait, write_bytes, write_bytes_until }
 import ./rhythm { TapTime }
 import ./tappers { encore, other_tune, shifted, tune }
 
@@ -208,5 +209,74 @@ test "a device that has a word is told when its partner leaves" {
     _ = tap_together("ann", "bob", tune)
     close("bob")
     expect_goodbye("ann", "", "partner-left")
+  })
+}
+
+test "the pipe opens when the second person confirms" {
+  with_server(() => {
+    word = tap_together("ann", "bob", tune)
+    for _ in 0..2 { expect send("ann", "confirm {word}\n") == "confirmed\n" }
+    expect receive("bob") == ""
+    expect send("bob", "confirm {word}\n") == "confirmed\nopen\n"
+    expect receive("ann") == "open\n"
+
+    // They're no longer waiting, so their rhythm is free for others.
+    _ = tap_together("cat", "dan", tune)
+    expect receive("ann") == ""
+  })
+}
+
+test "nobody can confirm another pair's word" {
+  with_server(() => {
+    word = tap_together("ann", "bob", tune)
+    other_word = tap_together("cat", "dan", other_tune)
+    expect send("ann", "confirm {word}\n") == "confirmed\n"
+    for device in ["cat", "eve"] { expect send(device, "confirm {word}\n") == "wrong-word\n" }
+    expect send("bob", "confirm {other_word}\n") == "wrong-word\n"
+    expect receive("ann") == ""
+  })
+}
+
+test "a rival who arrives just before the last confirmation voids both" {
+  with_server(() => {
+    first_word = tap_together("ann", "bob", tune)
+    expect send("ann", "confirm {first_word}\n") == "confirmed\n"
+    tap("eve", tune)
+    expect send("bob", "confirm {first_word}\n") == "confirmed\nwithdrawn\nmore\n"
+    expect receive("ann") == "withdrawn\nmore\n"
+
+    word = tap_together("ann", "bob", encore)
+    expect send("ann", "confirm {first_word}\n") == "wrong-word\n"
+    expect send("bob", "confirm {word}\n") == "confirmed\n"
+    expect send("ann", "confirm {word}\n") == "confirmed\nopen\n"
+  })
+}
+
+test "either person can reject the word, even after confirming it" {
+  (rejecter, other) = each(("ann", "bob"), ("bob", "ann"))
+  with_server(() => {
+    word = tap_together("ann", "bob", tune)
+    expect send("ann", "confirm {word}\n") == "confirmed\n"
+    expect_goodbye(rejecter, "reject\n", "rejected")
+    expect_goodbye(other, "", "rejected")
+  })
+}
+
+// With `only: []` there are no faults, and just the order of the server's tasks changes.
+test "four devices that act at once end up in the right two pipes" {
+  with_server(() => {
+    outcomes = simulate(only: [], () => tasks.map_index(4, i => {
+      device = "device-{i}"
+      tap(device, shifted(if i < 2 { tune } else { other_tune }, i * 1000))
+      line = write_bytes(device, "", 5s).bytes().utf8_lossy()
+      replies = write_bytes_until(device, line.replace("word", "confirm"), 5s, reply => {
+        reply.bytes().ends_with("open\n")
+      })
+
+      expect replies.bytes() == "confirmed\nopen\n"
+      line
+    }))
+
+    expect outcomes[0] == outcomes[1] and outcomes[2] == outcomes[3] and outcomes[0] != outcomes[2]
   })
 }

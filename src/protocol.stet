@@ -4,15 +4,25 @@ import ./words { Word }
 
 const max_line_size = 2048  // This has room for a whole rhythm of the longest timestamps.
 
-pub type Command = taps(List<TapTime>)
+pub type Command = taps(List<TapTime>) | confirm(Word) | reject
 
-pub type Message = heard | alone | more | word(Word) | withdrawn | bye(Ending)
+pub type Message =
+  | heard
+  | alone
+  | more
+  | word(Word)
+  | withdrawn
+  | confirmed
+  | wrong_word
+  | open
+  | bye(Ending)
 
 // Why the relay is closing a connection.
 pub table Ending    | label: Str {
   bad_command       | "bad-command"
   taps_out_of_order | "taps-out-of-order"
   too_many_taps     | "too-many-taps"
+  rejected          | "rejected"
   partner_left      | "partner-left"
   expired           | "expired"
   busy              | "busy"
@@ -33,6 +43,8 @@ pub fn next_command(input: [u8]) -> (Command, Size)? fails Ending {
 fn parse_line(parts: [Str]) -> Command? {
   match parts {
     ["taps", _, ..] => :taps(try parse_times(parts[1..]))
+    ["confirm", word] => :confirm(try words.parse(word))
+    ["reject"] => :reject
     else => none
   }
 }
@@ -50,6 +62,9 @@ pub fn encode(message: Message) -> List<u8> {
     :more => line("more")
     :word(word) => line("word {words.spell(word)}")
     :withdrawn => line("withdrawn")
+    :confirmed => line("confirmed")
+    :wrong_word => line("wrong-word")
+    :open => line("open")
     :bye(ending) => line("bye {ending.label}")
   }
 }

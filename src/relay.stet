@@ -10,15 +10,21 @@ import ./words { Word }
 
 pub shared port Shared = SharedState<Relay>
 
-// A device that has been dismissed keeps just its outbox, until its task has sent the goodbye.
+// One device's end of an open pipe.
+data PipeEnd { partner: DeviceId }
+
+// A device is first waiting, and then has a pipe. One that has been dismissed keeps just its
+// outbox, until its task has sent the goodbye.
 pub type Relay {
   waiting: Devices = Table(),
+  pipes: Table<DeviceId, PipeEnd> = Table(),
   outboxes: Outboxes = Outboxes(),
   next_id: DeviceId = 0,
 }
 
 fn Relay.visit_tables(edit self, edit visitor: Visitor) {
   @waiting.visit(edit visitor)
+  @pipes.visit(edit visitor)
   @outboxes.visit(edit visitor)
 }
 
@@ -38,10 +44,12 @@ pub fn Relay.arrive(edit self) -> DeviceId {
 pub fn Relay.dismiss(edit self, edit tx: Tx, id: DeviceId, ending: Ending) {
   if @partner_of(id) is some(partner) {
     @waiting.remove(partner)
-    @outboxes.post(edit tx, partner, :bye(:partner_left))
+    @pipes.remove(partner)
+    @outboxes.post(edit tx, partner, :bye(if ending is :rejected { ending } else { :partner_left }))
   }
 
   @waiting.remove(id)
+  @pipes.remove(id)
   @outboxes.post(edit tx, id, :bye(ending))
 }
 
@@ -53,7 +61,9 @@ pub fn Relay.leave(edit self, edit tx: Tx, id: DeviceId) {
 
 fn Relay.offer_to(self, id: DeviceId) -> Offer? { (try @waiting.get(id)).offer() }
 
-fn Relay.partner_of(self, id: DeviceId) -> DeviceId? { @offer_to(id)?.partner }
+fn Relay.partner_of(self, id: DeviceId) -> DeviceId? {
+  @offer_to(id)?.partner else @pipes.get(id)?.partner
+}
 
 pub fn Relay.has_messages(self, id: DeviceId) -> Bool { @outboxes.backlog(id) > 0 }
 
@@ -128,9 +138,41 @@ fn Relay.show_word(edit self, edit tx: Tx, id: DeviceId, offer: Offer) {
 // match.
 fn Relay.withdraw_if_doubtful(edit self, edit tx: Tx, id: DeviceId) {
   offer = @offer_to(id) else return
-  if matching.is_clear_match(@waiting, id, offer.partner) { return }
-  for member in [id, offer.partner] {
-    @outboxes.post(edit tx, member, :withdrawn)
-    @ask_for_more(edit tx, member)
+  if not matching.is_clear_match(@waiting, id, offer.partner) {
+    @withdraw(edit tx, id, offer.partner)
+  }
+}
+
+fn Relay.withdraw(edit self, edit tx: Tx, a: DeviceId, b: DeviceId) {
+  for id in [a, b] {
+    @outboxes.post(edit tx, id, :withdrawn)
+    @ask_for_more(edit tx, id)
+  }
+}
+
+// ## Confirming
+
+// The device names the word, since the offer may have changed while its owner was looking.
+pub fn Relay.confirm(edit self, edit tx: Tx, id: DeviceId, word: Word) {
+  offer = @offer_to(id) else return @outboxes.post(edit tx, id, :wrong_word)
+  if offer.word != word { return @outboxes.post(edit tx, id, :wrong_word) }
+
+  @waiting.at_to_edit(id).stage = :offered(Offer { ..offer, is_confirmed: true })
+  @outboxes.post(edit tx, id, :confirmed)
+  if @offer_to(offer.partner)?.is_confirmed != true { return }
+
+  // A rival's taps count even if they haven't settled yet.
+  if not matching.is_clear_match(@waiting, id, offer.partner) {
+    return @withdraw(edit tx, id, offer.partner)
+  }
+
+  @open_pipe(edit tx, id, offer.partner)
+}
+
+fn Relay.open_pipe(edit self, edit tx: Tx, a: DeviceId, b: DeviceId) {
+  for (id, partner) in [(a, b), (b, a)] {
+    @waiting.remove(id)
+    @pipes.put(id, PipeEnd { partner })
+    @outboxes.post(edit tx, id, :open)
   }
 }

@@ -79,6 +79,8 @@ fn Session.run_command(edit self, command: Command) fails Ending {
       @judge_at = Clock.monotonic() + settling_time
       @expires_at = Clock.monotonic() + waiting_timeout
     }
+    :confirm(word) => shared_state.change(Shared, (relay, tx) => relay.confirm(edit tx, @id, word))
+    :reject => @dismiss(:rejected)
   }
 }
 

@@ -22,6 +22,11 @@ pub fn spell(word: Word) -> Text {
   "{adjectives[word / animals.size]}-{animals[word % animals.size]}"
 }
 
+pub fn parse(text: Str) -> Word? {
+  (adjective, animal) = text.cut('-')
+  Word((try adjectives.find(adjective)) * animals.size + try animals.find(try animal))
+}
+
 // Returns a random word that isn't taken, or none if they all are.
 pub fn pick(taken: Set<Word>) -> Word? {
   free = List.filled_by(count, i => Word(i)).filter(word => not taken.has(word))

@@ -9,3 +9,8 @@ test "the last free word is found, and after that there's none" (last: Word) {
   expect pick(Set.of(all_words.filter(word => word != last))) == last
   expect pick(Set.of(all_words)) is none
 }
+
+test "every word reads back" {
+  expect all_words.all(word => parse(spell(word)) == word)
+  expect parse(each("", "amber", "amber-", "otter-amber", "amber-otter-")) is none
+}

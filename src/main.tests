@@ -38,6 +38,13 @@ fn tap_together(a: Str, b: Str, times: [TapTime]) -> Text {
   expect_word(a, b)
 }
 
+fn open_pipe(a: Str, b: Str, times: [TapTime] = tune) {
+  word = tap_together(a, b, times)
+  expect send(a, "confirm {word}\n") == "confirmed\n"
+  expect send(b, "confirm {word}\n") == "confirmed\nopen\n"
+  expect receive(a) == "open\n"
+}
+
 // Sends text, and expects the relay to give this reason and close the connection.
 fn expect_goodbye(device: Str, text: Str, reason: Str) {
   reply = write_bytes(device, text, 100ms)
@@ -278,5 +285,96 @@ test "four devices that act at once end up in the right two pipes" {
     }))
 
     expect outcomes[0] == outcomes[1] and outcomes[2] == outcomes[3] and outcomes[0] != outcomes[2]
+  })
+}
+
+test "data goes both ways, and only to the partner" {
+  with_server(() => {
+    open_pipe("ann", "bob")
+    open_pipe("cat", "dan")
+    expect send("ann", "send 8\nreject\n!send 2\nh") == ""
+    expect send("bob", "send 3\nyes") == "data 8\nreject\n!"
+    expect send("ann", "idone\n") == "data 3\nyes"
+    expect send("bob", "send 6\nthanks") == "data 2\nhidone\n"
+    expect_goodbye("bob", "done\n", "finished")
+    expect receive("ann") == "data 6\nthanksdone\nbye finished\n"
+    expect receive("cat") == "" and receive("dan") == ""
+  })
+}
+
+test "no data passes until both have confirmed" {
+  confirmer = each("", "ann", "bob")
+  with_server(() => {
+    expect_goodbye("eve", "send 2\nhi", "not-open")
+    word = tap_together("ann", "bob", tune)
+    if confirmer != "" { expect send(confirmer, "confirm {word}\n") == "confirmed\n" }
+    expect_goodbye("ann", each("send 2\nhi", "done\n"), "not-open")
+    expect_goodbye("bob", "", "partner-left")
+  })
+}
+
+test "nothing can follow `done`" {
+  with_server(() => {
+    open_pipe("ann", "bob")
+    expect_goodbye("ann", "done\nsend 2\nhi", "not-open")
+    expect receive("bob") == "done\nbye partner-left\n"
+  })
+}
+
+test "a document that's cut off doesn't end in `done`" {
+  with_server(() => {
+    open_pipe("ann", "bob")
+    expect send("ann", "send 2\nhisend 5\nthe") == ""
+    close("ann")
+    expect receive("bob") == "data 2\nhibye partner-left\n"
+  })
+}
+
+test "taps that cross with the pipe's opening are ignored" {
+  with_server(() => {
+    open_pipe("ann", "bob")
+    expect send("ann", taps_line(encore)) == ""
+    wait(2m)
+    expect send("ann", "send 2\nhi") == "" and receive("bob") == "data 2\nhi"
+  })
+}
+
+test "a pipe expires after ten minutes with no data in either direction" {
+  with_server(() => {
+    open_pipe("ann", "bob")
+    for _ in 0..3 {
+      wait(599s)
+      expect send("ann", "send 2\nhi") == "" and receive("bob") == "data 2\nhi"
+    }
+
+    wait(600s)
+    expect [receive("ann"), receive("bob")].sorted() == ["bye expired\n", "bye partner-left\n"]
+  })
+}
+
+test "a slow receiver gets everything in order, even after the sender has gone" {
+  chunks = List.filled_by(40, i => "{i.zero_pad(4)}".repeat(1000))
+  with_server(() => {
+    open_pipe("ann", "bob")
+    for chunk in chunks[..30] { expect send("ann", "send 4000\n{chunk}") == "" }
+    open_pipe("cat", "dan")  // The others aren't held up.
+    expect send("bob", "send 4\nwait").size == 30 * 4010
+    expect receive("ann") == "data 4\nwait"
+
+    for chunk in chunks { expect send("ann", "send 4000\n{chunk}") == "" }
+    expect send("ann", "done\n") == ""
+    close("ann")
+    wait(5s)
+    delivered = chunks.map(chunk => "data 4000\n{chunk}").join("")
+    expect receive("bob") == "{delivered}done\nbye partner-left\n"
+  })
+}
+
+test "a receiver that stops reading is dropped, and the sender is told" {
+  with_server(() => {
+    open_pipe("ann", "bob")
+    for _ in 0..30 { expect send("ann", "send 4000\n{"x".repeat(4000)}") == "" }
+    wait(2m)
+    expect_goodbye("ann", "", "partner-left")
   })
 }

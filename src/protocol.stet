@@ -3,8 +3,12 @@ import ./rhythm { TapTime }
 import ./words { Word }
 
 const max_line_size = 2048  // This has room for a whole rhythm of the longest timestamps.
+pub const max_chunk_size = 64 << 10
 
-pub type Command = taps(List<TapTime>) | confirm(Word) | reject
+// Bytes that go through a pipe. They're frozen, so that a change to an outbox doesn't copy them.
+pub type Chunk = Frozen<List<u8>>
+
+pub type Command = taps(List<TapTime>) | confirm(Word) | reject | send(Chunk) | done
 
 pub type Message =
   | heard
@@ -15,6 +19,8 @@ pub type Message =
   | confirmed
   | wrong_word
   | open
+  | data(Chunk)
+  | done
   | bye(Ending)
 
 // Why the relay is closing a connection.
@@ -22,6 +28,8 @@ pub table Ending    | label: Str {
   bad_command       | "bad-command"
   taps_out_of_order | "taps-out-of-order"
   too_many_taps     | "too-many-taps"
+  not_open          | "not-open"
+  finished          | "finished"
   rejected          | "rejected"
   partner_left      | "partner-left"
   expired           | "expired"
@@ -37,7 +45,14 @@ pub fn next_command(input: [u8]) -> (Command, Size)? fails Ending {
   }
 
   text = input[..line_end].utf8() else fail :bad_command
-  (parse_line(text.words().list()) else fail :bad_command, line_end + 1)
+  parts = text.words().list()
+  line_size = line_end + 1
+  ["send", size_text] = parts else return (parse_line(parts) else fail :bad_command, line_size)
+
+  size = size_text.parse_digits(10) else fail :bad_command
+  if size > max_chunk_size { fail :bad_command }
+  end = line_size + Size(size)
+  (:send(Frozen.of(copy try input.slice(line_size, end))), end)
 }
 
 fn parse_line(parts: [Str]) -> Command? {
@@ -45,6 +60,7 @@ fn parse_line(parts: [Str]) -> Command? {
     ["taps", _, ..] => :taps(try parse_times(parts[1..]))
     ["confirm", word] => :confirm(try words.parse(word))
     ["reject"] => :reject
+    ["done"] => :done
     else => none
   }
 }
@@ -65,6 +81,8 @@ pub fn encode(message: Message) -> List<u8> {
     :confirmed => line("confirmed")
     :wrong_word => line("wrong-word")
     :open => line("open")
+    :data(chunk) => line("data {chunk.size}") + chunk.value
+    :done => line("done")
     :bye(ending) => line("bye {ending.label}")
   }
 }

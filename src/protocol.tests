@@ -9,6 +9,15 @@ test "the longest rhythm fits on a line" {
     and times.size == 64
 }
 
+test "a chunk is read once its bytes are all there, whatever they look like" {
+  expect next_command(each("send 5", "send 5\n", "send 5\ndone", "send 65536\n")) is none
+  expect next_command("send 5\ndone\ndone\n") == (:send(Frozen.of(copy "done\n".bytes)), 12)
+}
+
+test "a chunk that's too large is refused before it arrives" {
+  expect next_command("send {each("65537", "-1", "x", "9".repeat(30))}\n") fails :bad_command
+}
+
 test "anything else is refused" {
   text = each("", "taps", "taps 1.5", "taps 9007199254740993", "tap 1", "confirm", "confirm yes")
   expect next_command("{text}\n") fails :bad_command
@@ -17,7 +26,7 @@ test "anything else is refused" {
 }
 
 test "no input makes the parser panic, or take more than there is" (number: Int, rest: List<u8>) {
-  input = concat([each("", "taps {number}", "taps {number}\n"), rest])
+  input = concat([each("", "taps {number}", "taps {number}\n", "send {number}\n"), rest])
   parsed = next_command(input) catch _ { return }
   if parsed is some((_, size)) { expect 1 <= size <= input.size }
 }

@@ -4,14 +4,17 @@ import shared_state { SharedState, Table, Tx, Visitor }
 import ./device { Device, DeviceId, Devices, Offer }
 import ./matching
 import ./outboxes { Outboxes }
-import ./protocol { Ending, Message }
+import ./protocol { Chunk, Ending, Message }
 import ./rhythm { TapTime }
 import ./words { Word }
 
+// With this many messages in a device's outbox, its partner has to wait.
+const max_backlog = 4
+
 pub shared port Shared = SharedState<Relay>
 
-// One device's end of an open pipe.
-data PipeEnd { partner: DeviceId }
+// One device's end of an open pipe. It's done once that device has finished sending.
+data PipeEnd { partner: DeviceId, is_done: Bool = false }
 
 // A device is first waiting, and then has a pipe. One that has been dismissed keeps just its
 // outbox, until its task has sent the goodbye.
@@ -45,7 +48,11 @@ pub fn Relay.dismiss(edit self, edit tx: Tx, id: DeviceId, ending: Ending) {
   if @partner_of(id) is some(partner) {
     @waiting.remove(partner)
     @pipes.remove(partner)
-    @outboxes.post(edit tx, partner, :bye(if ending is :rejected { ending } else { :partner_left }))
+    @outboxes.post(
+      edit tx,
+      partner,
+      :bye(if ending is :rejected | :finished { ending } else { :partner_left }),
+    )
   }
 
   @waiting.remove(id)
@@ -67,7 +74,11 @@ fn Relay.partner_of(self, id: DeviceId) -> DeviceId? {
 
 pub fn Relay.has_messages(self, id: DeviceId) -> Bool { @outboxes.backlog(id) > 0 }
 
-pub fn Relay.collect_messages(edit self, id: DeviceId) -> List<Message> { @outboxes.collect(id) }
+pub fn Relay.collect_messages(edit self, edit tx: Tx, id: DeviceId) -> List<Message> {
+  // The partner may be waiting for the room that this makes.
+  if @pipes.get(id) is some(end) { tx.wake_all(outboxes.wake_key(end.partner)) }
+  @outboxes.collect(id)
+}
 
 // ## Finding a partner
 
@@ -175,4 +186,30 @@ fn Relay.open_pipe(edit self, edit tx: Tx, a: DeviceId, b: DeviceId) {
     @pipes.put(id, PipeEnd { partner })
     @outboxes.post(edit tx, id, :open)
   }
+}
+
+// ## The pipe
+
+// Whether to read the device's next command, or to let its partner catch up first.
+pub fn Relay.has_room(self, id: DeviceId) -> Bool {
+  end = @pipes.get(id) else return true
+  @outboxes.backlog(end.partner) < max_backlog
+}
+
+pub fn Relay.forward(edit self, edit tx: Tx, id: DeviceId, chunk: Chunk) fails Ending {
+  @outboxes.post(edit tx, @receiver(id), :data(chunk))
+}
+
+// The device has nothing more to send, though it can still receive.
+pub fn Relay.finish(edit self, edit tx: Tx, id: DeviceId) fails Ending {
+  partner = @receiver(id)
+  @pipes.put(id, PipeEnd { partner, is_done: true })
+  @outboxes.post(edit tx, partner, :done)
+  if @pipes.at(partner).is_done { @dismiss(edit tx, id, :finished) }
+}
+
+fn Relay.receiver(self, sender: DeviceId) -> DeviceId fails Ending {
+  end = @pipes.get(sender) else fail :not_open
+  if end.is_done { fail :not_open }
+  end.partner
 }

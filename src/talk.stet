@@ -11,11 +11,13 @@ import ./relay { Shared }
 // Taps are judged this long after they arrive, so that the partner's and any rival's are in too.
 const settling_time = 1s
 const waiting_timeout = 60s
+const pipe_timeout = 10m
 
 pub const options: listener.Options = listener.Options {
   shutdown_timeout: 4s,
   limits: tasks.Limits { cpu: :per_slice(10s), memory: 2 << 20 },
   files_per_connection: 0,
+  memory_per_connection: 12 * protocol.max_chunk_size,  // Its outbox, its input and its output.
 }
 
 // However the connection ends, even in a panic, its Session is dropped and the device leaves.
@@ -39,7 +41,7 @@ pub fn handle_connection(edit connection: listener.Connection) {
     for message in session.collect_messages() {
       connection.send(protocol.encode(message))
       if message is :bye(_) { return }
-      if message is :word(_) { session.expires_at = Clock.monotonic() + waiting_timeout }
+      session.note_sent(message)
     }
 
     connection.mark_idle()
@@ -51,15 +53,35 @@ pub fn handle_connection(edit connection: listener.Connection) {
 
 fn has_messages(id: DeviceId) -> Bool { shared_state.read(Shared, relay => relay.has_messages(id)) }
 
+fn has_room(id: DeviceId) -> Bool { shared_state.read(Shared, relay => relay.has_room(id)) }
+
 fn Session.collect_messages(self) -> List<Message> {
-  shared_state.change(Shared, (relay, _) => relay.collect_messages(@id))
+  shared_state.change(Shared, (relay, tx) => relay.collect_messages(edit tx, @id))
 }
 
-// Returns false if a message or a timer comes first.
+fn Session.note_sent(edit self, message: Message) {
+  if message is :word(_) { @extend(waiting_timeout) }
+  if message is :open | :data(_) { @extend(pipe_timeout) }
+}
+
+fn Session.extend(edit self, time: Duration) {
+  @expires_at = max(@expires_at, Clock.monotonic() + time)
+}
+
+// Returns whether there's input to read now. While the partner is behind, input is left unread,
+// which slows the device down.
 fn Session.wait_for_input(self, edit connection: listener.Connection) -> Bool {
   timeout = (@judge_at else @expires_at) - Clock.monotonic()
   key = outboxes.wake_key(@id)
-  connection.wait_for_more_input_or(key, timeout, () => has_messages(@id)) is :input
+  if has_room(@id) {
+    return connection.wait_for_more_input_or(key, timeout, () => has_messages(@id)) is :input
+  }
+
+  // If the device closes meanwhile, what it sent is still delivered, and a later read sees the
+  // close.
+  connection.flush()
+  _ = connection.wait_for(key, timeout, () => has_messages(@id) or has_room(@id))
+  false
 }
 
 fn Session.read_command(edit self, edit connection: listener.Connection) {
@@ -77,10 +99,15 @@ fn Session.run_command(edit self, command: Command) fails Ending {
     :taps(times) => {
       shared_state.change(Shared, (relay, tx) => relay.add_taps(edit tx, @id, times))
       @judge_at = Clock.monotonic() + settling_time
-      @expires_at = Clock.monotonic() + waiting_timeout
+      @extend(waiting_timeout)
     }
     :confirm(word) => shared_state.change(Shared, (relay, tx) => relay.confirm(edit tx, @id, word))
     :reject => @dismiss(:rejected)
+    :send(chunk) => {
+      shared_state.change(Shared, (relay, tx) => relay.forward(edit tx, @id, chunk))
+      @extend(pipe_timeout)
+    }
+    :done => shared_state.change(Shared, (relay, tx) => relay.finish(edit tx, @id))
   }
 }
 

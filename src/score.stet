@@ -4,12 +4,11 @@
 // points are meant to be about one bit of evidence that the owners were tapping together.
 import ./rhythm { Gap, Rhythm }
 
-const exact_points = 25           // for two gaps of the same length
-const worst_points = -40          // for two gaps that have nothing in common
-const stray_tap_points = -30      // for a tap that only one device has
-const ms_squared_per_point = 280  // So gaps that are 84 ms apart earn nothing.
-const drift_divisor = 100         // Gaps may differ by 1% of their sum at no cost.
-const max_slip = 6                // how many taps one device may be ahead of the other
+const exact_points = 25       // for two gaps of the same length
+const stray_tap_points = -30  // for a tap that only one device has
+const worst_error_ms = 135    // Gaps that are further apart than this lose no more.
+const drift_divisor = 100     // Gaps may differ by 1% of their sum at no cost.
+const max_slip = 6            // how many taps one device may be ahead of the other
 
 // This is lower than any alignment's points, and stays so when more are added to it.
 const unreachable = -1_000_000
@@ -18,29 +17,37 @@ const unreachable = -1_000_000
 // other is ignored, since one device's latest taps may still be on their way.
 pub fn score(a: Rhythm, b: Rhythm) -> Int { best_alignment(a.gaps, b.gaps) }
 
+// For one of a's taps, a Row has the most points for an alignment that ends there, on each of b's
+// taps that's within `max_slip` of it. The first and last slots are padding.
+type Row = [Int; 2 * max_slip + 3]
+
+const empty_row: Row = [unreachable; 2 * max_slip + 3]
+
 fn best_alignment(a: [Gap], b: [Gap]) -> Int {
-  // Row i and column j has the most points for an alignment that ends with a's tap i on b's tap j.
-  width = b.size + 1
-  var grid = List.filled((a.size + 1) * width, unreachable), best = unreachable
+  var one_back = empty_row, two_back = empty_row, best = unreachable
   for i in 0..=a.size {
+    var row = empty_row
     for j in max(i - max_slip, 0)..=min(i + max_slip, b.size) {
-      at = i * width + j
+      slot = j - i + max_slip + 1
       var points = (i + j) * stray_tap_points  // One device missed the other's first taps.
       if i >= 1 and j >= 1 {
-        points = grid[at - width - 1] + points_in_step(a[i - 1], b[j - 1])
+        (a_gap, b_gap) = (a[i - 1], b[j - 1])
+        points = one_back[slot] + points_in_step(a_gap, b_gap)
         if i >= 2 {
-          points =
-            max(points, grid[at - 2 * width - 1] + points_split(b[j - 1], a[i - 2], a[i - 1]))
+          points = max(points, two_back[slot + 1] + points_split(b_gap, a[i - 2], a_gap))
         }
 
         if j >= 2 {
-          points = max(points, grid[at - width - 2] + points_split(a[i - 1], b[j - 2], b[j - 1]))
+          points = max(points, one_back[slot - 1] + points_split(a_gap, b[j - 2], b_gap))
         }
       }
 
-      grid[at] = points
+      row[slot] = points
       if i == a.size or j == b.size { best = max(best, points) }
     }
+
+    two_back = one_back
+    one_back = row
   }
 
   best
@@ -58,7 +65,9 @@ fn points_split(whole: Gap, first: Gap, second: Gap) -> Int {
 }
 
 fn closeness(a_ms: Int, b_ms: Int) -> Int {
-  error_ms = max((a_ms - b_ms).abs() - (a_ms + b_ms) / drift_divisor, 0)
-  if error_ms > 1000 { return worst_points }  // The square of a long pause could overflow.
-  max(exact_points - error_ms * error_ms / ms_squared_per_point, worst_points)
+  error_ms = (a_ms - b_ms).abs() - (a_ms + b_ms) / drift_divisor
+  points_by_error[error_ms.clamp(0, worst_error_ms)]
 }
+
+// This falls from 25 through 0 at 84 ms to -40, as the logarithm of a bell curve does.
+const points_by_error = List.filled_by(worst_error_ms + 1, ms => exact_points - ms * ms / 280)

@@ -3,6 +3,7 @@ import cli
 import net
 import tasks
 import server/listener
+import ./judge
 import ./relay { Shared }
 import ./talk
 
@@ -21,6 +22,7 @@ fn main() {
       port => Console.line("listening on {address.line_with_port(port)}"),
       connection => talk.handle_connection(edit connection),
       talk.send_goodbye,
+      background: judge.run,
     )
     if not has_listened { tasks.quit(1) }
   }

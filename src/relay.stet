@@ -1,6 +1,7 @@
 // The state that all connections share, and its rules. A change runs on a draft, so if it fails or
 // panics, the state stays as it was and the other connections carry on.
-import shared_state { SharedState, Table, Tx, Visitor }
+import shared_state { KeyQueue, SharedState, Table, Tx, Visitor }
+import tasks
 import ./device { Device, DeviceId, Devices, Offer }
 import ./matching
 import ./outboxes { Outboxes }
@@ -10,6 +11,8 @@ import ./words { Word }
 
 // With this many messages in a device's outbox, its partner has to wait.
 const max_backlog = 4
+
+pub const judging_due = tasks.Notify.new()
 
 pub shared port Shared = SharedState<Relay>
 
@@ -22,6 +25,7 @@ pub type Relay {
   waiting: Devices = Table(),
   pipes: Table<DeviceId, PipeEnd> = Table(),
   outboxes: Outboxes = Outboxes(),
+  to_judge: KeyQueue<DeviceId> = KeyQueue(),
   next_id: DeviceId = 0,
 }
 
@@ -29,6 +33,7 @@ fn Relay.visit_tables(edit self, edit visitor: Visitor) {
   @waiting.visit(edit visitor)
   @pipes.visit(edit visitor)
   @outboxes.visit(edit visitor)
+  @to_judge.visit(edit visitor)
 }
 
 pub fn new() -> SharedState<Relay> { shared_state.new(Relay {}, Relay.visit_tables) }
@@ -64,6 +69,7 @@ pub fn Relay.dismiss(edit self, edit tx: Tx, id: DeviceId, ending: Ending) {
 pub fn Relay.leave(edit self, edit tx: Tx, id: DeviceId) {
   @dismiss(edit tx, id, :partner_left)
   @outboxes.remove(id)
+  @to_judge.remove(id)
 }
 
 fn Relay.offer_to(self, id: DeviceId) -> Offer? { (try @waiting.get(id)).offer() }
@@ -92,14 +98,27 @@ pub fn Relay.add_taps(edit self, edit tx: Tx, id: DeviceId, times: [TapTime]) fa
   }
 
   if device.stage is not :offered(_) { device.stage = :tapping }
+  @to_judge.remove(id)  // The new taps have to settle first.
   @outboxes.post(edit tx, id, :heard)
 }
 
-// Compares the device's taps with everyone else's, and tells it where it stands.
+pub fn Relay.request_judging(edit self, edit tx: Tx, id: DeviceId) {
+  @to_judge.push_back(id)
+  tx.wake_all(judging_due)
+}
+
+pub fn Relay.next_to_judge(edit self) -> DeviceId? { @to_judge.pop_front() }
+
+// Compares the device's taps with everyone else's, and tells it where it stands. That goes for a
+// device that has a word too, so a pipe opens only if the match is still clear.
 pub fn Relay.judge(edit self, edit tx: Tx, id: DeviceId) {
   @withdraw_if_doubtful(edit tx, id)
   device = @waiting.get(id) else return
-  if device.stage is :offered(_) { return }
+  if device.offer() is some(offer) {
+    if @have_both_confirmed(offer) { @open_pipe(edit tx, id, offer.partner) }
+    return
+  }
+
   if matching.is_too_plain(device.rhythm) { return @ask_for_more(edit tx, id) }
 
   best = matching.closest(@waiting, id) else {
@@ -142,6 +161,7 @@ fn Relay.show_word(edit self, edit tx: Tx, id: DeviceId, offer: Offer) {
   edit device = @waiting.at_to_edit(id)
   device.stage = :offered(offer)
   device.shown_words.push(offer.word)
+  @to_judge.remove(id)
   @outboxes.post(edit tx, id, :word(offer.word))
 }
 
@@ -149,15 +169,10 @@ fn Relay.show_word(edit self, edit tx: Tx, id: DeviceId, offer: Offer) {
 // match.
 fn Relay.withdraw_if_doubtful(edit self, edit tx: Tx, id: DeviceId) {
   offer = @offer_to(id) else return
-  if not matching.is_clear_match(@waiting, id, offer.partner) {
-    @withdraw(edit tx, id, offer.partner)
-  }
-}
-
-fn Relay.withdraw(edit self, edit tx: Tx, a: DeviceId, b: DeviceId) {
-  for id in [a, b] {
-    @outboxes.post(edit tx, id, :withdrawn)
-    @ask_for_more(edit tx, id)
+  if matching.is_clear_match(@waiting, id, offer.partner) { return }
+  for member in [id, offer.partner] {
+    @outboxes.post(edit tx, member, :withdrawn)
+    @ask_for_more(edit tx, member)
   }
 }
 
@@ -168,16 +183,14 @@ pub fn Relay.confirm(edit self, edit tx: Tx, id: DeviceId, word: Word) {
   offer = @offer_to(id) else return @outboxes.post(edit tx, id, :wrong_word)
   if offer.word != word { return @outboxes.post(edit tx, id, :wrong_word) }
 
-  @waiting.at_to_edit(id).stage = :offered(Offer { ..offer, is_confirmed: true })
+  confirmed = Offer { ..offer, is_confirmed: true }
+  @waiting.at_to_edit(id).stage = :offered(confirmed)
   @outboxes.post(edit tx, id, :confirmed)
-  if @offer_to(offer.partner)?.is_confirmed != true { return }
+  if @have_both_confirmed(confirmed) { @request_judging(edit tx, id) }
+}
 
-  // A rival's taps count even if they haven't settled yet.
-  if not matching.is_clear_match(@waiting, id, offer.partner) {
-    return @withdraw(edit tx, id, offer.partner)
-  }
-
-  @open_pipe(edit tx, id, offer.partner)
+fn Relay.have_both_confirmed(self, offer: Offer) -> Bool {
+  offer.is_confirmed and @offer_to(offer.partner) is some(other) and other.is_confirmed
 }
 
 fn Relay.open_pipe(edit self, edit tx: Tx, a: DeviceId, b: DeviceId) {

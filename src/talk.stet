@@ -115,7 +115,7 @@ fn Session.run_timers(edit self) {
   now = Clock.monotonic()
   if @judge_at is some(due) and now >= due {
     @judge_at = none
-    shared_state.change(Shared, (relay, tx) => relay.judge(edit tx, @id))
+    shared_state.change(Shared, (relay, tx) => relay.request_judging(edit tx, @id))
   } else if now >= @expires_at {
     @dismiss(:expired)
   }

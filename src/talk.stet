@@ -14,6 +14,7 @@ const waiting_timeout = 60s
 const pipe_timeout = 10m
 
 pub const options: listener.Options = listener.Options {
+  max_connections: 1000,  // Each verdict compares a device with all the others.
   shutdown_timeout: 4s,
   limits: tasks.Limits { cpu: :per_slice(10s), memory: 2 << 20 },
   files_per_connection: 0,

@@ -1,13 +1,16 @@
-// A short check of the built server, for what a simulation can't show: real sockets, speed and
-// memory. Add your spec's largest sizes and loads here. Tests of behavior, races and failures go in
-// src/main.tests.
-//
-// stet runs this in an empty folder, with the program's path in PROGRAM and a free port in PORT.
-// For more ports, use the next few.
+// Runs the built relay at its largest sizes: a full crowd with the longest rhythms, and then a
+// large document in each direction at once. Tests of behavior and races are in src/main.tests.
 import exec
 import net
+import random
 import settings
-import unix
+import tasks
+import server/listener { Connection }
+
+const pair_count = 500
+const tap_count = 64
+const chunk_size = 64 << 10
+const chunk_count = 2048
 
 fn main() {
   program = Env.get("PROGRAM") else panic("PROGRAM isn't set")
@@ -17,13 +20,103 @@ fn main() {
     else panic("the server didn't start")
   if Exec.stream(server, :output)?.next() is none { panic("the server didn't start") }
 
-  client = net.connect("127.0.0.1", port)
-  client.add("taps 0 300 900\n".bytes)
-  if (client.next() else []) != "heard\n" { panic("the taps weren't acknowledged") }
+  // Devices 0 and 1 tap together, as do 2 and 3, and so on.
+  var sockets = List<net.Conn>()
+  for _ in 0..2 * pair_count { sockets.push(net.connect("127.0.0.1", port)) }
+  var devices = sockets.map(socket => listener.wrap_outgoing(socket.id(), 60s))
+  wait_until_accepted(edit devices)
 
-  // On Windows, :term is a kill.
-  stopped = exec.stop(server, :term, 10s)
-  if stopped is not :exited(0) and Process.system() is not :windows {
-    panic("the server didn't stop cleanly")
+  extra = net.connect("127.0.0.1", port)
+  extra.add("taps 0\n")
+  if (extra.next() else []) != "bye busy\n" { panic("a full relay took another device") }
+
+  for i in 0..2 { devices[i].send(taps_line(i)) }
+  pair_everyone(edit devices[..2])
+
+  // The first pipe has to stay lively while the rest of the crowd is being judged.
+  for i in 2..devices.size { devices[i].send(taps_line(i)) }
+  _ = tasks.sleep(1.5s)
+  start = Clock.monotonic()
+  exchange_greetings(edit devices[..2])
+  if Clock.monotonic() - start > 2s { panic("the crowd stalled an open pipe") }
+
+  pair_everyone(edit devices[2..])
+  exchange_greetings(edit devices)
+  _ = tasks.all(
+    () => tasks.each(edit devices[..2], (i, device) => expect_document(edit device, i ^ 1)),
+    () => send_document(sockets[0], 0),
+    () => send_document(sockets[1], 1),
+  )
+
+  if exec.stop(server, :term, 10s) is not :exited(0) { panic("the server didn't stop cleanly") }
+}
+
+fn taps_line(device: Int) -> Text {
+  var rng = random.new(device / 2), time = device * 1_000_003, line = "taps"
+  for _ in 0..tap_count {
+    time += rng.between(150, 900)
+    line.add(" {time}")
   }
+
+  "{line}\n"
+}
+
+fn read_line(edit device: Connection) -> Text { device.read_line(100).utf8_lossy() }
+
+fn expect_line(edit device: Connection, expected: Str) {
+  line = read_line(edit device)
+  if line != expected { panic("expected {expected}, but got {line}") }
+}
+
+// The listener takes in about one connection a millisecond, so without this a device's taps could
+// settle before its partner's had been read.
+fn wait_until_accepted(edit devices: [Connection]) {
+  for edit device in devices { device.send("confirm amber-otter\n") }
+  for edit device in devices { expect_line(edit device, "wrong-word") }
+}
+
+fn pair_everyone(edit devices: [Connection]) {
+  var words = List<Text>()
+  for edit device in devices {
+    expect_line(edit device, "heard")
+    line = read_line(edit device)
+    words.push(line.strip_prefix("word ") else panic("expected a word, but got {line}"))
+  }
+
+  if words.chunks(2).any(pair => pair[0] != pair[1]) { panic("partners have different words") }
+  if Set.of(words).size != words.size / 2 { panic("two pairs have the same word") }
+
+  for i, word in words { devices[i].send("confirm {word}\n") }
+  for edit device in devices {
+    expect_line(edit device, "confirmed")
+    expect_line(edit device, "open")
+  }
+}
+
+fn exchange_greetings(edit devices: [Connection]) {
+  for i in 0..devices.size { devices[i].send("send 4\n{i.zero_pad(3)}\n") }
+  for i in 0..devices.size {
+    expect_line(edit devices[i], "data 4")
+    expect_line(edit devices[i], (i ^ 1).zero_pad(3))
+  }
+}
+
+fn send_document(socket: net.Conn, seed: Int) {
+  var rng = random.new(seed)
+  for _ in 0..chunk_count {
+    socket.add(concat(["send {chunk_size}\n", rng.bytes(chunk_size)]))
+  }
+
+  socket.add("done\n")
+}
+
+fn expect_document(edit device: Connection, seed: Int) {
+  var rng = random.new(seed)
+  for _ in 0..chunk_count {
+    expect_line(edit device, "data {chunk_size}")
+    if device.read_exact(chunk_size) != rng.bytes(chunk_size) { panic("a chunk was changed") }
+  }
+
+  expect_line(edit device, "done")
+  expect_line(edit device, "bye finished")
 }

@@ -2,6 +2,8 @@
 import cli
 import net
 import tasks
+import tls { Identity, Tls }
+import server/config
 import server/listener
 import ./judge
 import ./relay { Shared }
@@ -9,18 +11,32 @@ import ./talk
 
 data Options is cli.Cli {
   listen: net.Address,  // where devices connect
+  cert: cli.File?,      // a PEM certificate chain, to serve TLS
+  key: cli.File?,       // its PEM private key
 }
 
 // The exit code is 2 for a bad option, and 1 for any other failure.
 fn main() {
-  Options { listen: address } = cli.read<Options>("tap-relay")
+  Options { listen: address, cert, key } = cli.read<Options>("tap-relay")
+  identity: Identity? = match (cert, key) {
+    (some(cert_file), some(key_file)) => config.load_identity(cert_file.path(), key_file.path())
+    (none, none) => none
+    else => fail cli.invalid("tap-relay", "--cert and --key go together")
+  }
+
   with Shared = relay.new() {
     has_listened = listener.serve(
       address.host,
       address.port,
       talk.options,
       port => Console.line("listening on {address.line_with_port(port)}"),
-      connection => talk.handle_connection(edit connection),
+      connection => {
+        if identity is some(me) {
+          connection.start_tls(socket => Tls.accept(socket, me, [], none) is :secured)
+        }
+
+        talk.handle_connection(edit connection)
+      },
       talk.send_goodbye,
       background: judge.run,
     )

@@ -7,18 +7,56 @@ const min_score = 120    // Two strangers reach this about once in 10,000 tries.
 const clear_margin = 50  // This is worth two or three taps that only the true partner has.
 const faint_score = 30   // Below this, two rhythms don't even resemble each other.
 
+// The rule for a match, as one of the two devices sees it. The numbers are written out, so that a
+// slip in the constants above fails the proof.
+pub spec fn leads_clearly(devices: Devices, chooser: DeviceId, chosen: DeviceId) -> Bool {
+  mine = devices.get(chooser) else return false
+  theirs = devices.get(chosen) else return false
+  points = score(mine.rhythm, theirs.rhythm)
+  chooser != chosen and points >= 120 and every id: DeviceId {
+    if id != chooser and id != chosen and devices.get(id) is some(rival) {
+      points >= score(mine.rhythm, rival.rhythm) + 50
+    }
+  }
+}
+
 // Whether each of the two is the other's best match by a clear margin.
 pub fn is_clear_match(devices: Devices, a: DeviceId, b: DeviceId) -> Bool {
-  a != b and is_clear_choice(devices, a, b) and is_clear_choice(devices, b, a)
+  claim result == (leads_clearly(devices, a, b) and leads_clearly(devices, b, a))
+
+  is_clear_choice(devices, a, b) and is_clear_choice(devices, b, a)
 }
 
 fn is_clear_choice(devices: Devices, chooser: DeviceId, chosen: DeviceId) -> Bool {
-  rhythm = devices.at(chooser).rhythm
-  points = score(rhythm, devices.at(chosen).rhythm)
-  if points < min_score { return false }
-  not devices.any((id, rival) => {
-    id != chooser and id != chosen and score(rhythm, rival.rhythm) > points - clear_margin
-  })
+  claim result == leads_clearly(devices, chooser, chosen)
+
+  mine = devices.get(chooser) else return false
+  theirs = devices.get(chosen) else return false
+  points = score(mine.rhythm, theirs.rhythm)
+  if chooser == chosen or points < min_score { return false }
+  not has_rival(devices, chooser, chosen, mine.rhythm, points - clear_margin)
+}
+
+// Whether any device but `a` and `b` scores more than `points` against the rhythm.
+fn has_rival(devices: Devices, a: DeviceId, b: DeviceId, rhythm: Rhythm, points: Int) -> Bool {
+  claim if result {
+    any id: DeviceId {
+      id != a
+        and id != b
+        and devices.get(id) is some(rival)
+        and score(rhythm, rival.rhythm) > points
+    }
+  }
+
+  claim if not result {
+    every id: DeviceId {
+      if id != a and id != b and devices.get(id) is some(rival) {
+        score(rhythm, rival.rhythm) <= points
+      }
+    }
+  }
+
+  devices.any((id, rival) => id != a and id != b and score(rhythm, rival.rhythm) > points)
 }
 
 // Returns the device whose rhythm is most like this one's, if any resembles it.
@@ -39,3 +77,9 @@ pub fn closest(devices: Devices, seeker: DeviceId) -> DeviceId? {
 
 // Whether the rhythm is too short or too steady to match even a perfect copy.
 pub fn is_too_plain(rhythm: Rhythm) -> Bool { score(rhythm, rhythm) < min_score }
+
+// Nobody can be claimed by two devices at once.
+pub proof fn at_most_one_leads(devices: Devices, chooser: DeviceId, a: DeviceId, b: DeviceId) {
+  require leads_clearly(devices, chooser, a), leads_clearly(devices, chooser, b)
+  claim a == b
+}

@@ -14,6 +14,7 @@ pub data Gap { ms: Int, is_steady: Bool }
 
 // The times are private, so other modules can't tell what a device's clock read.
 pub type Rhythm { times: List<TapTime> = [], pub readonly gaps: List<Gap> = [] }
+  claim @gaps == gaps_without_bounces(intervals(@times))
 
 pub type TapError = out_of_order | too_many
 
@@ -21,6 +22,10 @@ pub fn Rhythm.new() -> Rhythm { Rhythm {} }
 
 // Adds taps to the end of the rhythm. The pause before them becomes a gap like any other.
 pub fn Rhythm.add_taps(edit self, times: [TapTime]) fails TapError {
+  // Every tap is kept as it was sent, and whether it's accepted doesn't depend on the clock's zero.
+  claim succeeds == (old @times.size + times.size <= max_taps and (old @times + times).is_sorted())
+  claim @times == if succeeds { old @times + times } else { old @times }
+
   all_times = @times + times
   if all_times.size > max_taps { fail :too_many }
   if not all_times.is_sorted() { fail :out_of_order }
@@ -29,6 +34,9 @@ pub fn Rhythm.add_taps(edit self, times: [TapTime]) fails TapError {
 }
 
 fn intervals(times: [TapTime]) -> List<Int> {
+  claim result.size == max(times.size - 1, 0)
+  claim every i in 0..result.size { result[i] == times[i + 1] - times[i] }
+
   List.filled_by(max(times.size - 1, 0), i => times[i + 1] - times[i])
 }
 
@@ -43,4 +51,17 @@ fn gaps_without_bounces(intervals: [Int]) -> List<Gap> {
   }
 
   gaps
+}
+
+// Whether `shifted` has the same timestamps as `original`, but with `offset` added to each.
+pub spec fn is_shift_of(shifted: Rhythm, original: Rhythm, offset: Int) -> Bool {
+  shifted.times.size == original.times.size
+    and every i in 0..original.times.size { shifted.times[i] == original.times[i] + offset }
+}
+
+pub proof fn shift_keeps_gaps(shifted: Rhythm, original: Rhythm, offset: Int) {
+  require is_shift_of(shifted, original, offset)
+  claim shifted.gaps == original.gaps
+
+  prove intervals(shifted.times) == intervals(original.times)
 }

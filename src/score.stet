@@ -17,6 +17,15 @@ const unreachable = -1_000_000
 // other is ignored, since one device's latest taps may still be on their way.
 pub fn score(a: Rhythm, b: Rhythm) -> Int { best_alignment(a.gaps, b.gaps) }
 
+// Shifting all of one device's timestamps by the same amount never changes its score.
+pub proof fn shift_keeps_score(shifted: Rhythm, original: Rhythm, offset: Int, other: Rhythm) {
+  require rhythm.is_shift_of(shifted, original, offset)
+  claim score(shifted, other) == score(original, other)
+  claim score(other, shifted) == score(other, original)
+
+  rhythm.shift_keeps_gaps(shifted, original, offset)
+}
+
 // For one of a's taps, a Row has the most points for an alignment that ends there, on each of b's
 // taps that's within `max_slip` of it. The first and last slots are padding.
 type Row = [Int; 2 * max_slip + 3]

@@ -26,3 +26,8 @@ pub fn Device.offer(self) -> Offer? {
 }
 
 pub type Devices = Table<DeviceId, Device>
+
+pub fn Device.show(edit self, word: Word, partner: DeviceId) {
+  @stage = :offered(Offer { partner, word })
+  @shown_words.push(word)
+}

@@ -28,6 +28,32 @@ pub type Relay {
   to_judge: KeyQueue<DeviceId> = KeyQueue(),
   next_id: DeviceId = 0,
 }
+  // Partners have the same word, and nobody else has it.
+  claim every id: DeviceId {
+    if @offer_to(id) is some(mine) {
+      mine.partner != id
+        and @offer_to(mine.partner) is some(theirs)
+        and theirs.partner == id
+        and theirs.word == mine.word
+    }
+  }
+
+  claim every a: DeviceId, b: DeviceId {
+    if @offer_to(a) is some(mine) and @offer_to(b) is some(theirs) and mine.word == theirs.word {
+      b == a or b == mine.partner
+    }
+  }
+
+  // A pipe has exactly two ends, and a newcomer can't take over either.
+  claim every id: DeviceId {
+    if @pipes.get(id) is some(mine) {
+      mine.partner != id and @pipes.get(mine.partner)?.partner == id and not @waiting.has(id)
+    }
+  }
+
+  claim every id: DeviceId {
+    if @waiting.has(id) or @pipes.has(id) { id < @next_id }
+  }
 
 fn Relay.visit_tables(edit self, edit visitor: Visitor) {
   @waiting.visit(edit visitor)
@@ -128,11 +154,7 @@ pub fn Relay.judge(edit self, edit tx: Tx, id: DeviceId) {
 
   @withdraw_if_doubtful(edit tx, best)
   if @offer_to(best) is none and matching.is_clear_match(@waiting, id, best) {
-    if @fresh_word(id, best) is some(word) {
-      @show_word(edit tx, id, Offer { partner: best, word })
-      @show_word(edit tx, best, Offer { partner: id, word })
-      return
-    }
+    if @fresh_word(id, best) is some(word) { return @offer_word(edit tx, id, best, word) }
   }
 
   @ask_for_more(edit tx, id)
@@ -141,7 +163,7 @@ pub fn Relay.judge(edit self, edit tx: Tx, id: DeviceId) {
 
 fn Relay.ask_for_more(edit self, edit tx: Tx, id: DeviceId) {
   edit device = @waiting.at_to_edit(id)
-  if device.stage is :asked { return }
+  if device.stage is :asked | :offered(_) { return }
   device.stage = :asked
   @outboxes.post(edit tx, id, :more)
 }
@@ -149,30 +171,46 @@ fn Relay.ask_for_more(edit self, edit tx: Tx, id: DeviceId) {
 // If two pairs had the same word, each person could be joined to an impostor and not see it. And if
 // a device saw a word twice, a late confirmation of the first would pass for one of the second.
 fn Relay.fresh_word(self, a: DeviceId, b: DeviceId) -> Word? {
-  var taken = Set.of(@waiting.at(a).shown_words + @waiting.at(b).shown_words)
-  @waiting.each((_, device) => {
-    if device.offer() is some(offer) { taken.add(offer.word) }
-  })
+  claim if result is some(word) {
+    every id: DeviceId { @offer_to(id)?.word != word }
+  }
 
-  words.pick(taken)
+  seen = @waiting.at(a).shown_words + @waiting.at(b).shown_words
+  words.pick(word => not seen.has(word) and not @is_on_offer(word))
 }
 
-fn Relay.show_word(edit self, edit tx: Tx, id: DeviceId, offer: Offer) {
-  edit device = @waiting.at_to_edit(id)
-  device.stage = :offered(offer)
-  device.shown_words.push(offer.word)
-  @to_judge.remove(id)
-  @outboxes.post(edit tx, id, :word(offer.word))
+fn Relay.is_on_offer(self, word: Word) -> Bool {
+  claim result or every id: DeviceId { @offer_to(id)?.word != word }
+
+  @waiting.any((_, device) => device.offer()?.word == word)
+}
+
+fn Relay.offer_word(edit self, edit tx: Tx, a: DeviceId, b: DeviceId, word: Word) {
+  proved require a != b and @offer_to(a) is none and @offer_to(b) is none
+  proved require every id: DeviceId { @offer_to(id)?.word != word }
+
+  @waiting.at_to_edit(a).show(word, b)
+  @waiting.at_to_edit(b).show(word, a)
+  for id in [a, b] {
+    @to_judge.remove(id)
+    @outboxes.post(edit tx, id, :word(word))
+  }
 }
 
 // Taps that came after the word was offered, from either device or a rival, may have spoiled the
 // match.
 fn Relay.withdraw_if_doubtful(edit self, edit tx: Tx, id: DeviceId) {
+  claim every other: DeviceId {
+    @offer_to(other) is none or @offer_to(other) == (old self).offer_to(other)
+  }
+
   offer = @offer_to(id) else return
   if matching.is_clear_match(@waiting, id, offer.partner) { return }
+  @waiting.at_to_edit(id).stage = :asked
+  @waiting.at_to_edit(offer.partner).stage = :asked
   for member in [id, offer.partner] {
     @outboxes.post(edit tx, member, :withdrawn)
-    @ask_for_more(edit tx, member)
+    @outboxes.post(edit tx, member, :more)
   }
 }
 
@@ -194,6 +232,8 @@ fn Relay.have_both_confirmed(self, offer: Offer) -> Bool {
 }
 
 fn Relay.open_pipe(edit self, edit tx: Tx, a: DeviceId, b: DeviceId) {
+  proved require @offer_to(a)?.partner == b
+
   for (id, partner) in [(a, b), (b, a)] {
     @waiting.remove(id)
     @pipes.put(id, PipeEnd { partner })

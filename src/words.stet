@@ -27,8 +27,15 @@ pub fn parse(text: Str) -> Word? {
   Word((try adjectives.find(adjective)) * animals.size + try animals.find(try animal))
 }
 
-// Returns a random word that isn't taken, or none if they all are.
-pub fn pick(taken: Set<Word>) -> Word? {
-  free = List.filled_by(count, i => Word(i)).filter(word => not taken.has(word))
-  if free.is_empty() { none } else { free[Random.below(free.size)] }
+// Returns a free word, searching from a random one, or none if they're all taken.
+pub fn pick(is_free: pure fn(Word) -> Bool) -> Word? {
+  claim if result is some(word) { is_free(word) }
+
+  start = Random.below(count)
+  for step in 0..count {
+    word = Word((start + step) % count)
+    if is_free(word) { return word }
+  }
+
+  none
 }

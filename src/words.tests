@@ -6,8 +6,8 @@ test "no two words are spelled alike" {
 }
 
 test "the last free word is found, and after that there's none" (last: Word) {
-  expect pick(Set.of(all_words.filter(word => word != last))) == last
-  expect pick(Set.of(all_words)) is none
+  expect pick(word => word == last) == last
+  expect pick(_ => false) is none
 }
 
 test "every word reads back" {

@@ -83,3 +83,9 @@ pub proof fn at_most_one_leads(devices: Devices, chooser: DeviceId, a: DeviceId,
   require leads_clearly(devices, chooser, a), leads_clearly(devices, chooser, b)
   claim a == b
 }
+
+pub proof fn only_rhythms_matter(before: Devices, after: Devices, a: DeviceId, b: DeviceId) {
+  require leads_clearly(before, a, b)
+  require every id: DeviceId { identical(after.get(id)?.rhythm, before.get(id)?.rhythm) }
+  claim leads_clearly(after, a, b)
+}

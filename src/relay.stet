@@ -55,6 +55,43 @@ pub type Relay {
     if @waiting.has(id) or @pipes.has(id) { id < @next_id }
   }
 
+  // Two devices are shown a word only when each is the other's best match by a clear margin.
+  claim every method {
+    every id: DeviceId {
+      if @offer_to(id) is some(offer) and not (old self).was_offered(id, offer) {
+        matching.leads_clearly(@waiting, id, offer.partner)
+      }
+    }
+  }
+
+  // A pipe opens only between two that have both confirmed, and whose match is still clear.
+  claim every method {
+    every id: DeviceId {
+      if @pipes.get(id) is some(end) and (old @pipes).get(id)?.partner != end.partner {
+        (old self).offer_to(id) is some(offer)
+          and offer.partner == end.partner
+          and offer.is_confirmed
+          and matching.leads_clearly(old @waiting, id, end.partner)
+      }
+    }
+  }
+
+  // Only `confirm` confirms, and a confirmation never carries over to another word or partner.
+  claim every method except [confirm] {
+    every id: DeviceId {
+      if @offer_to(id) is some(offer) and offer.is_confirmed { (old self).offer_to(id) == offer }
+    }
+  }
+
+  // Only `forward` puts data in an outbox, and none is taken out until it's collected.
+  claim every method except [forward, collect_messages, arrive, leave] {
+    every id: DeviceId { @outboxes.chunks(id) == (old @outboxes).chunks(id) }
+  }
+
+spec fn Relay.was_offered(self, id: DeviceId, offer: Offer) -> Bool {
+  @offer_to(id) is some(had) and had.partner == offer.partner and had.word == offer.word
+}
+
 fn Relay.visit_tables(edit self, edit visitor: Visitor) {
   @waiting.visit(edit visitor)
   @pipes.visit(edit visitor)
@@ -67,6 +104,8 @@ pub fn new() -> SharedState<Relay> { shared_state.new(Relay {}, Relay.visit_tabl
 // ## Coming and going
 
 pub fn Relay.arrive(edit self) -> DeviceId {
+  claim @outboxes.messages(result).is_empty() and @outboxes.differs_only_at(old @outboxes, result)
+
   id = @next_id
   @next_id += 1
   @waiting.put(id, Device {})
@@ -93,6 +132,10 @@ pub fn Relay.dismiss(edit self, edit tx: Tx, id: DeviceId, ending: Ending) {
 
 // The device's connection has closed.
 pub fn Relay.leave(edit self, edit tx: Tx, id: DeviceId) {
+  claim every other: DeviceId {
+    @outboxes.chunks(other) == if other == id { [] } else { (old @outboxes).chunks(other) }
+  }
+
   @dismiss(edit tx, id, :partner_left)
   @outboxes.remove(id)
   @to_judge.remove(id)
@@ -107,6 +150,9 @@ fn Relay.partner_of(self, id: DeviceId) -> DeviceId? {
 pub fn Relay.has_messages(self, id: DeviceId) -> Bool { @outboxes.backlog(id) > 0 }
 
 pub fn Relay.collect_messages(edit self, edit tx: Tx, id: DeviceId) -> List<Message> {
+  claim result == (old @outboxes).messages(id)
+  claim @outboxes.messages(id).is_empty() and @outboxes.differs_only_at(old @outboxes, id)
+
   // The partner may be waiting for the room that this makes.
   if @pipes.get(id) is some(end) { tx.wake_all(outboxes.wake_key(end.partner)) }
   @outboxes.collect(id)
@@ -139,18 +185,18 @@ pub fn Relay.next_to_judge(edit self) -> DeviceId? { @to_judge.pop_front() }
 // device that has a word too, so a pipe opens only if the match is still clear.
 pub fn Relay.judge(edit self, edit tx: Tx, id: DeviceId) {
   @withdraw_if_doubtful(edit tx, id)
-  device = @waiting.get(id) else return
-  if device.offer() is some(offer) {
+  if @offer_to(id) is some(offer) {
     if @have_both_confirmed(offer) { @open_pipe(edit tx, id, offer.partner) }
-    return
+  } else if @waiting.has(id) {
+    @seek_partner(edit tx, id)
   }
+}
 
-  if matching.is_too_plain(device.rhythm) { return @ask_for_more(edit tx, id) }
+fn Relay.seek_partner(edit self, edit tx: Tx, id: DeviceId) {
+  proved require @offer_to(id) is none
 
-  best = matching.closest(@waiting, id) else {
-    @waiting.at_to_edit(id).stage = :alone
-    return @outboxes.post(edit tx, id, :alone)
-  }
+  if matching.is_too_plain(@waiting.at(id).rhythm) { return @ask_for_more(edit tx, id) }
+  best = matching.closest(@waiting, id) else return @tell_alone(edit tx, id)
 
   @withdraw_if_doubtful(edit tx, best)
   if @offer_to(best) is none and matching.is_clear_match(@waiting, id, best) {
@@ -159,6 +205,13 @@ pub fn Relay.judge(edit self, edit tx: Tx, id: DeviceId) {
 
   @ask_for_more(edit tx, id)
   if @waiting.at(best).stage is :alone { @ask_for_more(edit tx, best) }
+}
+
+fn Relay.tell_alone(edit self, edit tx: Tx, id: DeviceId) {
+  proved require @offer_to(id) is none
+
+  @waiting.at_to_edit(id).stage = :alone
+  @outboxes.post(edit tx, id, :alone)
 }
 
 fn Relay.ask_for_more(edit self, edit tx: Tx, id: DeviceId) {
@@ -186,11 +239,15 @@ fn Relay.is_on_offer(self, word: Word) -> Bool {
 }
 
 fn Relay.offer_word(edit self, edit tx: Tx, a: DeviceId, b: DeviceId, word: Word) {
-  proved require a != b and @offer_to(a) is none and @offer_to(b) is none
+  proved require @offer_to(a) is none and @offer_to(b) is none
+  proved require matching.leads_clearly(@waiting, a, b) and matching.leads_clearly(@waiting, b, a)
   proved require every id: DeviceId { @offer_to(id)?.word != word }
 
+  spec before = @waiting
   @waiting.at_to_edit(a).show(word, b)
   @waiting.at_to_edit(b).show(word, a)
+  proof matching.only_rhythms_matter(before, @waiting, a, b)
+  proof matching.only_rhythms_matter(before, @waiting, b, a)
   for id in [a, b] {
     @to_judge.remove(id)
     @outboxes.post(edit tx, id, :word(word))
@@ -218,6 +275,15 @@ fn Relay.withdraw_if_doubtful(edit self, edit tx: Tx, id: DeviceId) {
 
 // The device names the word, since the offer may have changed while its owner was looking.
 pub fn Relay.confirm(edit self, edit tx: Tx, id: DeviceId, word: Word) {
+  claim every other: DeviceId {
+    @offer_to(other)
+      == if other == id and (old self).offer_to(id) is some(had) and had.word == word {
+        Offer { ..had, is_confirmed: true }
+      } else {
+        (old self).offer_to(other)
+      }
+  }
+
   offer = @offer_to(id) else return @outboxes.post(edit tx, id, :wrong_word)
   if offer.word != word { return @outboxes.post(edit tx, id, :wrong_word) }
 
@@ -232,7 +298,8 @@ fn Relay.have_both_confirmed(self, offer: Offer) -> Bool {
 }
 
 fn Relay.open_pipe(edit self, edit tx: Tx, a: DeviceId, b: DeviceId) {
-  proved require @offer_to(a)?.partner == b
+  proved require @offer_to(a) is some(offer) and offer.partner == b and @have_both_confirmed(offer)
+  proved require matching.leads_clearly(@waiting, a, b) and matching.leads_clearly(@waiting, b, a)
 
   for (id, partner) in [(a, b), (b, a)] {
     @waiting.remove(id)
@@ -250,6 +317,16 @@ pub fn Relay.has_room(self, id: DeviceId) -> Bool {
 }
 
 pub fn Relay.forward(edit self, edit tx: Tx, id: DeviceId, chunk: Chunk) fails Ending {
+  // Data passes only through an open pipe. It joins the end of the partner's outbox, and no other.
+  claim if (old @pipes).get(id) is some(end) and not end.is_done {
+    succeeds
+      and @outboxes.messages(end.partner)
+        == (old @outboxes).messages(end.partner) + [Message.data(chunk)]
+      and @outboxes.differs_only_at(old @outboxes, end.partner)
+  } else {
+    fails and identical(self, old self)
+  }
+
   @outboxes.post(edit tx, @receiver(id), :data(chunk))
 }
 

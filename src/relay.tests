@@ -1,0 +1,178 @@
+// Five devices act in any order. The test sees only what they send and what they're sent, so it
+// checks the messages, which the claims about the relay's state leave out.
+import ./tappers { encore, other_tune, shifted, tune }
+
+const seat_count = 5
+
+type Seat = Int where 0 <= it < seat_count
+
+type Action =
+  | tap_tune
+  | tap_other_tune
+  | tap_encore
+  | confirm
+  | confirm_old
+  | send
+  | done
+  | reconnect
+
+// What one person has seen and done.
+data Screen {
+  id: DeviceId,
+  word: Word? = none,
+  old_word: Word = 0,
+  has_confirmed: Bool = false,
+  partner: DeviceId? = none,  // the other device that was showing this word
+  is_open: Bool = false,
+  is_closed: Bool = false,
+}
+
+type Counter { relay: Relay = Relay {}, screens: List<Screen> = [] }
+
+fn Counter.new() -> Counter {
+  var counter = Counter {}
+  for _ in 0..seat_count { counter.screens.push(Screen { id: counter.relay.arrive() }) }
+  counter
+}
+
+fn Counter.act(edit self, seat: Seat, action: Action) {
+  var tx = Tx.for_test()
+  id = @screens[seat].id
+  @send_command(edit tx, seat, action) catch ending { @relay.dismiss(edit tx, id, ending) }
+  while @relay.next_to_judge() is some(due) { @relay.judge(edit tx, due) }
+
+  var delivered = List<(DeviceId, Chunk)>()
+  for each_seat in 0..seat_count {
+    receiver = @screens[each_seat].id
+    for message in @relay.collect_messages(edit tx, receiver) {
+      if message is :data(chunk) { delivered.push((receiver, chunk)) }
+      @screens[each_seat].show(message)
+    }
+  }
+
+  sender = @screens[seat]
+  if action is :send and sender.is_open and not sender.is_closed {
+    expect delivered == [(sender.partner else panic("a pipe has two ends"), chunk_from(id))]
+  } else {
+    expect delivered.is_empty()
+  }
+
+  @check_screens()
+}
+
+fn chunk_from(id: DeviceId) -> Chunk { Frozen.of(copy "from {id}".bytes) }
+
+fn Counter.send_command(edit self, edit tx: Tx, seat: Seat, action: Action) fails Ending {
+  edit screen = @screens[seat]
+  id = screen.id
+  match action {
+    :tap_tune => @relay.tap(edit tx, id, tune)
+    :tap_other_tune => @relay.tap(edit tx, id, other_tune)
+    :tap_encore => @relay.tap(edit tx, id, encore)
+    :confirm => {
+      word = screen.word else return
+      screen.has_confirmed = true
+      @relay.confirm(edit tx, id, word)
+    }
+    :confirm_old => if screen.word != screen.old_word {
+      @relay.confirm(edit tx, id, screen.old_word)
+    }
+    :send => @relay.forward(edit tx, id, chunk_from(id))
+    :done => @relay.finish(edit tx, id)
+    :reconnect => {
+      @relay.leave(edit tx, id)
+      screen = Screen { id: @relay.arrive() }
+    }
+  }
+}
+
+fn Relay.tap(edit self, edit tx: Tx, id: DeviceId, times: [TapTime]) fails Ending {
+  @add_taps(edit tx, id, shifted(times, id * 12_345))
+  @request_judging(edit tx, id)
+}
+
+fn Screen.show(edit self, message: Message) {
+  if @is_closed { return }
+  match message {
+    :word(word) => {
+      expect @word is none and not @is_open
+      @word = word
+    }
+    :withdrawn => {
+      self = Screen { id: @id, old_word: @word else panic("there was no word to withdraw") }
+    }
+    :open => {
+      expect @has_confirmed
+      @word = none
+      @is_open = true
+    }
+    :bye(_) => {
+      @word = none
+      @is_closed = true
+    }
+    :alone | :more => expect @word is none and not @is_open
+    :data(_) | :done => expect @is_open
+    :heard | :confirmed | :wrong_word => {}
+  }
+}
+
+fn Counter.check_screens(edit self) {
+  screens = copy @screens
+  for edit screen in @screens {
+    if screen.word is some(word) {
+      others = screens.filter(other => other.id != screen.id and other.word == word)
+      expect others.size == 1
+      expect not (screen.has_confirmed and others[0].has_confirmed)  // The pipe would be open.
+      screen.partner = others[0].id
+    } else if screen.is_open and not screen.is_closed {
+      expect screens.any(
+        other => other.id == screen.partner and other.is_open and not other.is_closed
+      )
+    }
+  }
+}
+
+// Random steps seldom get as far as a pipe, so each run starts some way along this path to one.
+const opening: List<(Seat, Action)> = [
+  (0, :tap_tune),
+  (1, :tap_tune),
+  (2, :tap_other_tune),
+  (3, :tap_other_tune),
+  (0, :confirm),
+  (2, :confirm),
+  (1, :confirm),
+  (3, :confirm),
+]
+
+test "a word is on exactly two screens, and data passes only between two that confirmed it" (
+  steps: List<(Seat, Action)>,
+) {
+  var counter = Counter()
+  for (seat, action) in opening[..each(0, 2, 4, 6, 7, 8)] + steps { counter.act(seat, action) }
+
+  // Once everyone has gone, nothing is left behind.
+  var tx = Tx.for_test()
+  for screen in counter.screens { counter.relay.leave(edit tx, screen.id) }
+  expect counter.relay.waiting.is_empty() and counter.relay.pipes.is_empty()
+  expect counter.relay.to_judge.is_empty()
+}
+
+test "a device that has been shown every word isn't shown one again" {
+  var counter = Counter()
+  counter.act(0, :tap_tune)
+  counter.relay.waiting.at_to_edit(0).shown_words = List.filled_by(words.count, i => Word(i))
+  counter.act(1, :tap_tune)
+  expect counter.screens.all(screen => screen.word is none)
+}
+
+test "a sender has room until four messages are waiting for its partner" {
+  var counter = Counter(), tx = Tx.for_test()
+  for (seat, action) in opening { counter.act(seat, action) }
+  for _ in 0..4 {
+    expect counter.relay.has_room(0)
+    counter.relay.forward(edit tx, 0, chunk_from(0))
+  }
+
+  expect not counter.relay.has_room(0) and counter.relay.has_room(1)
+  expect counter.relay.collect_messages(edit tx, 1).size == 4 and counter.relay.has_room(0)
+}

@@ -47,7 +47,8 @@ pub fn handle_connection(edit connection: listener.Connection) {
 
     connection.mark_idle()
     if listener.is_draining() { fail listener.EndReason.draining }
-    if session.wait_for_input(edit connection) { session.read_command(edit connection) }
+    session.wait(edit connection)
+    if has_room(session.id) { session.read_command(edit connection) }
     session.run_timers()
   }
 }
@@ -69,22 +70,21 @@ fn Session.extend(edit self, time: Duration) {
   @expires_at = max(@expires_at, Clock.monotonic() + time)
 }
 
-// Returns whether there's input to read now. While the partner is behind, input is left unread,
-// which slows the device down.
-fn Session.wait_for_input(self, edit connection: listener.Connection) -> Bool {
+// Waits for input, a message or a timer. While the partner is behind, input is left unread, which
+// slows the device down.
+fn Session.wait(self, edit connection: listener.Connection) {
   timeout = (@judge_at else @expires_at) - Clock.monotonic()
   key = outboxes.wake_key(@id)
   if has_room(@id) {
-    return connection.wait_for_more_input_or(key, timeout, () => has_messages(@id)) is :input
+    _ = connection.wait_for_more_input_or(key, timeout, () => has_messages(@id))
+  } else {
+    // If the device closes meanwhile, what it sent is still delivered before a read sees that.
+    connection.flush()
+    _ = connection.wait_for(key, timeout, () => has_messages(@id) or has_room(@id))
   }
-
-  // If the device closes meanwhile, what it sent is still delivered, and a later read sees the
-  // close.
-  connection.flush()
-  _ = connection.wait_for(key, timeout, () => has_messages(@id) or has_room(@id))
-  false
 }
 
+// Runs the next command, if all of it has arrived.
 fn Session.read_command(edit self, edit connection: listener.Connection) {
   {
     (command, size) = protocol.next_command(connection.buffered()) else return

@@ -378,3 +378,15 @@ test "a receiver that stops reading is dropped, and the sender is told" {
     expect_goodbye("ann", "", "partner-left")
   })
 }
+
+test "a sender that stops partway through a chunk is dropped after a minute" {
+  with_server(() => {
+    open_pipe("ann", "bob")
+    expect send("ann", "send 5\nthe") == ""
+    wait(59s)
+    expect receive("bob") == ""
+    wait(2s)
+    expect_goodbye("ann", "", "expired")
+    expect_goodbye("bob", "", "partner-left")
+  })
+}

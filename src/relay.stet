@@ -130,7 +130,7 @@ pub fn Relay.dismiss(edit self, edit tx: Tx, id: DeviceId, ending: Ending) {
   @outboxes.post(edit tx, id, :bye(ending))
 }
 
-// The device's connection has closed.
+// The device's connection has closed, so only its partner will see a goodbye.
 pub fn Relay.leave(edit self, edit tx: Tx, id: DeviceId) {
   claim every other: DeviceId {
     @outboxes.chunks(other) == if other == id { [] } else { (old @outboxes).chunks(other) }

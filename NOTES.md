@@ -17,3 +17,19 @@
 4. My partner sees the same word as I do, and nobody else is being shown it.
 5. What I send goes to my partner and to nobody else, whole and in order.
 6. One missed or doubled tap doesn't keep me from my partner.
+
+## Other rules that a user would notice
+- A device has at most 64 taps in all. One that sends more is disconnected, and can start again.
+- A waiting device expires a minute after it connected, last tapped or was last shown a word.
+- A pipe expires after ten minutes with no data in either direction.
+- A device that stops reading, or stops partway through a command, is dropped after a minute.
+- The relay holds 1,000 connections, counting those in pipes, or fewer if memory or files are short.
+- A sender is slowed to its receiver's pace.
+- Closing a connection, even just its sending side, counts as leaving. What it had sent whole is still
+  delivered, and a partner who has a word or a pipe is then disconnected too.
+- A rival's leaving doesn't pair those who remain. One of them has to tap again.
+- One device may have up to six more stray taps than the other. Taps that one has sent and the other
+  hasn't yet, at the end of the rhythm, cost nothing.
+- A device is never shown the same word twice. If it has used up all that are free, it's asked for more
+  taps until it expires.
+- Taps that arrive after the pipe has opened are ignored.

@@ -62,6 +62,4 @@ pub spec fn is_shift_of(shifted: Rhythm, original: Rhythm, offset: Int) -> Bool 
 pub proof fn shift_keeps_gaps(shifted: Rhythm, original: Rhythm, offset: Int) {
   require is_shift_of(shifted, original, offset)
   claim shifted.gaps == original.gaps
-
-  prove intervals(shifted.times) == intervals(original.times)
 }

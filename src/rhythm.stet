@@ -14,7 +14,8 @@ pub data Gap { ms: Int, is_steady: Bool }
 
 // The times are private, so other modules can't tell what a device's clock read.
 pub type Rhythm { times: List<TapTime> = [], pub readonly gaps: List<Gap> = [] }
-  claim @gaps == gaps_without_bounces(intervals(@times))
+  claim are_gaps_between(@gaps, counted(@times))
+  claim @gaps.size < 64
 
 pub type TapError = out_of_order | too_many
 
@@ -29,37 +30,69 @@ pub fn Rhythm.add_taps(edit self, times: [TapTime]) fails TapError {
   all_times = @times + times
   if all_times.size > max_taps { fail :too_many }
   if not all_times.is_sorted() { fail :out_of_order }
-  @gaps = gaps_without_bounces(intervals(all_times))
+  @gaps = gaps_without_bounces(all_times)
   @times = all_times
 }
 
-fn intervals(times: [TapTime]) -> List<Int> {
-  claim result.size == max(times.size - 1, 0)
-  claim every i in 0..result.size { result[i] == times[i + 1] - times[i] }
+fn gaps_without_bounces(times: [TapTime]) -> List<Gap> {
+  claim are_gaps_between(result, counted(times))
 
-  List.filled_by(max(times.size - 1, 0), i => times[i + 1] - times[i])
-}
+  var gaps = List<Gap>(), last_counted = times.first() else return []
+  for at, time in times {
+    invariant are_gaps_between(gaps, counted(times[..at]))
+    invariant last_counted == (counted(times[..at]).last() else times[0])
 
-fn gaps_without_bounces(intervals: [Int]) -> List<Gap> {
-  var gaps = List<Gap>(), ms = 0
-  for interval in intervals {
-    ms += interval
+    ms = time - last_counted
     if ms < bounce_ms { continue }
     is_steady = gaps.last() is some(previous) and (ms - previous.ms).abs() < steady_ms
     gaps.push(Gap { ms, is_steady })
-    ms = 0
+    last_counted = time
   }
 
   gaps
 }
 
+// ## Terms for claims
+// The numbers are written out, so that a slip in the constants above fails the proof.
+
+// The taps that count. One that comes within 80 ms of the last that counted is a bounce.
+spec fn counted(times: [TapTime]) -> [TapTime] {
+  claim result.size <= times.size and result.is_empty() == times.is_empty()
+
+  time = times.last() else return []
+  earlier = counted(times[..times.size - 1])
+  if earlier.last() is some(previous) and time - previous < 80 { earlier } else { earlier + [time] }
+}
+
+spec fn are_gaps_between(gaps: [Gap], taps: [TapTime]) -> Bool {
+  gaps.size == max(taps.size - 1, 0) and every i in 0..gaps.size {
+    gaps[i].ms == taps[i + 1] - taps[i]
+      and gaps[i].is_steady == (i > 0 and -60 < gaps[i].ms - gaps[i - 1].ms < 60)
+  }
+}
+
 // Whether `shifted` has the same timestamps as `original`, but with `offset` added to each.
 pub spec fn is_shift_of(shifted: Rhythm, original: Rhythm, offset: Int) -> Bool {
-  shifted.times.size == original.times.size
-    and every i in 0..original.times.size { shifted.times[i] == original.times[i] + offset }
+  are_shifted(shifted.times, original.times, offset)
+}
+
+spec fn are_shifted(shifted: [TapTime], original: [TapTime], offset: Int) -> Bool {
+  shifted.size == original.size
+    and every i in 0..original.size { shifted[i] == original[i] + offset }
 }
 
 pub proof fn shift_keeps_gaps(shifted: Rhythm, original: Rhythm, offset: Int) {
   require is_shift_of(shifted, original, offset)
   claim shifted.gaps == original.gaps
+
+  shift_keeps_bounces(shifted.times, original.times, offset)
+}
+
+proof fn shift_keeps_bounces(shifted: [TapTime], original: [TapTime], offset: Int) {
+  require are_shifted(shifted, original, offset)
+  claim are_shifted(counted(shifted), counted(original), offset)
+
+  if not original.is_empty() {
+    shift_keeps_bounces(shifted[..shifted.size - 1], original[..original.size - 1], offset)
+  }
 }

@@ -1,4 +1,5 @@
 // Decides which devices belong together.
+import ./alignment { best_points }
 import ./device { DeviceId, Devices }
 import ./rhythm { Rhythm }
 import ./score { score }
@@ -12,10 +13,10 @@ const faint_score = 30   // Below this, two rhythms don't even resemble each oth
 pub spec fn leads_clearly(devices: Devices, chooser: DeviceId, chosen: DeviceId) -> Bool {
   mine = devices.get(chooser) else return false
   theirs = devices.get(chosen) else return false
-  points = score(mine.rhythm, theirs.rhythm)
+  points = best_points(mine.rhythm.gaps, theirs.rhythm.gaps)
   chooser != chosen and points >= 120 and every id: DeviceId {
     if id != chooser and id != chosen and devices.get(id) is some(rival) {
-      points >= score(mine.rhythm, rival.rhythm) + 50
+      points >= best_points(mine.rhythm.gaps, rival.rhythm.gaps) + 50
     }
   }
 }
@@ -44,14 +45,14 @@ fn has_rival(devices: Devices, a: DeviceId, b: DeviceId, rhythm: Rhythm, points:
       id != a
         and id != b
         and devices.get(id) is some(rival)
-        and score(rhythm, rival.rhythm) > points
+        and best_points(rhythm.gaps, rival.rhythm.gaps) > points
     }
   }
 
   claim if not result {
     every id: DeviceId {
       if id != a and id != b and devices.get(id) is some(rival) {
-        score(rhythm, rival.rhythm) <= points
+        best_points(rhythm.gaps, rival.rhythm.gaps) <= points
       }
     }
   }

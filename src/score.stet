@@ -2,6 +2,7 @@
 //
 // The two are aligned tap by tap, and each pair of gaps that lines up earns or loses points. Ten
 // points are meant to be about one bit of evidence that the owners were tapping together.
+import ./alignment { best_ending_at, best_points, can_end, can_meet }
 import ./rhythm { Gap, Rhythm }
 
 const exact_points = 25       // for two gaps of the same length
@@ -15,7 +16,11 @@ const unreachable = -1_000_000
 
 // Returns the points of the best alignment. It runs until either rhythm ends, and the rest of the
 // other is ignored, since one device's latest taps may still be on their way.
-pub fn score(a: Rhythm, b: Rhythm) -> Int { best_alignment(a.gaps, b.gaps) }
+pub fn score(a: Rhythm, b: Rhythm) -> Int {
+  claim result == best_points(a.gaps, b.gaps)
+
+  best_alignment(a.gaps, b.gaps)
+}
 
 // Shifting all of one device's timestamps by the same amount never changes its score.
 pub proof fn shift_keeps_score(shifted: Rhythm, original: Rhythm, offset: Int, other: Rhythm) {
@@ -33,10 +38,19 @@ type Row = [Int; 2 * max_slip + 3]
 const empty_row: Row = [unreachable; 2 * max_slip + 3]
 
 fn best_alignment(a: [Gap], b: [Gap]) -> Int {
+  proved require a.size < 64 and b.size < 64
+  claim result == best_points(a, b)
+
   var one_back = empty_row, two_back = empty_row, best = unreachable
   for i in 0..=a.size {
+    invariant is_row(one_back, a, b, i - 1, 64) and is_row(two_back, a, b, i - 2, 64)
+    invariant is_best_before(best, a, b, i, 0)
+
     var row = empty_row
-    for j in max(i - max_slip, 0)..=min(i + max_slip, b.size) {
+    for j in max(i - max_slip, 0)..min(i + max_slip, b.size) + 1 {
+      invariant is_row(row, a, b, i, j)
+      invariant is_best_before(best, a, b, i, j)
+
       slot = j - i + max_slip + 1
       var points = (i + j) * stray_tap_points  // One device missed the other's first taps.
       if i >= 1 and j >= 1 {
@@ -51,14 +65,19 @@ fn best_alignment(a: [Gap], b: [Gap]) -> Int {
         }
       }
 
+      prove points == best_ending_at(a, b, i, j)
       row[slot] = points
-      if i == a.size or j == b.size { best = max(best, points) }
+      if i == a.size or j == b.size {
+        proof alignment.best_is_highest(a, b, i, j)
+        best = max(best, points)
+      }
     }
 
     two_back = one_back
     one_back = row
   }
 
+  proof alignment.best_is_at_most(a, b, best)
   best
 }
 
@@ -74,9 +93,37 @@ fn points_split(whole: Gap, first: Gap, second: Gap) -> Int {
 }
 
 fn closeness(a_ms: Int, b_ms: Int) -> Int {
+  claim result == alignment.likeness(a_ms, b_ms)
+
   error_ms = (a_ms - b_ms).abs() - (a_ms + b_ms) / drift_divisor
+  proof table_is_right(error_ms.clamp(0, worst_error_ms))
   points_by_error[error_ms.clamp(0, worst_error_ms)]
 }
 
 // This falls from 25 through 0 at 84 ms to -40, as the logarithm of a bell curve does.
 const points_by_error = List.filled_by(worst_error_ms + 1, ms => exact_points - ms * ms / 280)
+
+// ## The proof
+
+// Whether the row for a's tap `i` is right for b's first `done` taps, and unreachable elsewhere.
+spec fn is_row(row: Row, a: [Gap], b: [Gap], i: Int, done: Int) -> Bool {
+  every slot in 0..row.size {
+    j = i + slot - max_slip - 1
+    row[slot]
+      == if j < done and can_meet(a, b, i, j) { best_ending_at(a, b, i, j) } else { unreachable }
+  }
+}
+
+// Whether `best` covers every alignment that ends before (i, j), and overstates nothing.
+spec fn is_best_before(best: Int, a: [Gap], b: [Gap], i: Int, j: Int) -> Bool {
+  (best == unreachable or best <= best_points(a, b)) and every x in 0..=a.size {
+    every y in 0..=b.size {
+      if (x < i or x == i and y < j) and can_end(a, b, x, y) { best_ending_at(a, b, x, y) <= best }
+    }
+  }
+}
+
+proof fn table_is_right(ms: Int) {
+  require 0 <= ms <= worst_error_ms
+  claim points_by_error[ms] == alignment.points_for_error(ms) by { cases ms }
+}

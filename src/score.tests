@@ -1,4 +1,4 @@
-import random
+import random { Rng }
 import ./rhythm { TapTime }
 import ./tappers { encore, improvise, other_tune, rhythm_of, shifted, tap_along, tune }
 
@@ -40,22 +40,42 @@ test "the longest pauses don't overflow" {
   expect score_of([-(1 << 53), 0, 1 << 53], [0, 100, 1 << 53]) <= 0
 }
 
-// This tries every alignment from these taps on, one at a time.
-fn plain_points_from(a: [Gap], b: [Gap], i: Int, j: Int) -> Int? {
-  if (i - j).abs() > 6 or i > a.size or j > b.size { return none }
-  if i == a.size or j == b.size { return 0 }
+// ## A plain version
+// It starts from the times that were sent, and takes nothing from the code or from its claims.
+
+type PlainScorer { a: List<Int>, b: List<Int>, known: Map<(Int, Int), Int?> = Map() }
+
+fn without_bounces(times: [TapTime]) -> List<Int> {
+  var taps = List<Int>()
+  for time in times {
+    if taps.all(tap => time - tap >= 80) { taps.push(time) }
+  }
+
+  taps
+}
+
+fn keeps_the_beat(taps: [Int], i: Int) -> Bool {
+  i > 0 and (taps[i + 1] - 2 * taps[i] + taps[i - 1]).abs() < 60
+}
+
+// This tries every alignment from a's tap i and b's tap j on.
+fn PlainScorer.points_from(edit self, i: Int, j: Int) -> Int? {
+  (a_last, b_last) = (max(@a.size - 1, 0), max(@b.size - 1, 0))
+  if (i - j).abs() > 6 or i > a_last or j > b_last { return none }
+  if i == a_last or j == b_last { return 0 }
+  if @known.get((i, j)) is some(points) { return points }
+
   var totals = List<Int>()
   for (a_count, b_count) in [(1, 1), (1, 2), (2, 1)] {
-    rest = plain_points_from(a, b, i + a_count, j + b_count) else continue
-    a_ms = a[i..i + a_count].sum(gap => gap.ms)
-    b_ms = b[j..j + b_count].sum(gap => gap.ms)
+    rest = @points_from(i + a_count, j + b_count) else continue
+    (a_ms, b_ms) = (@a[i + a_count] - @a[i], @b[j + b_count] - @b[j])
     error_ms = max(max(a_ms, b_ms) - min(a_ms, b_ms) - (a_ms + b_ms) / 100, 0)
     points = max(25 - error_ms.pow(2) / 280, -40)
     totals.push(
       rest
         + if a_count != b_count {
           points - 30
-        } else if a[i].is_steady or b[j].is_steady {
+        } else if keeps_the_beat(@a, i) or keeps_the_beat(@b, j) {
           min(points, 0)
         } else {
           points
@@ -63,17 +83,23 @@ fn plain_points_from(a: [Gap], b: [Gap], i: Int, j: Int) -> Int? {
     )
   }
 
+  @known[(i, j)] = totals.max()
   totals.max()
 }
 
-fn plain_score(a: [Gap], b: [Gap]) -> Int? {
-  var totals = List<Int>()
+fn plain_score(a: [TapTime], b: [TapTime]) -> Int? {
+  var scorer = PlainScorer { a: without_bounces(a), b: without_bounces(b) }, totals = List<Int>()
   for skipped in 0..=6 {
-    if plain_points_from(a, b, skipped, 0) is some(points) { totals.push(points - 30 * skipped) }
-    if plain_points_from(a, b, 0, skipped) is some(points) { totals.push(points - 30 * skipped) }
+    if scorer.points_from(skipped, 0) is some(points) { totals.push(points - 30 * skipped) }
+    if scorer.points_from(0, skipped) is some(points) { totals.push(points - 30 * skipped) }
   }
 
   totals.max()
+}
+
+fn expect_plain_score(a: [TapTime], b: [TapTime]) {
+  expect score_of(a, b) == plain_score(a, b)
+  expect score_of(b, a) == score_of(a, b)
 }
 
 type TapCount = Int where 0 <= it <= 10
@@ -87,8 +113,53 @@ test "the score is the best of all alignments, from either side" (
   var rng = random.new(seed)
   times = improvise(edit rng, 10)
   other_times = if are_together { times } else { improvise(edit rng, 10) }
-  a = rhythm_of(tap_along(edit rng, times.last_items(a_count)))
-  b = rhythm_of(tap_along(edit rng, other_times.first_items(b_count)))
-  expect score(a, b) == plain_score(a.gaps, b.gaps)
-  expect score(b, a) == score(a, b)
+  a = tap_along(edit rng, times.last_items(a_count))
+  expect_plain_score(a, tap_along(edit rng, other_times.first_items(b_count)))
+}
+
+// Makes up 64 taps. Many are right at the edge of being a bounce, or of keeping the beat.
+fn awkward_taps(edit rng: Rng) -> List<TapTime> {
+  var times = List<TapTime>(), time = 0, gap = 300
+  for _ in 0..64 {
+    times.push(time)
+    gap = match rng.below(10) {
+      0 => [0, 40, 79, 80, 81][rng.below(5)]
+      1 | 2 => (gap + [-60, -59, 0, 59, 60][rng.below(5)]).abs()
+      3 => rng.between(1000, 60_000)
+      else => rng.between(150, 900)
+    }
+
+    time += gap
+  }
+
+  times
+}
+
+type Missed = Int where 0 <= it <= 9
+
+// Moves each tap by up to `error_ms`, and loses some.
+fn fumble(edit rng: Rng, times: [TapTime], error_ms: Int, missed: Missed) -> List<TapTime> {
+  var recorded = List<TapTime>()
+  for time in times { recorded.push(time + rng.between(-error_ms, error_ms)) }
+  for _ in 0..missed { _ = recorded.remove(rng.below(recorded.size)) }
+  recorded.sorted()
+}
+
+test "that holds for the longest rhythms too, with bounces, steady beats and many missed taps" (
+  seed: Int,
+  a_missed: Missed,
+  b_missed: Missed,
+) {
+  var rng = random.new(seed)
+  times = awkward_taps(edit rng)
+  a = fumble(edit rng, times, 0, a_missed)
+  expect_plain_score(a, fumble(edit rng, times, [0, 20, 90][rng.below(3)], b_missed))
+  expect_plain_score(a, awkward_taps(edit rng)[..rng.between(0, 64)])
+}
+
+test "a device may miss six taps at the start, but not seven" {
+  var rng = random.new(1)
+  times = improvise(edit rng, 64)
+  for missed in 0..=8 { expect_plain_score(times, times[missed..]) }
+  expect score_of(times, times[6..]) >= 120 and score_of(times, times[7..]) < 0
 }

@@ -72,6 +72,9 @@ pub spec fn points_for_error(ms: Int) -> Int {
   max(25 - ms * ms / 280, -40)
 }
 
+// What a perfect copy of these gaps earns.
+pub spec fn full_points(gaps: [Gap]) -> Int { 25 * gaps.count(gap => not gap.is_steady) }
+
 // ## Lemmas
 
 // No alignment beats the best.
@@ -101,4 +104,49 @@ pub proof fn best_is_at_most(a: [Gap], b: [Gap], limit: Int) {
   claim best_points(a, b) <= limit
 
   prove every lead in -min(b.size, 6)..=min(a.size, 6) { best_with_lead_up_to(a, b, lead) <= limit }
+}
+
+// Nothing earns more than a perfect copy.
+pub proof fn none_beats_a_copy(a: [Gap], b: [Gap]) {
+  claim best_points(a, b) <= full_points(a)
+
+  prove every i in 0..=a.size {
+    every j in 0..=b.size { best_ending_at(a, b, i, j) <= full_points(a) }
+  } by {
+    none_beats_a_copy_so_far(a, b, i, j)
+  }
+
+  best_is_at_most(a, b, full_points(a))
+}
+
+proof fn none_beats_a_copy_so_far(a: [Gap], b: [Gap], i: Int, j: Int) {
+  require 0 <= i <= a.size
+  claim best_ending_at(a, b, i, j) <= full_points(a[..i])
+  decreases i
+
+  if i >= 1 {
+    none_beats_a_copy_so_far(a, b, i - 1, j - 1)
+    none_beats_a_copy_so_far(a, b, i - 1, j - 2)
+  }
+
+  if i >= 2 { none_beats_a_copy_so_far(a, b, i - 2, j - 1) }
+}
+
+// An alignment can go on through `n` gaps that the two have in common, and earns all their points.
+pub proof fn common_gaps_earn_all(a: [Gap], b: [Gap], i: Int, j: Int, n: Int) {
+  require n >= 0, can_meet(a, b, i, j), can_meet(a, b, i + n, j + n)
+  require every k in i..i + n { a[k] == b[k - i + j] and a[k].ms >= 0 }
+  claim best_ending_at(a, b, i + n, j + n) >= best_ending_at(a, b, i, j) + full_points(a[i..i + n])
+  decreases n
+
+  if n > 0 { common_gaps_earn_all(a, b, i, j, n - 1) }
+}
+
+pub proof fn copy_earns_all(a: [Gap]) {
+  require every gap in a { gap.ms >= 0 }
+  claim best_points(a, a) == full_points(a)
+
+  common_gaps_earn_all(a, a, 0, 0, a.size)
+  best_is_highest(a, a, a.size, a.size)
+  none_beats_a_copy(a, a)
 }

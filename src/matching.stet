@@ -1,5 +1,5 @@
 // Decides which devices belong together.
-import ./alignment { best_points }
+import ./alignment { best_points, full_points }
 import ./device { DeviceId, Devices }
 import ./rhythm { Rhythm }
 import ./score { score }
@@ -18,6 +18,17 @@ pub spec fn leads_clearly(devices: Devices, chooser: DeviceId, chosen: DeviceId)
     if id != chooser and id != chosen and devices.get(id) is some(rival) {
       points >= best_points(mine.rhythm.gaps, rival.rhythm.gaps) + 50
     }
+  }
+}
+
+spec fn points_between(devices: Devices, a: DeviceId, b: DeviceId) -> Int? {
+  best_points((try devices.get(a)).rhythm.gaps, (try devices.get(b)).rhythm.gaps)
+}
+
+// Whether no other device's rhythm even resembles this one's.
+pub spec fn is_alone(devices: Devices, seeker: DeviceId) -> Bool {
+  every id: DeviceId {
+    if id != seeker and points_between(devices, seeker, id) is some(points) { points < 30 }
   }
 }
 
@@ -62,9 +73,38 @@ fn has_rival(devices: Devices, a: DeviceId, b: DeviceId, rhythm: Rhythm, points:
 
 // Returns the device whose rhythm is most like this one's, if any resembles it.
 pub fn closest(devices: Devices, seeker: DeviceId) -> DeviceId? {
+  claim (result is none) == is_alone(devices, seeker)
+  claim if result is some(best) {
+    best != seeker
+      and points_between(devices, seeker, best) is some(most)
+      and most >= 30
+      and every id: DeviceId {
+        if id != seeker and points_between(devices, seeker, id) is some(points) { points <= most }
+      }
+  }
+
   rhythm = devices.at(seeker).rhythm
   var best: DeviceId? = none, points_to_beat = faint_score - 1
-  for id in devices.keys() {
+  ids = devices.keys()
+  prove every id: DeviceId {
+    if devices.has(id) { ids.has(id) }
+  }
+
+  for at, id in ids {
+    invariant if best is some(so_far) {
+      so_far != seeker
+        and points_between(devices, seeker, so_far) == points_to_beat
+        and points_to_beat >= 30
+    } else {
+      points_to_beat == 29
+    }
+
+    invariant every other in ids[..at] {
+      if other != seeker and points_between(devices, seeker, other) is some(points) {
+        points <= points_to_beat
+      }
+    }
+
     if id == seeker { continue }
     points = score(rhythm, devices.at(id).rhythm)
     if points > points_to_beat {
@@ -77,12 +117,27 @@ pub fn closest(devices: Devices, seeker: DeviceId) -> DeviceId? {
 }
 
 // Whether the rhythm is too short or too steady to match even a perfect copy.
-pub fn is_too_plain(rhythm: Rhythm) -> Bool { score(rhythm, rhythm) < min_score }
+pub fn is_too_plain(rhythm: Rhythm) -> Bool {
+  claim result == (full_points(rhythm.gaps) < 120)
+
+  proof alignment.copy_earns_all(rhythm.gaps)
+  score(rhythm, rhythm) < min_score
+}
 
 // Nobody can be claimed by two devices at once.
 pub proof fn at_most_one_leads(devices: Devices, chooser: DeviceId, a: DeviceId, b: DeviceId) {
   require leads_clearly(devices, chooser, a), leads_clearly(devices, chooser, b)
   claim a == b
+}
+
+// Giving up on a rhythm as too plain never costs it a match.
+pub proof fn plain_rhythm_leads_nowhere(devices: Devices, chooser: DeviceId, chosen: DeviceId) {
+  require devices.get(chooser) is some(mine) and full_points(mine.rhythm.gaps) < 120
+  claim not leads_clearly(devices, chooser, chosen)
+
+  if devices.get(chooser) is some(mine) and devices.get(chosen) is some(theirs) {
+    alignment.none_beats_a_copy(mine.rhythm.gaps, theirs.rhythm.gaps)
+  }
 }
 
 pub proof fn only_rhythms_matter(before: Devices, after: Devices, a: DeviceId, b: DeviceId) {

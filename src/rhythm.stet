@@ -15,7 +15,7 @@ pub data Gap { ms: Int, is_steady: Bool }
 // The times are private, so other modules can't tell what a device's clock read.
 pub type Rhythm { times: List<TapTime> = [], pub readonly gaps: List<Gap> = [] }
   claim are_gaps_between(@gaps, counted(@times))
-  claim @gaps.size < 64
+  claim @gaps.size < 64 and every gap in @gaps { gap.ms >= 80 }
 
 pub type TapError = out_of_order | too_many
 
@@ -35,7 +35,7 @@ pub fn Rhythm.add_taps(edit self, times: [TapTime]) fails TapError {
 }
 
 fn gaps_without_bounces(times: [TapTime]) -> List<Gap> {
-  claim are_gaps_between(result, counted(times))
+  claim are_gaps_between(result, counted(times)) and every gap in result { gap.ms >= 80 }
 
   var gaps = List<Gap>(), last_counted = times.first() else return []
   for at, time in times {

@@ -150,3 +150,37 @@ pub proof fn copy_earns_all(a: [Gap]) {
   best_is_highest(a, a, a.size, a.size)
   none_beats_a_copy(a, a)
 }
+
+// Two devices agree about their score.
+pub proof fn sides_agree(a: [Gap], b: [Gap]) {
+  claim best_points(a, b) == best_points(b, a)
+
+  other_side_is_no_lower(a, b)
+  other_side_is_no_lower(b, a)
+}
+
+proof fn other_side_is_no_lower(a: [Gap], b: [Gap]) {
+  claim best_points(a, b) <= best_points(b, a)
+
+  prove every i in 0..=a.size {
+    every j in 0..=b.size {
+      if can_end(a, b, i, j) { best_ending_at(a, b, i, j) <= best_points(b, a) }
+    }
+  } by {
+    sides_agree_so_far(a, b, i, j)
+    best_is_highest(b, a, j, i)
+  }
+
+  best_is_at_most(a, b, best_points(b, a))
+}
+
+proof fn sides_agree_so_far(a: [Gap], b: [Gap], i: Int, j: Int) {
+  claim best_ending_at(a, b, i, j) == best_ending_at(b, a, j, i)
+  decreases i + j
+
+  if i >= 1 and j >= 1 {
+    sides_agree_so_far(a, b, i - 1, j - 1)
+    sides_agree_so_far(a, b, i - 2, j - 1)
+    sides_agree_so_far(a, b, i - 1, j - 2)
+  }
+}

@@ -3,6 +3,7 @@ import ./alignment { best_points, full_points }
 import ./device { DeviceId, Devices }
 import ./rhythm { Rhythm }
 import ./score { score }
+import ./slips
 
 const min_score = 120    // Two strangers reach this about once in 10,000 tries.
 const clear_margin = 50  // This is worth two or three taps that only the true partner has.
@@ -128,6 +129,39 @@ pub fn is_too_plain(rhythm: Rhythm) -> Bool {
 pub proof fn at_most_one_leads(devices: Devices, chooser: DeviceId, a: DeviceId, b: DeviceId) {
   require leads_clearly(devices, chooser, a), leads_clearly(devices, chooser, b)
   claim a == b
+}
+
+// One missed or doubled tap doesn't keep two devices apart, on any two clocks, if their rhythm has
+// eight gaps that aren't steady and nobody else's comes within 130 points of a perfect copy.
+pub proof fn slip_keeps_match(
+  devices: Devices,
+  a: DeviceId,
+  b: DeviceId,
+  slipped: Rhythm,
+  at: Int,
+  offset: Int,
+) {
+  require a != b
+    and devices.get(a) is some(mine)
+    and devices.get(b) is some(theirs)
+    and slips.is_one_slip(slipped, mine.rhythm, at)
+    and rhythm.is_shift_of(theirs.rhythm, slipped, offset)
+    and full_points(mine.rhythm.gaps) >= 8 * 25
+    and every id: DeviceId {
+      if id != a and id != b and devices.get(id) is some(rival) {
+        best_points(mine.rhythm.gaps, rival.rhythm.gaps) <= full_points(mine.rhythm.gaps) - 130
+          and best_points(theirs.rhythm.gaps, rival.rhythm.gaps)
+            <= full_points(mine.rhythm.gaps) - 130
+      }
+    }
+
+  claim leads_clearly(devices, a, b) and leads_clearly(devices, b, a)
+
+  if devices.get(a) is some(mine) and devices.get(b) is some(theirs) {
+    rhythm.shift_keeps_gaps(theirs.rhythm, slipped, offset)
+    slips.one_slip_costs_little(slipped, mine.rhythm, at)
+    alignment.sides_agree(mine.rhythm.gaps, theirs.rhythm.gaps)
+  }
 }
 
 // Giving up on a rhythm as too plain never costs it a match.

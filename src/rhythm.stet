@@ -14,7 +14,7 @@ pub data Gap { ms: Int, is_steady: Bool }
 
 // The times are private, so other modules can't tell what a device's clock read.
 pub type Rhythm { times: List<TapTime> = [], pub readonly gaps: List<Gap> = [] }
-  claim are_gaps_between(@gaps, counted(@times))
+  claim @times.is_sorted() and are_gaps_between(@gaps, counted(@times))
   claim @gaps.size < 64 and every gap in @gaps { gap.ms >= 80 }
 
 pub type TapError = out_of_order | too_many
@@ -55,8 +55,10 @@ fn gaps_without_bounces(times: [TapTime]) -> List<Gap> {
 // ## Terms for claims
 // The numbers are written out, so that a slip in the constants above fails the proof.
 
+pub spec fn Rhythm.taps(self) -> [TapTime] { @times }
+
 // The taps that count. One that comes within 80 ms of the last that counted is a bounce.
-spec fn counted(times: [TapTime]) -> [TapTime] {
+pub spec fn counted(times: [TapTime]) -> [TapTime] {
   claim result.size <= times.size and result.is_empty() == times.is_empty()
 
   time = times.last() else return []
@@ -64,7 +66,7 @@ spec fn counted(times: [TapTime]) -> [TapTime] {
   if earlier.last() is some(previous) and time - previous < 80 { earlier } else { earlier + [time] }
 }
 
-spec fn are_gaps_between(gaps: [Gap], taps: [TapTime]) -> Bool {
+pub spec fn are_gaps_between(gaps: [Gap], taps: [TapTime]) -> Bool {
   gaps.size == max(taps.size - 1, 0) and every i in 0..gaps.size {
     gaps[i].ms == taps[i + 1] - taps[i]
       and gaps[i].is_steady == (i > 0 and -60 < gaps[i].ms - gaps[i - 1].ms < 60)

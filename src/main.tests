@@ -3,7 +3,7 @@
 import tasks
 import server/scenarios { checkpoint, close, send_sigterm, wait, write_bytes, write_bytes_until }
 import ./rhythm { TapTime }
-import ./tappers { encore, other_tune, shifted, tune }
+import ./tappers { Slip, encore, other_tune, shifted, tune, with_slip }
 
 with scenarios
 
@@ -159,6 +159,48 @@ test "a device that was alone gets a word when its partner turns up" {
     _ = expect_word("bob", "cat")
     wait(55s)  // The word has given them another minute.
     expect receive("bob") == ""
+  })
+}
+
+test "a missed or doubled tap doesn't keep two devices from their word" {
+  times = with_slip(tune, each(0..tune.size), each(Slip.missed, :doubled(120)))
+  with_server(() => {
+    tap("ann", tune)
+    tap("cat", other_tune)
+    tap("bob", shifted(times, -50_000))
+    settle()
+    _ = expect_word("ann", "bob")
+    expect receive("cat") == "alone\n"
+  })
+}
+
+test "a missed tap in a short rhythm is made up for by more taps" {
+  with_server(() => {
+    tap("ann", tune[..7])
+    tap("bob", with_slip(tune[..7], 3, :missed))
+    settle()
+    expect receive("ann") == "more\n" and receive("bob") == "more\n"
+
+    for device in ["ann", "bob"] { tap(device, tune[7..9]) }
+    settle()
+    _ = expect_word("ann", "bob")
+  })
+}
+
+// The relay can't tell which of Bob and Eve is the copycat. Ann can, since Bob has no word.
+test "a flawless copycat can outscore a partner who missed a tap, but only until they tap again" {
+  with_server(() => {
+    for device in ["ann", "eve"] { tap(device, tune) }
+    tap("bob", with_slip(tune, 4, :missed))
+    settle()
+    _ = expect_word("ann", "eve")
+    expect receive("bob") == "more\n"
+
+    for device in ["ann", "bob"] { tap(device, encore) }
+    settle()
+    expect receive("eve") == "withdrawn\nmore\n"
+    line = receive("bob")
+    expect line.starts_with("word ") and receive("ann") == "withdrawn\nmore\n{line}"
   })
 }
 

@@ -1,7 +1,10 @@
 import random { Rng }
 import ./device { Device }
 import ./rhythm { TapTime }
-import ./tappers { encore, improvise, other_tune, rhythm_of, shifted, tap_along, tune }
+import ./tappers {
+  Slip, encore, improvise, improvise_without_a_beat, other_tune, rhythm_of, shifted, tap_along,
+  tune, with_slip,
+}
 
 // Each device's id is its position in the list.
 fn devices_with(all_times: [List<TapTime>]) -> Devices {
@@ -67,4 +70,32 @@ test "in a crowd of sloppy tappers, most find their partner and nobody gets a st
   }
 
   expect matched >= min_matched
+}
+
+type EnoughTaps = Int where 9 <= it <= 63
+
+test "any irregular rhythm of nine taps or more matches despite a slip, wherever that is" (
+  seed: Int,
+  tap_count: EnoughTaps,
+  slip: Slip,
+  offset: i32,
+) {
+  var rng = random.new(seed)
+  times = improvise_without_a_beat(edit rng, tap_count)
+  for at in 0..tap_count {
+    devices = devices_with([times, shifted(with_slip(times, at, slip), offset)])
+    expect clear_partner(devices, 0) == 1 and clear_partner(devices, 1) == 0
+  }
+}
+
+test "in a crowd where one of each pair slips, everyone finds their partner" {
+  slip = each(Slip.missed, :doubled(40), :doubled(80), :doubled(140))
+  var rng = random.new(1), all_times = List<List<TapTime>>()
+  for pair in 0..48 {
+    times = improvise_without_a_beat(edit rng, 12)
+    all_times += [times, shifted(with_slip(times, pair % 12, slip), pair * 1000)]
+  }
+
+  devices = devices_with(all_times)
+  for id in 0..96 { expect clear_partner(devices, id) == id ^ 1 }
 }

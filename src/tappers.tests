@@ -32,6 +32,30 @@ pub fn improvise(edit rng: Rng, tap_count: Size) -> List<TapTime> {
   times
 }
 
+// The same, but no gap is within 60 ms of the one before it.
+pub fn improvise_without_a_beat(edit rng: Rng, tap_count: Size) -> List<TapTime> {
+  var times = List<TapTime>(), time = 0, gap = 0
+  while times.size < tap_count {
+    next_gap = rng.between(150, 900)
+    if (next_gap - gap).abs() < 60 { continue }
+    times.push(time)
+    gap = next_gap
+    time += gap
+  }
+
+  times
+}
+
+// A tap is missed, or another follows it after this many milliseconds.
+pub type Slip = missed | doubled(u8)
+
+pub fn with_slip(times: [TapTime], at: Size, slip: Slip) -> List<TapTime> {
+  match slip {
+    :missed => times[..at] + times[at + 1..]
+    :doubled(delay) => (times + [TapTime(times[at] + delay)]).sorted()
+  }
+}
+
 // Returns what a device records as its owner taps along. Its clock starts anywhere and runs up to
 // 1% fast or slow, each tap is about 20 ms off, and one in 25 is missed and another doubled.
 pub fn tap_along(edit rng: Rng, times: [TapTime]) -> List<TapTime> {

@@ -12,6 +12,12 @@ const faint_score = 30   // Below this, two rhythms don't even resemble each oth
 // The rule for a match, as one of the two devices sees it. The numbers are written out, so that a
 // slip in the constants above fails the proof.
 pub spec fn leads_clearly(devices: Devices, chooser: DeviceId, chosen: DeviceId) -> Bool {
+  opaque
+
+  claim if result {
+    chooser != chosen and devices.has(chooser) and devices.has(chosen)
+  }
+
   mine = devices.get(chooser) else return false
   theirs = devices.get(chosen) else return false
   points = best_points(mine.rhythm.gaps, theirs.rhythm.gaps)

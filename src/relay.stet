@@ -7,6 +7,7 @@ import ./matching
 import ./outboxes { Outboxes }
 import ./protocol { Chunk, Ending, Message }
 import ./rhythm { TapTime }
+import ./screen
 import ./words { Word }
 
 // With this many messages in a device's outbox, its partner has to wait.
@@ -52,7 +53,17 @@ pub type Relay {
   }
 
   claim every id: DeviceId {
-    if @waiting.has(id) or @pipes.has(id) { id < @next_id }
+    if @waiting.has(id) or @pipes.has(id) { @outboxes.has(id) }
+  }
+
+  claim every id: DeviceId {
+    if @outboxes.has(id) { id < @next_id }
+  }
+
+  // What a device is sent tells it just where it stands, so the rules here are about what the two
+  // people see. No message is left out, and none comes out of turn.
+  claim every id: DeviceId {
+    if @outboxes.screen(id) is some(shown) { shown == @true_screen(id) }
   }
 
   // Two devices are shown a word only when each is the other's best match by a clear margin.
@@ -87,6 +98,24 @@ pub type Relay {
   claim every method except [forward, collect_messages, arrive, leave] {
     every id: DeviceId { @outboxes.chunks(id) == (old @outboxes).chunks(id) }
   }
+
+spec fn Relay.true_screen(self, id: DeviceId) -> screen.Screen {
+  if @pipes.get(id) is some(end) {
+    return if @pipes.get(end.partner)?.is_done == true { :complete } else { :open }
+  }
+
+  device = @waiting.get(id) else return :closed
+  match device.stage {
+    :tapping => :blank
+    :alone => :alone
+    :asked => :asked
+    :offered(offer) => if offer.is_confirmed {
+      :confirmed(offer.word)
+    } else {
+      :showing(offer.word)
+    }
+  }
+}
 
 spec fn Relay.was_offered(self, id: DeviceId, offer: Offer) -> Bool {
   @offer_to(id) is some(had) and had.partner == offer.partner and had.word == offer.word
@@ -248,10 +277,9 @@ fn Relay.offer_word(edit self, edit tx: Tx, a: DeviceId, b: DeviceId, word: Word
   @waiting.at_to_edit(b).show(word, a)
   proof matching.only_rhythms_matter(before, @waiting, a, b)
   proof matching.only_rhythms_matter(before, @waiting, b, a)
-  for id in [a, b] {
-    @to_judge.remove(id)
-    @outboxes.post(edit tx, id, :word(word))
-  }
+  @to_judge.remove(a)
+  @to_judge.remove(b)
+  @outboxes.post_to_both(edit tx, a, b, :word(word))
 }
 
 // Taps that came after the word was offered, from either device or a rival, may have spoiled the
@@ -265,10 +293,17 @@ fn Relay.withdraw_if_doubtful(edit self, edit tx: Tx, id: DeviceId) {
   if matching.is_clear_match(@waiting, id, offer.partner) { return }
   @waiting.at_to_edit(id).stage = :asked
   @waiting.at_to_edit(offer.partner).stage = :asked
-  for member in [id, offer.partner] {
-    @outboxes.post(edit tx, member, :withdrawn)
-    @outboxes.post(edit tx, member, :more)
+  prove every other: DeviceId {
+    @offer_to(other)
+      == if other == id or other == offer.partner { none } else { (old self).offer_to(other) }
   }
+
+  prove every other: DeviceId {
+    if @offer_to(other) is some(kept) { kept.partner != id and kept.partner != offer.partner }
+  }
+
+  @outboxes.post_to_both(edit tx, id, offer.partner, :withdrawn)
+  @outboxes.post_to_both(edit tx, id, offer.partner, :more)
 }
 
 // ## Confirming
@@ -301,11 +336,11 @@ fn Relay.open_pipe(edit self, edit tx: Tx, a: DeviceId, b: DeviceId) {
   proved require @offer_to(a) is some(offer) and offer.partner == b and @have_both_confirmed(offer)
   proved require matching.leads_clearly(@waiting, a, b) and matching.leads_clearly(@waiting, b, a)
 
-  for (id, partner) in [(a, b), (b, a)] {
-    @waiting.remove(id)
-    @pipes.put(id, PipeEnd { partner })
-    @outboxes.post(edit tx, id, :open)
-  }
+  @waiting.remove(a)
+  @waiting.remove(b)
+  @pipes.put(a, PipeEnd { partner: b })
+  @pipes.put(b, PipeEnd { partner: a })
+  @outboxes.post_to_both(edit tx, a, b, :open)
 }
 
 // ## The pipe

@@ -39,9 +39,21 @@ pub spec fn is_alone(devices: Devices, seeker: DeviceId) -> Bool {
   }
 }
 
+// Whether the device has tapped enough for a match, and lacks only someone to match.
+pub spec fn awaits_others(devices: Devices, id: DeviceId) -> Bool {
+  opaque
+  devices.get(id) is some(device)
+    and full_points(device.rhythm.gaps) >= 120
+    and is_alone(devices, id)
+}
+
+pub spec fn are_partners(devices: Devices, a: DeviceId, b: DeviceId) -> Bool {
+  leads_clearly(devices, a, b) and leads_clearly(devices, b, a)
+}
+
 // Whether each of the two is the other's best match by a clear margin.
 pub fn is_clear_match(devices: Devices, a: DeviceId, b: DeviceId) -> Bool {
-  claim result == (leads_clearly(devices, a, b) and leads_clearly(devices, b, a))
+  claim result == are_partners(devices, a, b)
 
   is_clear_choice(devices, a, b) and is_clear_choice(devices, b, a)
 }
@@ -81,6 +93,10 @@ fn has_rival(devices: Devices, a: DeviceId, b: DeviceId, rhythm: Rhythm, points:
 // Returns the device whose rhythm is most like this one's, if any resembles it.
 pub fn closest(devices: Devices, seeker: DeviceId) -> DeviceId? {
   claim (result is none) == is_alone(devices, seeker)
+  claim every id: DeviceId {
+    if leads_clearly(devices, seeker, id) { result == id }
+  }
+
   claim if result is some(best) {
     best != seeker
       and points_between(devices, seeker, best) is some(most)
@@ -180,8 +196,19 @@ pub proof fn plain_rhythm_leads_nowhere(devices: Devices, chooser: DeviceId, cho
   }
 }
 
-pub proof fn only_rhythms_matter(before: Devices, after: Devices, a: DeviceId, b: DeviceId) {
-  require leads_clearly(before, a, b)
+pub proof fn only_rhythms_matter(before: Devices, after: Devices) {
   require every id: DeviceId { identical(after.get(id)?.rhythm, before.get(id)?.rhythm) }
-  claim leads_clearly(after, a, b)
+  claim have_same_matches(before, after)
+
+  prove every a: DeviceId, b: DeviceId {
+    leads_clearly(after, a, b) == leads_clearly(before, a, b)
+  } by {
+    unfold leads_clearly(after, a, b)
+    unfold leads_clearly(before, a, b)
+  }
+}
+
+pub spec fn have_same_matches(before: Devices, after: Devices) -> Bool {
+  (every a: DeviceId, b: DeviceId { leads_clearly(after, a, b) == leads_clearly(before, a, b) })
+    and every id: DeviceId { awaits_others(after, id) == awaits_others(before, id) }
 }

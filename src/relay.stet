@@ -3,7 +3,7 @@
 import shared_state { KeyQueue, SharedState, Table, Tx, Visitor }
 import tasks
 import ./device { Device, DeviceId, Devices, Offer }
-import ./matching
+import ./matching { are_partners }
 import ./outboxes { Outboxes }
 import ./protocol { Chunk, Ending, Message }
 import ./rhythm { TapTime }
@@ -117,6 +117,21 @@ spec fn Relay.true_screen(self, id: DeviceId) -> screen.Screen {
   }
 }
 
+// Whether neither device has been shown the word before, and nobody is being shown it now.
+spec fn Relay.is_free(self, word: Word, a: DeviceId, b: DeviceId) -> Bool {
+  not @has_seen(a, word)
+    and not @has_seen(b, word)
+    and every id: DeviceId { @offer_to(id)?.word != word }
+}
+
+spec fn Relay.has_seen(self, id: DeviceId, word: Word) -> Bool {
+  @waiting.get(id) is some(device) and device.shown_words.has(word)
+}
+
+spec fn Relay.was_turned_down(self, judged: Devices, id: DeviceId) -> Bool {
+  @waiting.get(id)?.stage == if matching.awaits_others(judged, id) { :alone } else { :asked }
+}
+
 spec fn Relay.was_offered(self, id: DeviceId, offer: Offer) -> Bool {
   @offer_to(id) is some(had) and had.partner == offer.partner and had.word == offer.word
 }
@@ -213,6 +228,27 @@ pub fn Relay.next_to_judge(edit self) -> DeviceId? { @to_judge.pop_front() }
 // Compares the device's taps with everyone else's, and tells it where it stands. That goes for a
 // device that has a word too, so a pipe opens only if the match is still clear.
 pub fn Relay.judge(edit self, edit tx: Tx, id: DeviceId) {
+  // A clear match gets a word, as long as any is free.
+  claim every other: DeviceId, word: Word {
+    if are_partners(old @waiting, id, other) and (old self).is_free(word, id, other) {
+      @partner_of(id) == other
+    }
+  }
+
+  // Once both have confirmed it, their pipe opens.
+  claim if (old self).offer_to(id) is some(offer)
+      and offer.is_confirmed
+      and (old self).offer_to(offer.partner)?.is_confirmed == true
+      and are_partners(old @waiting, id, offer.partner) {
+    @pipes.get(id)?.partner == offer.partner
+  }
+
+  // A doubtful match doesn't keep its word.
+  claim if @offer_to(id) is some(offer) { are_partners(old @waiting, id, offer.partner) }
+
+  // A device that's left without a partner is asked for more taps, or told that it's alone.
+  claim if (old @waiting).has(id) and @partner_of(id) is none { @was_turned_down(old @waiting, id) }
+
   @withdraw_if_doubtful(edit tx, id)
   if @offer_to(id) is some(offer) {
     if @have_both_confirmed(offer) { @open_pipe(edit tx, id, offer.partner) }
@@ -223,8 +259,28 @@ pub fn Relay.judge(edit self, edit tx: Tx, id: DeviceId) {
 
 fn Relay.seek_partner(edit self, edit tx: Tx, id: DeviceId) {
   proved require @offer_to(id) is none
+  claim every other: DeviceId, word: Word {
+    if are_partners(old @waiting, id, other) and (old self).is_free(word, id, other) {
+      @offer_to(id)?.partner == other
+    }
+  }
 
-  if matching.is_too_plain(@waiting.at(id).rhythm) { return @ask_for_more(edit tx, id) }
+  claim if @offer_to(id) is some(offer) {
+    are_partners(old @waiting, id, offer.partner)
+  } else {
+    @was_turned_down(old @waiting, id)
+  }
+
+  claim identical(@pipes, old @pipes)
+
+  if matching.is_too_plain(@waiting.at(id).rhythm) {
+    prove every other: DeviceId { not matching.leads_clearly(@waiting, id, other) } by {
+      matching.plain_rhythm_leads_nowhere(@waiting, id, other)
+    }
+
+    return @ask_for_more(edit tx, id)
+  }
+
   best = matching.closest(@waiting, id) else return @tell_alone(edit tx, id)
 
   @withdraw_if_doubtful(edit tx, best)
@@ -238,12 +294,22 @@ fn Relay.seek_partner(edit self, edit tx: Tx, id: DeviceId) {
 
 fn Relay.tell_alone(edit self, edit tx: Tx, id: DeviceId) {
   proved require @offer_to(id) is none
+  claim @waiting.get(id)?.stage == :alone and identical(@pipes, old @pipes)
 
   @waiting.at_to_edit(id).stage = :alone
   @outboxes.post(edit tx, id, :alone)
 }
 
 fn Relay.ask_for_more(edit self, edit tx: Tx, id: DeviceId) {
+  claim identical(@pipes, old @pipes) and every other: DeviceId {
+    @waiting.get(other)?.stage
+      == if other == id and (old self).offer_to(id) is none {
+        :asked
+      } else {
+        (old @waiting).get(other)?.stage
+      }
+  }
+
   edit device = @waiting.at_to_edit(id)
   if device.stage is :asked | :offered(_) { return }
   device.stage = :asked
@@ -254,7 +320,9 @@ fn Relay.ask_for_more(edit self, edit tx: Tx, id: DeviceId) {
 // a device saw a word twice, a late confirmation of the first would pass for one of the second.
 fn Relay.fresh_word(self, a: DeviceId, b: DeviceId) -> Word? {
   claim if result is some(word) {
-    every id: DeviceId { @offer_to(id)?.word != word }
+    @is_free(word, a, b)
+  } else {
+    every word: Word { not @is_free(word, a, b) }
   }
 
   seen = @waiting.at(a).shown_words + @waiting.at(b).shown_words
@@ -263,20 +331,33 @@ fn Relay.fresh_word(self, a: DeviceId, b: DeviceId) -> Word? {
 
 fn Relay.is_on_offer(self, word: Word) -> Bool {
   claim result or every id: DeviceId { @offer_to(id)?.word != word }
+  claim if result {
+    any id: DeviceId { @offer_to(id)?.word == word }
+  }
 
   @waiting.any((_, device) => device.offer()?.word == word)
 }
 
 fn Relay.offer_word(edit self, edit tx: Tx, a: DeviceId, b: DeviceId, word: Word) {
   proved require @offer_to(a) is none and @offer_to(b) is none
-  proved require matching.leads_clearly(@waiting, a, b) and matching.leads_clearly(@waiting, b, a)
-  proved require every id: DeviceId { @offer_to(id)?.word != word }
+  proved require are_partners(@waiting, a, b)
+  proved require @is_free(word, a, b)
+  claim identical(@pipes, old @pipes) and @offer_to(a)?.partner == b
 
-  spec before = @waiting
   @waiting.at_to_edit(a).show(word, b)
   @waiting.at_to_edit(b).show(word, a)
-  proof matching.only_rhythms_matter(before, @waiting, a, b)
-  proof matching.only_rhythms_matter(before, @waiting, b, a)
+  prove every id: DeviceId {
+    @offer_to(id)
+      == if id == a {
+        Offer { partner: b, word }
+      } else if id == b {
+        Offer { partner: a, word }
+      } else {
+        (old self).offer_to(id)
+      }
+  }
+
+  proof matching.only_rhythms_matter(old @waiting, @waiting)
   @to_judge.remove(a)
   @to_judge.remove(b)
   @outboxes.post_to_both(edit tx, a, b, :word(word))
@@ -287,6 +368,18 @@ fn Relay.offer_word(edit self, edit tx: Tx, a: DeviceId, b: DeviceId, word: Word
 fn Relay.withdraw_if_doubtful(edit self, edit tx: Tx, id: DeviceId) {
   claim every other: DeviceId {
     @offer_to(other) is none or @offer_to(other) == (old self).offer_to(other)
+  }
+
+  claim if (old self).offer_to(id) is some(offer)
+      and not are_partners(old @waiting, id, offer.partner) {
+    @offer_to(id) is none
+  } else {
+    identical(self, old self)
+  }
+
+  claim matching.have_same_matches(old @waiting, @waiting) and identical(@pipes, old @pipes)
+  claim every other: DeviceId {
+    @waiting.get(other)?.shown_words == (old @waiting).get(other)?.shown_words
   }
 
   offer = @offer_to(id) else return
@@ -302,6 +395,7 @@ fn Relay.withdraw_if_doubtful(edit self, edit tx: Tx, id: DeviceId) {
     if @offer_to(other) is some(kept) { kept.partner != id and kept.partner != offer.partner }
   }
 
+  proof matching.only_rhythms_matter(old @waiting, @waiting)
   @outboxes.post_to_both(edit tx, id, offer.partner, :withdrawn)
   @outboxes.post_to_both(edit tx, id, offer.partner, :more)
 }
@@ -334,7 +428,8 @@ fn Relay.have_both_confirmed(self, offer: Offer) -> Bool {
 
 fn Relay.open_pipe(edit self, edit tx: Tx, a: DeviceId, b: DeviceId) {
   proved require @offer_to(a) is some(offer) and offer.partner == b and @have_both_confirmed(offer)
-  proved require matching.leads_clearly(@waiting, a, b) and matching.leads_clearly(@waiting, b, a)
+  proved require are_partners(@waiting, a, b)
+  claim @pipes.get(a)?.partner == b
 
   @waiting.remove(a)
   @waiting.remove(b)

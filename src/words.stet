@@ -30,9 +30,16 @@ pub fn parse(text: Str) -> Word? {
 // Returns a free word, searching from a random one, or none if they're all taken.
 pub fn pick(is_free: pure fn(Word) -> Bool) -> Word? {
   claim if result is some(word) { is_free(word) }
+  claim if result is none {
+    every word: Word { not is_free(word) }
+  }
 
   start = Random.below(count)
   for step in 0..count {
+    invariant every tried: Word {
+      if start <= tried < start + step or tried + count < start + step { not is_free(tried) }
+    }
+
     word = Word((start + step) % count)
     if is_free(word) { return word }
   }

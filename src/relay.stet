@@ -94,6 +94,11 @@ pub type Relay {
     }
   }
 
+  // Only `dismiss` and its callers end a device's wait, its pipe or a word that's still deserved.
+  claim every method except [dismiss, leave, finish] {
+    every id: DeviceId { @keeps_place(old self, id) }
+  }
+
   // Only `forward` puts data in an outbox, and none is taken out until it's collected.
   claim every method except [forward, collect_messages, arrive, leave] {
     every id: DeviceId { @outboxes.chunks(id) == (old @outboxes).chunks(id) }
@@ -132,6 +137,28 @@ spec fn Relay.was_turned_down(self, judged: Devices, id: DeviceId) -> Bool {
   @waiting.get(id)?.stage == if matching.awaits_others(judged, id) { :alone } else { :asked }
 }
 
+// Whether the device has lost nothing, unless that's a word whose match had turned doubtful.
+spec fn Relay.keeps_place(self, before: Relay, id: DeviceId) -> Bool {
+  if before.pipes.has(id) { return @pipes.get(id) == before.pipes.get(id) }
+  if before.offer_to(id) is some(had) and are_partners(before.waiting, id, had.partner) {
+    return @pipes.has(id)
+      or @was_offered(id, had) and (not had.is_confirmed or @offer_to(id) == had)
+  }
+
+  not before.waiting.has(id) or @waiting.has(id) or @pipes.has(id)
+}
+
+// Whether nothing has changed for anyone but this device and its partner.
+spec fn Relay.spares_others(self, before: Relay, id: DeviceId) -> Bool {
+  every other: DeviceId {
+    if other != id and before.partner_of(id) != other {
+      identical(@waiting.get(other), before.waiting.get(other))
+        and @pipes.get(other) == before.pipes.get(other)
+        and @outboxes.is_same_for(before.outboxes, other)
+    }
+  }
+}
+
 spec fn Relay.was_offered(self, id: DeviceId, offer: Offer) -> Bool {
   @offer_to(id) is some(had) and had.partner == offer.partner and had.word == offer.word
 }
@@ -148,6 +175,7 @@ pub fn new() -> SharedState<Relay> { shared_state.new(Relay {}, Relay.visit_tabl
 // ## Coming and going
 
 pub fn Relay.arrive(edit self) -> DeviceId {
+  claim not (old @outboxes).has(result) and @true_screen(result) == :blank
   claim @outboxes.messages(result).is_empty() and @outboxes.differs_only_at(old @outboxes, result)
 
   id = @next_id
@@ -159,6 +187,8 @@ pub fn Relay.arrive(edit self) -> DeviceId {
 
 // Ends the device's part in everything, and has its task say goodbye.
 pub fn Relay.dismiss(edit self, edit tx: Tx, id: DeviceId, ending: Ending) {
+  claim @true_screen(id) == :closed and @spares_others(old self, id)
+
   if @partner_of(id) is some(partner) {
     @waiting.remove(partner)
     @pipes.remove(partner)
@@ -176,6 +206,7 @@ pub fn Relay.dismiss(edit self, edit tx: Tx, id: DeviceId, ending: Ending) {
 
 // The device's connection has closed, so only its partner will see a goodbye.
 pub fn Relay.leave(edit self, edit tx: Tx, id: DeviceId) {
+  claim not @outboxes.has(id) and @spares_others(old self, id)
   claim every other: DeviceId {
     @outboxes.chunks(other) == if other == id { [] } else { (old @outboxes).chunks(other) }
   }
@@ -191,7 +222,11 @@ fn Relay.partner_of(self, id: DeviceId) -> DeviceId? {
   @offer_to(id)?.partner else @pipes.get(id)?.partner
 }
 
-pub fn Relay.has_messages(self, id: DeviceId) -> Bool { @outboxes.backlog(id) > 0 }
+pub fn Relay.has_messages(self, id: DeviceId) -> Bool {
+  claim result == not @outboxes.messages(id).is_empty()
+
+  @outboxes.backlog(id) > 0
+}
 
 pub fn Relay.collect_messages(edit self, edit tx: Tx, id: DeviceId) -> List<Message> {
   claim result == (old @outboxes).messages(id)
@@ -219,6 +254,8 @@ pub fn Relay.add_taps(edit self, edit tx: Tx, id: DeviceId, times: [TapTime]) fa
 }
 
 pub fn Relay.request_judging(edit self, edit tx: Tx, id: DeviceId) {
+  claim @to_judge.has(id) and identical(self, Relay { ..old self, to_judge: @to_judge })
+
   @to_judge.push_back(id)
   tx.wake_all(judging_due)
 }
@@ -413,6 +450,13 @@ pub fn Relay.confirm(edit self, edit tx: Tx, id: DeviceId, word: Word) {
       }
   }
 
+  // The second confirmation puts the pair in line for the verdict that opens their pipe.
+  claim if @offer_to(id) is some(offer)
+      and offer.word == word
+      and @offer_to(offer.partner)?.is_confirmed == true {
+    @to_judge.has(id)
+  }
+
   offer = @offer_to(id) else return @outboxes.post(edit tx, id, :wrong_word)
   if offer.word != word { return @outboxes.post(edit tx, id, :wrong_word) }
 
@@ -462,6 +506,21 @@ pub fn Relay.forward(edit self, edit tx: Tx, id: DeviceId, chunk: Chunk) fails E
 
 // The device has nothing more to send, though it can still receive.
 pub fn Relay.finish(edit self, edit tx: Tx, id: DeviceId) fails Ending {
+  // The pipe stays open until both have finished.
+  claim if (old @pipes).get(id) is some(end) and not end.is_done {
+    succeeds
+      and @spares_others(old self, id)
+      and if (old @pipes).get(end.partner)?.is_done == true {
+        @true_screen(id) == :closed
+          and @outboxes.messages(end.partner)
+            == (old @outboxes).messages(end.partner) + [Message.done, :bye(:finished)]
+      } else {
+        @true_screen(id) == :open and @true_screen(end.partner) == :complete
+      }
+  } else {
+    fails and identical(self, old self)
+  }
+
   partner = @receiver(id)
   @pipes.put(id, PipeEnd { partner, is_done: true })
   @outboxes.post(edit tx, partner, :done)

@@ -94,6 +94,31 @@ pub type Relay {
     }
   }
 
+  // A device is judged on the taps that it sent, and on nothing else.
+  claim every method except [add_taps] {
+    every id: DeviceId {
+      if @waiting.get(id) is some(device) {
+        device.rhythm.taps() == ((old @waiting).get(id)?.rhythm.taps() else [])
+      }
+    }
+  }
+
+  // A device is never shown a word twice, so a late confirmation can't pass for a new one.
+  claim every id: DeviceId {
+    if @offer_to(id) is some(offer) { @has_seen(id, offer.word) }
+  }
+
+  claim every method {
+    every id: DeviceId, word: Word {
+      if @waiting.has(id) and (old self).has_seen(id, word) {
+        @has_seen(id, word)
+          and if @offer_to(id) is some(offer) and offer.word == word {
+            (old self).was_offered(id, offer)
+          }
+      }
+    }
+  }
+
   // Only `dismiss` and its callers end a device's wait, its pipe or a word that's still deserved.
   claim every method except [dismiss, leave, finish] {
     every id: DeviceId { @keeps_place(old self, id) }
@@ -240,6 +265,20 @@ pub fn Relay.collect_messages(edit self, edit tx: Tx, id: DeviceId) -> List<Mess
 // ## Finding a partner
 
 pub fn Relay.add_taps(edit self, edit tx: Tx, id: DeviceId, times: [TapTime]) fails Ending {
+  // Taps that are in order, up to 64 in all, join this device's rhythm and no other.
+  claim if (old @waiting).get(id) is some(had) {
+    all_taps = had.rhythm.taps() + times
+    succeeds == (all_taps.size <= 64 and all_taps.is_sorted())
+      and @waiting.get(id) is some(now)
+      and now.rhythm.taps() == if succeeds { all_taps } else { had.rhythm.taps() }
+  } else {
+    succeeds and identical(self, old self)
+  }
+
+  claim every other: DeviceId {
+    other == id or identical(@waiting.get(other), (old @waiting).get(other))
+  }
+
   edit device = @waiting.get_to_edit(id) else return
   device.rhythm.add_taps(times) catch problem {
     fail match problem {

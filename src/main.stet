@@ -6,8 +6,13 @@ import tls { Identity, Tls }
 import server/config
 import server/listener
 import ./judge
-import ./relay { Shared }
+import ./outboxes { Outboxes }
+import ./relay { Relay, Shared }
 import ./talk
+
+// Nothing looks in an outbox, where documents wait, but the functions that privacy.stet covers.
+claim never uses Outboxes.backlog except [Relay.has_messages, Relay.has_room]
+claim never uses Outboxes.collect except [Relay.collect_messages]
 
 data Options is cli.Cli {
   listen: net.Address,  // where devices connect

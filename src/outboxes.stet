@@ -10,6 +10,8 @@ const changed = tasks.Notify.new()
 
 data Outbox { messages: List<Message> = [], collected: ProofOnly<List<Message>> = proof_only([]) }
 
+// Only `backlog` and `collect` tell what's in an outbox, and main.stet limits who calls those. If
+// you add another way to look, limit that too, and cover it in privacy.stet.
 pub type Outboxes { boxes: Table<DeviceId, Outbox> = Table() }
   // No message is taken back, repeated or reordered once it has been posted.
   claim every method {

@@ -1,5 +1,7 @@
 // The state that all connections share, and its rules. A change runs on a draft, so if it fails or
 // panics, the state stays as it was and the other connections carry on.
+part privacy
+
 import shared_state { KeyQueue, SharedState, Table, Tx, Visitor }
 import tasks
 import ./device { Device, DeviceId, Devices, Offer }
@@ -124,6 +126,13 @@ pub type Relay {
     every id: DeviceId { @keeps_place(old self, id) }
   }
 
+  // A device that has had a pipe never waits again, or gets another partner.
+  claim every method {
+    every id: DeviceId, partner: DeviceId {
+      if (old self).is_past_pairing(id, partner) { @is_past_pairing(id, partner) }
+    }
+  }
+
   // Only `forward` puts data in an outbox, and none is taken out until it's collected.
   claim every method except [forward, collect_messages, arrive, leave] {
     every id: DeviceId { @outboxes.chunks(id) == (old @outboxes).chunks(id) }
@@ -182,6 +191,11 @@ spec fn Relay.spares_others(self, before: Relay, id: DeviceId) -> Bool {
         and @outboxes.is_same_for(before.outboxes, other)
     }
   }
+}
+
+// Whether the device is in a pipe with this partner, or has gone.
+spec fn Relay.is_past_pairing(self, id: DeviceId, partner: DeviceId) -> Bool {
+  id < @next_id and not @waiting.has(id) and (@pipes.get(id)?.partner else partner) == partner
 }
 
 spec fn Relay.was_offered(self, id: DeviceId, offer: Offer) -> Bool {

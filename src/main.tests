@@ -1,5 +1,6 @@
 // These tests run the real main on a simulated network and clock, so a wait takes no time and a
 // race can be repeated.
+import clock { FakeRandom }
 import tasks
 import server/scenarios { checkpoint, close, send_sigterm, wait, write_bytes, write_bytes_until }
 import ./rhythm { TapTime }
@@ -431,4 +432,59 @@ test "a sender that stops partway through a chunk is dropped after a minute" {
     expect_goodbye("ann", "", "expired")
     expect_goodbye("bob", "", "partner-left")
   })
+}
+
+// Ann sends Bob a document, which he doesn't read yet. Meanwhile others wait, pair, use a pipe and
+// are refused. This returns every byte that those others are sent, step by step.
+fn outsiders_transcript(document: [Text]) -> List<Text> {
+  var transcript = List<Text>()
+  with_server(() => {
+    open_pipe("ann", "bob")
+    for chunk in document { expect send("ann", "send {chunk.size}\n{chunk}") == "" }
+
+    for device in ["cat", "dan"] { transcript.push(send(device, taps_line(tune))) }
+    transcript.push(send("eve", taps_line(other_tune)))
+    settle()
+    word = expect_word("cat", "dan")
+    transcript.push(word)
+    for (device, text) in [
+      ("eve", "confirm {word}\n"),
+      ("cat", "confirm {word}\n"),
+      ("dan", "confirm {word}\n"),
+      ("cat", "send 2\nhi"),
+      ("dan", "send 3\nyesdone\n"),
+      ("eve", "send 2\nhi"),
+      ("fay", "done\n"),
+      ("gus", "hello\n"),
+      ("hal", "taps 2 1\n"),
+      ("ivy", "taps 1\nreject\n"),
+      ("jon", "taps 1\n"),
+      ("cat", "done\n"),
+      ("dan", ""),
+    ] {
+      transcript.push(send(device, text))
+    }
+
+    delivered = document.map(chunk => "data {chunk.size}\n{chunk}").join("")
+    expect receive("bob") == delivered
+    wait(2m)
+    transcript.push(receive("jon"))
+  })
+
+  transcript
+}
+
+test "what other devices are sent doesn't depend on a pair's document" {
+  documents: List<List<Text>> = [
+    ["the price is 400"],
+    List.filled(2, "\nreject\nopen\nword amber-otter\n{taps_line(tune)}"),
+    List.filled(30, "x".repeat(4000)),  // This fills Bob's outbox.
+  ]
+
+  // With the same random numbers, even their word has to be the same.
+  document = documents[each(0..documents.size)]
+  with Random = FakeRandom {} {
+    transcript = outsiders_transcript(document)
+    with Random = FakeRandom {} { expect transcript == outsiders_transcript([]) }
+  }
 }

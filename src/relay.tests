@@ -1,5 +1,6 @@
 // Five devices act in any order. The test sees only what they send and what they're sent, so it
-// checks the messages, which the claims about the relay's state leave out.
+// checks the messages without relying on screen.stet or the claims.
+import clock { FakeRandom }
 import ./tappers { encore, other_tune, shifted, tune }
 
 const seat_count = 5
@@ -175,4 +176,60 @@ test "a sender has room until four messages are waiting for its partner" {
 
   expect not counter.relay.has_room(0) and counter.relay.has_room(1)
   expect counter.relay.collect_messages(edit tx, 1).size == 4 and counter.relay.has_room(0)
+}
+
+type Outsider = Int where 2 <= it < seat_count
+
+// What seats 0 and 1 do with their pipe.
+type Secret = send(Bool, List<u8>) | collect(Bool)
+
+// Returns all that the other seats are told as they take their steps, and whether each is held up.
+fn outsiders_view(
+  start: Size,
+  steps: [(List<Secret>, Outsider, Action)],
+  has_secrets: Bool,
+) -> List<(List<Message>, Bool, Bool)> {
+  with Random = FakeRandom {} {
+    var counter = Counter(), tx = Tx.for_test(), view = List<(List<Message>, Bool, Bool)>()
+    for (seat, action) in opening.filter(((seat, _)) => seat < 2) { counter.act(seat, action) }
+    for (seat, action) in opening.filter(((seat, _)) => seat >= 2)[..start] {
+      counter.act(seat, action)
+    }
+
+    for (secrets, seat, action) in steps {
+      if has_secrets {
+        for secret in secrets { counter.relay.use_pipe(edit tx, secret) }
+      }
+
+      sender = counter.screens[seat].id
+      counter.send_command(edit tx, seat, action) catch ending {
+        counter.relay.dismiss(edit tx, sender, ending)
+      }
+
+      while counter.relay.next_to_judge() is some(due) { counter.relay.judge(edit tx, due) }
+      for edit screen in counter.screens[2..] {
+        (has_room, has_messages) =
+          (counter.relay.has_room(screen.id), counter.relay.has_messages(screen.id))
+        messages = counter.relay.collect_messages(edit tx, screen.id)
+        for message in messages { screen.show(message) }
+        view.push((messages, has_room, has_messages))
+      }
+    }
+
+    view
+  }
+}
+
+fn Relay.use_pipe(edit self, edit tx: Tx, secret: Secret) {
+  match secret {
+    :send(is_second, bytes) => @forward(edit tx, Int(is_second), Frozen.of(bytes))
+    :collect(is_second) => _ = @collect_messages(edit tx, Int(is_second))
+  }
+}
+
+test "whatever the others do, they can't tell whether a pair is passing documents" (
+  steps: List<(List<Secret>, Outsider, Action)>,
+) {
+  start = each(0, 1, 2, 3, 4)
+  expect outsiders_view(start, steps, true) == outsiders_view(start, steps, false)
 }

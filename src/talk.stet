@@ -6,7 +6,7 @@ import server/listener
 import ./device { DeviceId }
 import ./outboxes
 import ./protocol { Command, Ending, Message }
-import ./relay { Shared }
+import ./relay { Relay, Shared }
 
 // Taps are judged this long after they arrive, so that the partner's and any rival's are in too.
 const settling_time = 1s
@@ -39,12 +39,7 @@ pub fn handle_connection(edit connection: listener.Connection) {
   }
 
   loop {
-    for message in session.collect_messages() {
-      connection.send(protocol.encode(message))
-      if message is :bye(_) { return }
-      session.note_sent(message)
-    }
-
+    if session.deliver(edit connection, session.collect_messages()) is :ended { return }
     connection.mark_idle()
     if listener.is_draining() { fail listener.EndReason.draining }
     session.wait(edit connection)
@@ -57,7 +52,41 @@ fn has_messages(id: DeviceId) -> Bool { shared_state.read(Shared, relay => relay
 
 fn has_room(id: DeviceId) -> Bool { shared_state.read(Shared, relay => relay.has_room(id)) }
 
+type Delivery = ongoing | ended
+
+fn Session.deliver(
+  edit self,
+  edit connection: listener.Connection,
+  messages: [Message],
+) -> Delivery {
+  // Each message is sent once and in order, up to the first goodbye.
+  claim before listener.Connection.send(_, bytes) {
+    sent = listener.Connection.send.calls.size
+    sent < messages.size and bytes == protocol.encode(messages[sent])
+  }
+
+  claim if succeeds {
+    goodbye = messages.find_where(message => message is :bye(_))
+    (result is :ended) == (goodbye is not none)
+      and listener.Connection.send.calls.size
+        == if goodbye is some(at) { at + 1 } else { messages.size }
+  }
+
+  for at, message in messages {
+    invariant listener.Connection.send.calls.size == at
+      and every earlier in messages[..at] { earlier is not :bye(_) }
+
+    connection.send(protocol.encode(message))
+    if message is :bye(_) { return :ended }
+    @note_sent(message)
+  }
+
+  :ongoing
+}
+
 fn Session.collect_messages(self) -> List<Message> {
+  claim before Relay.collect_messages(_, _, id) { id == @id }
+
   shared_state.change(Shared, (relay, tx) => relay.collect_messages(edit tx, @id))
 }
 
@@ -96,6 +125,15 @@ fn Session.read_command(edit self, edit connection: listener.Connection) {
 }
 
 fn Session.run_command(edit self, command: Command) fails Ending {
+  // A device acts only as itself, and only as it asked.
+  claim before Relay.add_taps(_, _, id, times) {
+    id == old @id and command is :taps(sent) and times == sent
+  }
+
+  claim before Relay.confirm(_, _, id, word) { id == old @id and command == :confirm(word) }
+  claim before Relay.forward(_, _, id, chunk) { id == old @id and command == :send(chunk) }
+  claim before Relay.finish(_, _, id) { id == old @id and command is :done }
+
   match command {
     :taps(times) => {
       shared_state.change(Shared, (relay, tx) => relay.add_taps(edit tx, @id, times))

@@ -14,14 +14,17 @@ import ./talk
 claim never uses Outboxes.backlog except [Relay.has_messages, Relay.has_room]
 claim never uses Outboxes.collect except [Relay.collect_messages]
 
-// Only a device's own commands tap, confirm or send for it, and only its own task takes its
-// messages.
+// Only a device's own task calls those, and it sends just what it collects.
+claim never uses Relay.has_messages except [talk.has_messages]
+claim never uses Relay.has_room except [talk.has_room]
+claim never uses Relay.collect_messages except [talk.Session.collect_messages]
+claim never uses listener.Connection.send except [talk.Session.deliver]
+
+// Only a device's own commands tap, confirm or send for it.
 claim never uses Relay.add_taps except [talk.Session.run_command]
 claim never uses Relay.confirm except [talk.Session.run_command]
 claim never uses Relay.forward except [talk.Session.run_command]
 claim never uses Relay.finish except [talk.Session.run_command]
-claim never uses Relay.collect_messages except [talk.Session.collect_messages]
-claim never uses listener.Connection.send except [talk.Session.deliver]
 
 data Options is cli.Cli {
   listen: net.Address,  // where devices connect

@@ -28,17 +28,30 @@ unique type Session {
   judge_at: MonotonicTime? = none,  // This is set while the device has taps that are settling.
 } cleanup leave(id)
 
+fn arrive() -> DeviceId { shared_state.change(Shared, (relay, _) => relay.arrive()) }
+
 fn leave(id: DeviceId) {
   shared_state.change(Shared, (relay, tx) => relay.leave(edit tx, id))
 }
 
 pub fn handle_connection(edit connection: listener.Connection) {
-  var session = Session {
-    id: shared_state.change(Shared, (relay, _) => relay.arrive()),
-    expires_at: Clock.monotonic() + waiting_timeout,
+  // A connection looks at the relay, and runs its commands, only as the device that it arrived as.
+  claim before Relay.has_messages(_, id) { last arrive returned own and id == own }
+  claim before Relay.has_room(_, id) { last arrive returned own and id == own }
+  claim before Relay.collect_messages(_, _, id) { last arrive returned own and id == own }
+  claim before Session.run_command(runner, _) { last arrive returned own and runner.id == own }
+
+  // It delivers each batch of messages that it collects, once, before it collects another.
+  claim before Session.deliver(_, _, messages) {
+    last Session.collect_messages returned collected
+      and messages == collected
+      and Session.collect_messages.calls.size == Session.deliver.calls.size + 1
   }
 
+  var session = Session { id: arrive(), expires_at: Clock.monotonic() + waiting_timeout }
   loop {
+    invariant Session.collect_messages.calls.size == Session.deliver.calls.size
+
     if session.deliver(edit connection, session.collect_messages()) is :ended { return }
     connection.mark_idle()
     if listener.is_draining() { fail listener.EndReason.draining }
@@ -85,8 +98,6 @@ fn Session.deliver(
 }
 
 fn Session.collect_messages(self) -> List<Message> {
-  claim before Relay.collect_messages(_, _, id) { id == @id }
-
   shared_state.change(Shared, (relay, tx) => relay.collect_messages(edit tx, @id))
 }
 

@@ -115,8 +115,6 @@ pub proof fn none_beats_a_copy(a: [Gap], b: [Gap]) {
   } by {
     none_beats_a_copy_so_far(a, b, i, j)
   }
-
-  best_is_at_most(a, b, full_points(a))
 }
 
 proof fn none_beats_a_copy_so_far(a: [Gap], b: [Gap], i: Int, j: Int) {
@@ -155,6 +153,7 @@ pub proof fn copy_earns_all(a: [Gap]) {
 pub proof fn sides_agree(a: [Gap], b: [Gap]) {
   claim best_points(a, b) == best_points(b, a)
 
+  // Neither side's best is below the other's.
   other_side_is_no_lower(a, b)
   other_side_is_no_lower(b, a)
 }

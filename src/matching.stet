@@ -199,13 +199,6 @@ pub proof fn plain_rhythm_leads_nowhere(devices: Devices, chooser: DeviceId, cho
 pub proof fn only_rhythms_matter(before: Devices, after: Devices) {
   require every id: DeviceId { identical(after.get(id)?.rhythm, before.get(id)?.rhythm) }
   claim have_same_matches(before, after)
-
-  prove every a: DeviceId, b: DeviceId {
-    leads_clearly(after, a, b) == leads_clearly(before, a, b)
-  } by {
-    unfold leads_clearly(after, a, b)
-    unfold leads_clearly(before, a, b)
-  }
 }
 
 pub spec fn have_same_matches(before: Devices, after: Devices) -> Bool {

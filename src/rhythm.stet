@@ -39,7 +39,6 @@ fn gaps_without_bounces(times: [TapTime]) -> List<Gap> {
 
   var gaps = List<Gap>(), last_counted = times.first() else return []
   for at, time in times {
-    invariant are_gaps_between(gaps, counted(times[..at]))
     invariant last_counted == (counted(times[..at]).last() else times[0])
 
     ms = time - last_counted

@@ -65,7 +65,6 @@ fn best_alignment(a: [Gap], b: [Gap]) -> Int {
         }
       }
 
-      prove points == best_ending_at(a, b, i, j)
       row[slot] = points
       if i == a.size or j == b.size {
         proof alignment.best_is_highest(a, b, i, j)
@@ -125,5 +124,5 @@ spec fn is_best_before(best: Int, a: [Gap], b: [Gap], i: Int, j: Int) -> Bool {
 
 proof fn table_is_right(ms: Int) {
   require 0 <= ms <= worst_error_ms
-  claim points_by_error[ms] == alignment.points_for_error(ms) by { cases ms }
+  claim points_by_error[ms] == alignment.points_for_error(ms)
 }

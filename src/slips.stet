@@ -48,10 +48,7 @@ proof fn spaced_taps_count(earlier: [TapTime], taps: [TapTime]) {
   require are_spaced(counted(earlier) + taps)
   claim counted(earlier + taps) == counted(earlier) + taps
 
-  if not taps.is_empty() {
-    spaced_taps_count(earlier, taps[..taps.size - 1])
-    prove (earlier + taps)[..earlier.size + taps.size - 1] == earlier + taps[..taps.size - 1]
-  }
+  if not taps.is_empty() { spaced_taps_count(earlier, taps[..taps.size - 1]) }
 }
 
 proof fn tap_bounces(times: [TapTime], at: Int) {
@@ -59,9 +56,7 @@ proof fn tap_bounces(times: [TapTime], at: Int) {
   claim counted(times) == times.without(at)
 
   spaced_taps_count([], times[..at])
-  prove counted(times[..at + 1]) == times[..at]
   spaced_taps_count(times[..at + 1], times[at + 1..])
-  prove times[..at + 1] + times[at + 1..] == times
 }
 
 // ## An alignment for each kind of slip
@@ -79,6 +74,7 @@ proof fn missed_tap(a: [Gap], b: [Gap], a_taps: [TapTime], b_taps: [TapTime], at
   if at == a.size {
     alignment.best_is_highest(a, b, b.size, b.size)
   } else {
+    // The two gaps beside it lose their points, and one that spans both costs 5.
     prove best_ending_at(a, b, at + 1, at) >= full_points(a[..at + 1]) - 55
     same_end(a, b, a_taps, b_taps, at + 1, at)
   }
@@ -92,6 +88,7 @@ proof fn extra_tap(a: [Gap], b: [Gap], a_taps: [TapTime], b_taps: [TapTime], at:
   if at == b.size {
     alignment.best_is_highest(a, b, a.size, a.size)
   } else {
+    // The gap that it splits still lines up, at the price of a stray tap.
     prove best_ending_at(a, b, at, at + 1) >= full_points(a[..at]) - 30
     same_end(a, b, a_taps, b_taps, at, at + 1)
   }
@@ -104,10 +101,10 @@ proof fn early_tap(a: [Gap], b: [Gap], a_taps: [TapTime], b_taps: [TapTime], at:
   claim best_points(a, b) >= full_points(a) - 75
 
   same_start(a, b, a_taps, b_taps, max(at - 1, 0))
-  prove best_ending_at(a, b, at, at) >= full_points(a[..at]) - 25
   if at == a.size {
     alignment.best_is_highest(a, b, at, at)
   } else {
+    // The two gaps beside it are off by under 80 ms, so at worst they earn nothing.
     prove best_ending_at(a, b, at + 1, at + 1) >= full_points(a[..at + 1]) - 50
     same_end(a, b, a_taps, b_taps, at + 1, at + 1)
   }
@@ -118,8 +115,6 @@ proof fn same_start(a: [Gap], b: [Gap], a_taps: [TapTime], b_taps: [TapTime], n:
   require are_spaced_by(a, a_taps), are_spaced_by(b, b_taps), 0 <= n <= min(a.size, b.size)
   require n == 0 or every i in 0..=n { a_taps[i] == b_taps[i] }
   claim best_ending_at(a, b, n, n) >= full_points(a[..n])
-
-  alignment.common_gaps_earn_all(a, b, 0, 0, n)
 }
 
 // So do those after it, except that the slip may make the first of them look steady.
@@ -131,7 +126,6 @@ proof fn same_end(a: [Gap], b: [Gap], a_taps: [TapTime], b_taps: [TapTime], i: I
 
   alignment.best_is_highest(a, b, a.size, b.size)
   if i < a.size {
-    prove best_ending_at(a, b, i + 1, j + 1) >= best_ending_at(a, b, i, j)
     alignment.common_gaps_earn_all(a, b, i + 1, j + 1, a.size - i - 1)
   }
 }

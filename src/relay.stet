@@ -63,7 +63,7 @@ pub type Relay {
   }
 
   // What a device is sent tells it just where it stands, so the rules here are about what the two
-  // people see. No message is left out, and none comes out of turn.
+  // people see. No message that changes its screen is left out, and none comes out of turn.
   claim every id: DeviceId {
     if @outboxes.screen(id) is some(shown) { shown == @true_screen(id) }
   }
@@ -137,70 +137,6 @@ pub type Relay {
   claim every method except [forward, collect_messages, arrive, leave] {
     every id: DeviceId { @outboxes.chunks(id) == (old @outboxes).chunks(id) }
   }
-
-spec fn Relay.true_screen(self, id: DeviceId) -> screen.Screen {
-  if @pipes.get(id) is some(end) {
-    return if @pipes.get(end.partner)?.is_done == true { :complete } else { :open }
-  }
-
-  device = @waiting.get(id) else return :closed
-  match device.stage {
-    :tapping => :blank
-    :alone => :alone
-    :asked => :asked
-    :offered(offer) => if offer.is_confirmed {
-      :confirmed(offer.word)
-    } else {
-      :showing(offer.word)
-    }
-  }
-}
-
-// Whether neither device has been shown the word before, and nobody is being shown it now.
-spec fn Relay.is_free(self, word: Word, a: DeviceId, b: DeviceId) -> Bool {
-  not @has_seen(a, word)
-    and not @has_seen(b, word)
-    and every id: DeviceId { @offer_to(id)?.word != word }
-}
-
-spec fn Relay.has_seen(self, id: DeviceId, word: Word) -> Bool {
-  @waiting.get(id) is some(device) and device.shown_words.has(word)
-}
-
-spec fn Relay.was_turned_down(self, judged: Devices, id: DeviceId) -> Bool {
-  @waiting.get(id)?.stage == if matching.awaits_others(judged, id) { :alone } else { :asked }
-}
-
-// Whether the device has lost nothing, unless that's a word whose match had turned doubtful.
-spec fn Relay.keeps_place(self, before: Relay, id: DeviceId) -> Bool {
-  if before.pipes.has(id) { return @pipes.get(id) == before.pipes.get(id) }
-  if before.offer_to(id) is some(had) and are_partners(before.waiting, id, had.partner) {
-    return @pipes.has(id)
-      or @was_offered(id, had) and (not had.is_confirmed or @offer_to(id) == had)
-  }
-
-  not before.waiting.has(id) or @waiting.has(id) or @pipes.has(id)
-}
-
-// Whether nothing has changed for anyone but this device and its partner.
-spec fn Relay.spares_others(self, before: Relay, id: DeviceId) -> Bool {
-  every other: DeviceId {
-    if other != id and before.partner_of(id) != other {
-      identical(@waiting.get(other), before.waiting.get(other))
-        and @pipes.get(other) == before.pipes.get(other)
-        and @outboxes.is_same_for(before.outboxes, other)
-    }
-  }
-}
-
-// Whether the device is in a pipe with this partner, or has gone.
-spec fn Relay.is_past_pairing(self, id: DeviceId, partner: DeviceId) -> Bool {
-  id < @next_id and not @waiting.has(id) and (@pipes.get(id)?.partner else partner) == partner
-}
-
-spec fn Relay.was_offered(self, id: DeviceId, offer: Offer) -> Bool {
-  @offer_to(id) is some(had) and had.partner == offer.partner and had.word == offer.word
-}
 
 fn Relay.visit_tables(edit self, edit visitor: Visitor) {
   @waiting.visit(edit visitor)
@@ -584,4 +520,72 @@ fn Relay.receiver(self, sender: DeviceId) -> DeviceId fails Ending {
   end = @pipes.get(sender) else fail :not_open
   if end.is_done { fail :not_open }
   end.partner
+}
+
+// ## Terms for claims
+
+// What the device ought to be showing.
+spec fn Relay.true_screen(self, id: DeviceId) -> screen.Screen {
+  if @pipes.get(id) is some(end) {
+    return if @pipes.get(end.partner)?.is_done == true { :complete } else { :open }
+  }
+
+  device = @waiting.get(id) else return :closed
+  match device.stage {
+    :tapping => :blank
+    :alone => :alone
+    :asked => :asked
+    :offered(offer) => if offer.is_confirmed {
+      :confirmed(offer.word)
+    } else {
+      :showing(offer.word)
+    }
+  }
+}
+
+// Whether neither device has been shown the word before, and nobody is being shown it now.
+spec fn Relay.is_free(self, word: Word, a: DeviceId, b: DeviceId) -> Bool {
+  not @has_seen(a, word)
+    and not @has_seen(b, word)
+    and every id: DeviceId { @offer_to(id)?.word != word }
+}
+
+spec fn Relay.has_seen(self, id: DeviceId, word: Word) -> Bool {
+  @waiting.get(id) is some(device) and device.shown_words.has(word)
+}
+
+// Whether the device stands as it should, if it had no match among those who were judged.
+spec fn Relay.was_turned_down(self, judged: Devices, id: DeviceId) -> Bool {
+  @waiting.get(id)?.stage == if matching.awaits_others(judged, id) { :alone } else { :asked }
+}
+
+// Whether the device has lost nothing, unless that's a word whose match had turned doubtful.
+spec fn Relay.keeps_place(self, before: Relay, id: DeviceId) -> Bool {
+  if before.pipes.has(id) { return @pipes.get(id) == before.pipes.get(id) }
+  if before.offer_to(id) is some(had) and are_partners(before.waiting, id, had.partner) {
+    return @pipes.has(id)
+      or @was_offered(id, had) and (not had.is_confirmed or @offer_to(id) == had)
+  }
+
+  not before.waiting.has(id) or @waiting.has(id) or @pipes.has(id)
+}
+
+// Whether nothing has changed for anyone but this device and its partner.
+spec fn Relay.spares_others(self, before: Relay, id: DeviceId) -> Bool {
+  every other: DeviceId {
+    if other != id and before.partner_of(id) != other {
+      identical(@waiting.get(other), before.waiting.get(other))
+        and @pipes.get(other) == before.pipes.get(other)
+        and @outboxes.is_same_for(before.outboxes, other)
+    }
+  }
+}
+
+// Whether the device is in a pipe with this partner, or has gone.
+spec fn Relay.is_past_pairing(self, id: DeviceId, partner: DeviceId) -> Bool {
+  id < @next_id and not @waiting.has(id) and (@pipes.get(id)?.partner else partner) == partner
+}
+
+spec fn Relay.was_offered(self, id: DeviceId, offer: Offer) -> Bool {
+  @offer_to(id) is some(had) and had.partner == offer.partner and had.word == offer.word
 }

@@ -53,22 +53,64 @@ Each command and message is a line. Keep reading while you send, since messages 
 ## Matching
 Only the gaps between taps are compared. Two equal gaps earn 25 points, which falls to 0 when they're
 84 ms apart, and then to -40. Clocks may differ in speed by 2% at no cost. A tap that only one device
-has costs 30, a bounce within 80 ms is ignored, and a steady beat earns nothing. A match is clear if
-it scores at least 120, and at least 50 more than either device scores with anyone else waiting.
+has costs 30, a bounce within 80 ms is ignored, and a steady beat (a gap within 60 ms of the one
+before) earns nothing. A match is clear if it scores at least 120, and at least 50 more than either
+device scores with anyone else waiting.
 
 ## What's proved
-- Two devices are given a word only when their match is clear, and their pipe opens only if it still is.
+**Scores**
+- The score is that of the best alignment under the rules above, for any two rhythms, starting from
+  their timestamps. Both devices get the same score. src/alignment.stet states the rules.
 - Shifting all of one device's timestamps by the same amount never changes its score with anyone.
-- A pipe opens only after both devices have confirmed the word that they now share. A confirmation
-  never carries over to another word or partner, and no two pairs hold the same word at once.
-- Data is accepted only through an open pipe. It's then queued in order for the partner, and for nobody else.
+- If a rhythm has no bounces, a copy with one tap missed or added scores at most 80 less than a
+  perfect one. So the two still match clearly if eight of its gaps aren't steady, and nobody else
+  comes within 130 points of a perfect copy. This is for a copy that's otherwise exact.
 
-Those are about the relay's state. These are only tested:
-- Parsing commands and passing them to that state, sending each device the right messages, writing
-  the queued data to its socket, timeouts and TLS. The tests include devices that act at once, and slow ones.
-- That the score is the best alignment, that it forgives a missed or doubled tap, and that true
-  partners do get paired. With 200 simulated sloppy tappers waiting, at least half match after 12
-  taps and 95% after 32, and none with a stranger. It hasn't been tried on real people's taps.
+**Pairing**
+- Two devices are given a word only when their match is clear, and their pipe opens only if it still
+  is. Each is judged on the taps that it sent.
+- When a device is judged, a clear match gets a word if any is free, and a doubtful one loses its
+  word. A device that's left without a match is told `alone` if it has tapped enough and no other
+  rhythm resembles its own. Otherwise it's told `more`, unless that's already its verdict.
+- A pipe opens only after both devices have confirmed the word that they now share. A confirmation
+  never carries over to another word or partner, no two pairs hold the same word at once, and no
+  device is shown a word twice.
+- The second confirmation puts the pair in line to be judged. If their match is still clear when
+  that happens, the pipe opens.
+- Only a goodbye to a device or its partner takes away its place, its pipe or a word whose match is
+  still clear.
+
+**Messages**
+- A device that follows its `alone`, `more`, `word`, `withdrawn`, `confirmed`, `open`, `done` and
+  `bye` messages shows just what the relay holds for it, once it has had them all. None comes out of
+  turn, such as `open` before `confirmed`, or data before `open` or after `done`. src/screen.stet
+  is that device.
+- A connection sends the messages that it collects from its own device's queue, once each and in order,
+  up to the first `bye`. It taps, confirms and sends only as that device, and as its commands say.
+
+**Data**
+- Data is accepted through an open pipe until `done`, and never otherwise. It's then queued in order
+  for the partner, and for nobody else.
+- What a pair sends changes nothing in the relay's state but their own two queues. It makes no
+  difference to what another device finds in its queue, or to whether that device is told to wait.
+  The compiler checks that nothing else calls the two functions that look in a queue. This says
+  nothing of timing or memory, which all devices share.
+
+These proofs are about calls that return, so they don't rule out a panic. Indexes and sums that
+aren't proved safe are checked at run time, and a change that panics leaves the state as it was.
+
+## What's only tested
+- That anything happens in time: that taps are judged once they settle, that each device in line gets
+  its turn, and that a connection wakes for its messages.
+- When a device is told `bye` and why, including timeouts, a full relay and a shutdown.
+- Parsing commands, spelling messages and words, the `heard` and `wrong-word` replies, sockets and
+  TLS. The tests include devices that act at once, and slow ones.
+- That other devices are sent the very same bytes, whatever document a pair is passing.
+- That real partners' rhythms are alike enough, and strangers' aren't. With 200 simulated sloppy
+  tappers waiting, at least half match after 12 taps and 95% after 32, and none with a stranger. It
+  hasn't been tried on real people's taps.
+- That the rules in src/alignment.stet are the ones meant. A plain scorer that shares no
+  code with them gives the same scores, on rhythms of up to 64 taps.
 - The largest sizes: 1,000 devices with 64 taps each, and 128 MB each way through a pipe.
 
 If such a crowd all taps at once, the last verdict takes about 10 s, while open pipes keep moving.

@@ -241,6 +241,35 @@ test "a rival who turns up late gets the word withdrawn" {
   })
 }
 
+test "a rival whose own best match is someone else gets the word withdrawn too" {
+  with_server(() => {
+    _ = tap_together("ann", "eve", tune)
+    _ = tap_together("bob", "fay", tune + encore)
+    for device in ["ann", "eve"] { expect receive(device) == "withdrawn\nmore\n" }
+  })
+}
+
+test "so does a rival who has too few taps for a match of its own" {
+  with_server(() => {
+    _ = tap_together("ann", "eve", tune[..6])
+    tap("bob", tune[..5])
+    settle()
+    for device in ["ann", "eve"] { expect receive(device) == "withdrawn\nmore\n" }
+    expect receive("bob") == "more\n"
+  })
+}
+
+test "every device that was alone is asked for more when a newcomer resembles it" {
+  with_server(() => {
+    tap("ann", tune)
+    settle()
+    expect receive("ann") == "alone\n"
+    for device in ["bob", "eve", "fay"] { tap(device, tune + encore) }
+    settle()
+    for device in ["ann", "bob", "eve", "fay"] { expect receive(device) == "more\n" }
+  })
+}
+
 test "a word stands through more taps that agree, and not through ones that don't" {
   with_server(() => {
     _ = tap_together("ann", "bob", tune[..7])

@@ -158,6 +158,34 @@ test "a word is on exactly two screens, and data passes only between two that co
   expect counter.relay.to_judge.is_empty()
 }
 
+type TapCount = Int where 1 <= it <= 12
+
+// The devices all tap the same song, but some get further than others, so rivals are everywhere.
+// The devices in a round tap at the same time.
+test "once all taps are judged, each word is a clear match and each `alone` is true" (
+  rounds: List<List<(Seat, TapCount)>>,
+) {
+  song = tune + encore
+  var relay = Counter().relay, tx = Tx.for_test(), tapped = [0; seat_count]
+  for round in rounds {
+    for (id, count) in round {
+      times = song[tapped[id]..].first_items(count)
+      relay.tap(edit tx, id, times)
+      tapped[id] += times.size
+    }
+
+    while relay.next_to_judge() is some(due) { relay.judge(edit tx, due) }
+    for id in 0..seat_count {
+      match relay.waiting.at(id).stage {
+        :offered(offer) => expect matching.is_clear_match(relay.waiting, id, offer.partner)
+        :alone => expect matching.closest(relay.waiting, id) is none
+        :tapping => expect tapped[id] == 0
+        :asked => {}
+      }
+    }
+  }
+}
+
 test "a device that has been shown every word isn't shown one again" {
   var counter = Counter()
   counter.act(0, :tap_tune)

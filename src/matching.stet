@@ -139,6 +139,25 @@ pub fn closest(devices: Devices, seeker: DeviceId) -> DeviceId? {
   best
 }
 
+// Whether the rival's taps call the device's verdict into doubt.
+pub fn spoils_verdict(devices: Devices, rival: DeviceId, id: DeviceId) -> Bool {
+  theirs = devices.get(rival) else return false
+  mine = devices.get(id) else return false
+  if id == rival { return false }
+  match mine.stage {
+    :alone => score(mine.rhythm, theirs.rhythm) >= faint_score
+    :offered(offer) => {
+      if offer.partner == rival { return false }
+      points_needed = score(mine.rhythm, theirs.rhythm) + clear_margin
+
+      // Most rivals are too weak to spoil any match, which saves working out the second score.
+      points_needed > min_score
+        and points_needed > score(mine.rhythm, devices.at(offer.partner).rhythm)
+    }
+    :tapping | :asked => false
+  }
+}
+
 // Whether the rhythm is too short or too steady to match even a perfect copy.
 pub fn is_too_plain(rhythm: Rhythm) -> Bool {
   claim result == (full_points(rhythm.gaps) < 120)

@@ -281,6 +281,21 @@ pub fn Relay.judge(edit self, edit tx: Tx, id: DeviceId) {
   } else if @waiting.has(id) {
     @seek_partner(edit tx, id)
   }
+
+  // A device that gets a word is taken out of line, so this verdict counts for the partner too.
+  @reopen_verdicts(edit tx, id)
+  if @offer_to(id) is some(offer) { @reopen_verdicts(edit tx, offer.partner) }
+}
+
+// Puts each device back in line whose word or `alone` the rival's taps have called into doubt.
+fn Relay.reopen_verdicts(edit self, edit tx: Tx, rival: DeviceId) {
+  claim identical(self, Relay { ..old self, to_judge: @to_judge })
+
+  for id in @waiting.keys() {
+    invariant identical(self, Relay { ..old self, to_judge: @to_judge })
+
+    if matching.spoils_verdict(@waiting, rival, id) { @request_judging(edit tx, id) }
+  }
 }
 
 fn Relay.seek_partner(edit self, edit tx: Tx, id: DeviceId) {
@@ -315,7 +330,6 @@ fn Relay.seek_partner(edit self, edit tx: Tx, id: DeviceId) {
   }
 
   @ask_for_more(edit tx, id)
-  if @waiting.at(best).stage is :alone { @ask_for_more(edit tx, best) }
 }
 
 fn Relay.tell_alone(edit self, edit tx: Tx, id: DeviceId) {

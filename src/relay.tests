@@ -1,7 +1,7 @@
 // Five devices act in any order. The test sees only what they send and what they're sent, so it
 // checks the messages without relying on screen.stet or the claims.
 import clock { FakeRandom }
-import ./tappers { encore, other_tune, shifted, tune }
+import ./tappers { encore, other_tune, shifted, tune, with_slip }
 
 const seat_count = 5
 
@@ -40,7 +40,7 @@ fn Counter.act(edit self, seat: Seat, action: Action) {
   var tx = Tx.for_test()
   id = @screens[seat].id
   @send_command(edit tx, seat, action) catch ending { @relay.dismiss(edit tx, id, ending) }
-  while @relay.next_to_judge() is some(due) { @relay.judge(edit tx, due) }
+  @relay.judge_all(edit tx)
 
   var delivered = List<(DeviceId, Chunk)>()
   for each_seat in 0..seat_count {
@@ -90,6 +90,10 @@ fn Counter.send_command(edit self, edit tx: Tx, seat: Seat, action: Action) fail
 fn Relay.tap(edit self, edit tx: Tx, id: DeviceId, times: [TapTime]) fails Ending {
   @add_taps(edit tx, id, shifted(times, id * 12_345))
   @request_judging(edit tx, id)
+}
+
+fn Relay.judge_all(edit self, edit tx: Tx) {
+  while @next_to_judge() is some(due) { @judge(edit tx, due) }
 }
 
 fn Screen.show(edit self, message: Message) {
@@ -174,7 +178,7 @@ test "once all taps are judged, each word is a clear match and each `alone` is t
       tapped[id] += times.size
     }
 
-    while relay.next_to_judge() is some(due) { relay.judge(edit tx, due) }
+    relay.judge_all(edit tx)
     for id in 0..seat_count {
       match relay.waiting.at(id).stage {
         :offered(offer) => expect matching.is_clear_match(relay.waiting, id, offer.partner)
@@ -184,6 +188,17 @@ test "once all taps are judged, each word is a clear match and each `alone` is t
       }
     }
   }
+}
+
+test "a rival spoils a word even if its partner's verdict saves it from being judged" {
+  var counter = Counter(), tx = Tx.for_test()
+  for seat in 0..2 { counter.act(seat, :tap_tune) }
+
+  // The first of these isn't close enough to be a rival, but the second is.
+  counter.relay.tap(edit tx, 2, with_slip(tune, 4, :missed) + encore)
+  counter.relay.tap(edit tx, 3, tune + encore)
+  counter.relay.judge_all(edit tx)
+  expect [0, 1, 2, 3].map(id => counter.relay.offer_to(id)?.partner) == [none, none, 3, 2]
 }
 
 test "a device that has been shown every word isn't shown one again" {
@@ -234,7 +249,7 @@ fn outsiders_view(
         counter.relay.dismiss(edit tx, sender, ending)
       }
 
-      while counter.relay.next_to_judge() is some(due) { counter.relay.judge(edit tx, due) }
+      counter.relay.judge_all(edit tx)
       for edit screen in counter.screens[2..] {
         (has_room, has_messages) =
           (counter.relay.has_room(screen.id), counter.relay.has_messages(screen.id))

@@ -1,3 +1,5 @@
+import clock { FakeRandom }
+
 const all_words = List.filled_by(count, i => Word(i))
 
 test "no two words are spelled alike" {
@@ -8,6 +10,13 @@ test "no two words are spelled alike" {
 test "the last free word is found, and after that there's none" (last: Word) {
   expect pick(word => word == last) == last
   expect pick(_ => false) is none
+}
+
+test "holding a long run of words doesn't steer others to the word after it" {
+  with Random = FakeRandom {} {
+    picks = List.filled_by(200, _ => pick(word => word >= 499))
+    expect picks.count(word => word == 499) <= 5
+  }
 }
 
 test "every word reads back" {

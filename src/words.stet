@@ -27,20 +27,19 @@ pub fn parse(text: Str) -> Word? {
   Word((try adjectives.find(adjective)) * animals.size + try animals.find(try animal))
 }
 
-// Returns a free word, searching from a random one, or none if they're all taken.
+// Returns a free word, or none if they're all taken. Each is as likely as any other, so nobody can
+// steer the choice by holding the words around it.
 pub fn pick(is_free: pure fn(Word) -> Bool) -> Word? {
   claim if result is some(word) { is_free(word) }
   claim if result is none {
     every word: Word { not is_free(word) }
   }
 
-  start = Random.below(count)
-  for step in 0..count {
-    invariant every tried: Word {
-      if start <= tried < start + step or tried + count < start + step { not is_free(tried) }
-    }
+  var untried = List.filled_by(count, i => Word(i))
+  while not untried.is_empty() {
+    invariant every word: Word { untried.has(word) or not is_free(word) }
 
-    word = Word((start + step) % count)
+    word = untried.swap_remove(Random.below(untried.size))
     if is_free(word) { return word }
   }
 

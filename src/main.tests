@@ -424,6 +424,16 @@ test "a pipe expires after ten minutes with no data in either direction" {
   })
 }
 
+test "taps don't keep a pipe from expiring" {
+  with_server(() => {
+    open_pipe("ann", "bob")
+    wait(590s)
+    for device in ["ann", "bob"] { expect send(device, "taps 1\n") == "" }
+    wait(11s)
+    expect [receive("ann"), receive("bob")].sorted() == ["bye expired\n", "bye partner-left\n"]
+  })
+}
+
 test "a slow receiver gets everything in order, even after the sender has gone" {
   chunks = List.filled_by(40, i => "{i.zero_pad(4)}".repeat(1000))
   with_server(() => {

@@ -434,6 +434,30 @@ test "taps don't keep a pipe from expiring" {
   })
 }
 
+// What a device can say in a pipe that's neither data nor its end.
+table Chatter | line: Str               | reply: Str {
+  silence     | ""                      | ""
+  taps        | "taps 1\n"              | ""
+  confirm     | "confirm amber-otter\n" | "wrong-word\n"
+}
+
+test "only data puts off a pipe's end, whatever else either device says in its last minute" (
+  steps: [(Chatter, Chatter); 3],
+) {
+  with_server(() => {
+    open_pipe("ann", "bob")
+    wait(540s)
+    for (from_ann, from_bob) in steps {
+      wait(15s)
+      expect send("ann", from_ann.line) == from_ann.reply
+      expect send("bob", from_bob.line) == from_bob.reply
+    }
+
+    wait(16s)
+    expect [receive("ann"), receive("bob")].sorted() == ["bye expired\n", "bye partner-left\n"]
+  })
+}
+
 test "a slow receiver gets everything in order, even after the sender has gone" {
   chunks = List.filled_by(40, i => "{i.zero_pad(4)}".repeat(1000))
   with_server(() => {

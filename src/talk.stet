@@ -55,9 +55,9 @@ pub fn handle_connection(edit connection: listener.Connection) {
     if session.deliver(edit connection, session.collect_messages()) is :ended { return }
     connection.mark_idle()
     if listener.is_draining() { fail listener.EndReason.draining }
+    session.run_timers()  // This follows the delivery, since a message can put off the expiry.
     session.wait(edit connection)
     if has_room(session.id) { session.read_command(edit connection) }
-    session.run_timers()
   }
 }
 
@@ -102,7 +102,7 @@ fn Session.collect_messages(self) -> List<Message> {
 }
 
 fn Session.note_sent(edit self, message: Message) {
-  if message is :word(_) { @extend(waiting_timeout) }
+  if message is :heard | :word(_) { @extend(waiting_timeout) }
   if message is :open | :data(_) { @extend(pipe_timeout) }
 }
 
@@ -149,7 +149,6 @@ fn Session.run_command(edit self, command: Command) fails Ending {
     :taps(times) => {
       shared_state.change(Shared, (relay, tx) => relay.add_taps(edit tx, @id, times))
       @judge_at = Clock.monotonic() + settling_time
-      @extend(waiting_timeout)
     }
     :confirm(word) => shared_state.change(Shared, (relay, tx) => relay.confirm(edit tx, @id, word))
     :reject => @dismiss(:rejected)

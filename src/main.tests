@@ -476,6 +476,19 @@ test "a slow receiver gets everything in order, even after the sender has gone" 
   })
 }
 
+test "a shutdown isn't blamed on the partner of a sender who's being slowed" {
+  with_server(() => {
+    open_pipe("ann", "bob")
+    for _ in 0..30 { expect send("ann", "send 4000\n{"x".repeat(4000)}") == "" }
+    _ = tasks.all(send_sigterm, () => {
+      wait(500ms)
+      expect receive("bob").ends_with("xbye shutting-down\n")
+    })
+
+    expect receive("ann") == "bye shutting-down\n"
+  })
+}
+
 test "a receiver that stops reading is dropped, and the sender is told" {
   with_server(() => {
     open_pipe("ann", "bob")

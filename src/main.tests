@@ -489,6 +489,32 @@ test "a shutdown isn't blamed on the partner of a sender who's being slowed" {
   })
 }
 
+type ChunkCount = Int where 0 <= it <= 30
+
+test "a shutdown tells both partners why, however far they have got" (
+  is_open: Bool,
+  chunk_count: ChunkCount,
+  is_midway: Bool,
+  bobs_delay_ms: u8,
+) {
+  with_server(() => {
+    if is_open {
+      open_pipe("ann", "bob")
+      for _ in 0..chunk_count { expect send("ann", "send 4000\n{"x".repeat(4000)}") == "" }
+    } else {
+      _ = tap_together("ann", "bob", tune)
+    }
+
+    if is_midway { expect send("ann", "send 5\nthe") == "" }
+    _ = tasks.all(send_sigterm, () => {
+      wait(Duration.from_ms(bobs_delay_ms))
+      expect receive("bob").replace("data 4000\n{"x".repeat(4000)}", "") == "bye shutting-down\n"
+    })
+
+    expect receive("ann") == "bye shutting-down\n"
+  })
+}
+
 test "a receiver that stops reading is dropped, and the sender is told" {
   with_server(() => {
     open_pipe("ann", "bob")

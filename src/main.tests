@@ -508,7 +508,8 @@ test "a shutdown tells both partners why, however far they have got" (
     if is_midway { expect send("ann", "send 5\nthe") == "" }
     _ = tasks.all(send_sigterm, () => {
       wait(Duration.from_ms(bobs_delay_ms))
-      expect receive("bob").replace("data 4000\n{"x".repeat(4000)}", "") == "bye shutting-down\n"
+      rest = write_bytes_until("bob", "", 4s, _ => false).bytes().utf8_lossy()
+      expect rest.replace("data 4000\n{"x".repeat(4000)}", "") == "bye shutting-down\n"
     })
 
     expect receive("ann") == "bye shutting-down\n"

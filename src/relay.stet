@@ -170,7 +170,7 @@ pub fn Relay.dismiss(edit self, edit tx: Tx, id: DeviceId, ending: Ending) {
     @outboxes.post(
       edit tx,
       partner,
-      :bye(if ending is :rejected | :finished { ending } else { :partner_left }),
+      :bye(if ending is :rejected | :finished | :shutting_down { ending } else { :partner_left }),
     )
   }
 
@@ -180,13 +180,13 @@ pub fn Relay.dismiss(edit self, edit tx: Tx, id: DeviceId, ending: Ending) {
 }
 
 // The device's connection has closed, so only its partner will see a goodbye.
-pub fn Relay.leave(edit self, edit tx: Tx, id: DeviceId) {
+pub fn Relay.leave(edit self, edit tx: Tx, id: DeviceId, ending: Ending) {
   claim not @outboxes.has(id) and @spares_others(old self, id)
   claim every other: DeviceId {
     @outboxes.chunks(other) == if other == id { [] } else { (old @outboxes).chunks(other) }
   }
 
-  @dismiss(edit tx, id, :partner_left)
+  @dismiss(edit tx, id, ending)
   @outboxes.remove(id)
   @to_judge.remove(id)
 }

@@ -81,7 +81,7 @@ fn Counter.send_command(edit self, edit tx: Tx, seat: Seat, action: Action) fail
     :send => @relay.forward(edit tx, id, chunk_from(id))
     :done => @relay.finish(edit tx, id)
     :reconnect => {
-      @relay.leave(edit tx, id)
+      @relay.leave(edit tx, id, :partner_left)
       screen = Screen { id: @relay.arrive() }
     }
   }
@@ -157,7 +157,7 @@ test "a word is on exactly two screens, and data passes only between two that co
 
   // Once everyone has gone, nothing is left behind.
   var tx = Tx.for_test()
-  for screen in counter.screens { counter.relay.leave(edit tx, screen.id) }
+  for screen in counter.screens { counter.relay.leave(edit tx, screen.id, :partner_left) }
   expect counter.relay.waiting.is_empty() and counter.relay.pipes.is_empty()
   expect counter.relay.to_judge.is_empty()
 }

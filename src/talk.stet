@@ -31,7 +31,8 @@ unique type Session {
 fn arrive() -> DeviceId { shared_state.change(Shared, (relay, _) => relay.arrive()) }
 
 fn leave(id: DeviceId) {
-  shared_state.change(Shared, (relay, tx) => relay.leave(edit tx, id))
+  ending: Ending = if listener.is_draining() { :shutting_down } else { :partner_left }
+  shared_state.change(Shared, (relay, tx) => relay.leave(edit tx, id, ending))
 }
 
 pub fn handle_connection(edit connection: listener.Connection) {

@@ -7,9 +7,11 @@ test "no two words are spelled alike" {
   expect spell(14) == "amber-otter"
 }
 
-test "the last free word is found, and after that there's none" (last: Word) {
-  expect pick(word => word == last) == last
-  expect pick(_ => false) is none
+test "the last free word is found, and after that there's none" (last: Word, seed: u64) {
+  with Random = FakeRandom { seed } {
+    expect pick(word => word == last) == last
+    expect pick(_ => false) is none
+  }
 }
 
 test "holding a long run of words doesn't steer others to the word after it" {

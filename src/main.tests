@@ -1,7 +1,9 @@
 // These tests run the real main on a simulated network and clock, so a wait takes no time and a
 // race can be repeated.
 import clock { FakeRandom }
+import net
 import tasks
+import server/listener
 import server/scenarios { checkpoint, close, send_sigterm, wait, write_bytes, write_bytes_until }
 import ./rhythm { TapTime }
 import ./tappers { Slip, encore, other_tune, shifted, tune, with_slip }
@@ -474,6 +476,70 @@ test "a slow receiver gets everything in order, even after the sender has gone" 
     delivered = chunks.map(chunk => "data 4000\n{chunk}").join("")
     expect receive("bob") == "{delivered}done\nbye partner-left\n"
   })
+}
+
+// Opens a pipe between two plain sockets, which a test can read at its own pace.
+fn open_pipe_of_sockets() -> List<net.Conn> {
+  sockets = List.filled_by(2, _ => net.connect("127.0.0.1", 8090))
+  var devices = sockets.map(socket => listener.wrap_outgoing(socket.id(), 60s))
+  for edit device in devices { device.send(taps_line(tune)) }
+  for edit device in devices {
+    expect device.read_line(100) == "heard"
+    device.send(device.read_line(100).replace("word", "confirm") + "\n")
+  }
+
+  for edit device in devices { expect device.read_exact(15) == "confirmed\nopen\n" }
+  sockets
+}
+
+// Ann sends a document as fast as she can. Bob takes 100 ms over each chunk, and then answers it.
+// This returns the longest that an answer took to reach Ann.
+fn slowest_answer(chunk_size: Size, answer_size: Size, answers_per_chunk: Size) -> Duration {
+  chunk_count = 100
+  sockets = open_pipe_of_sockets()
+  (chunk, answer) = ("x".repeat(chunk_size), "y".repeat(answer_size))
+  (sent_at, received_at, _) = tasks.all(
+    () => {
+      var bob = listener.wrap_outgoing(sockets[1].id(), 60s), times = List<MonotonicTime>()
+      for _ in 0..chunk_count {
+        expect_chunk(edit bob, chunk)
+        _ = tasks.sleep(100ms)
+        for _ in 0..answers_per_chunk {
+          times.push(Clock.monotonic())
+          sockets[1].add("send {answer_size}\n{answer}")
+        }
+      }
+
+      times
+    },
+    () => {
+      var ann = listener.wrap_outgoing(sockets[0].id(), 60s), times = List<MonotonicTime>()
+      for _ in 0..chunk_count * answers_per_chunk {
+        expect_chunk(edit ann, answer)
+        times.push(Clock.monotonic())
+      }
+
+      times
+    },
+    () => {
+      for _ in 0..chunk_count { sockets[0].add("send {chunk_size}\n{chunk}") }
+    },
+  )
+
+  List.filled_by(sent_at.size, i => received_at[i] - sent_at[i]).max() else panic("no answers")
+}
+
+fn expect_chunk(edit device: listener.Connection, chunk: Str) {
+  expect device.read_line(100) == "data {chunk.size}"
+  expect device.read_exact(chunk.size) == chunk
+}
+
+test "a slow receiver's answers don't wait for the end of the document" {
+  with_server(() => { expect slowest_answer(65_536, 2, 1) < 1s })
+}
+
+test "a receiver that answers each chunk with another isn't dropped" {
+  with_server(() => { expect slowest_answer(4000, 4000, 1) < 1s })
 }
 
 test "a shutdown isn't blamed on the partner of a sender who's being slowed" {

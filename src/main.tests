@@ -542,6 +542,22 @@ test "a receiver that answers each chunk with another isn't dropped" {
   with_server(() => { expect slowest_answer(4000, 4000, 1) < 1s })
 }
 
+// Bob stops reading while he writes, so his answers to four chunks have to fit in a socket's
+// buffer.
+type ChunkSize = Int where 1 <= it <= 16_000
+type AnswerSize = Int where 0 <= it <= 1500
+type AnswerCount = Int where 1 <= it <= 10
+
+test "a document never holds up what comes back for longer than a few of its chunks take" (
+  chunk_size: ChunkSize,
+  answer_size: AnswerSize,
+  answers_per_chunk: AnswerCount,
+) {
+  with_server(() => {
+    expect slowest_answer(chunk_size, answer_size, answers_per_chunk) < 1s
+  })
+}
+
 test "a shutdown isn't blamed on the partner of a sender who's being slowed" {
   with_server(() => {
     open_pipe("ann", "bob")

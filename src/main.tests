@@ -376,6 +376,15 @@ test "data goes both ways, and only to the partner" {
   })
 }
 
+test "a burst of chunks gets through at once, wherever its sender's turn ends" {
+  count = each(255, 256, 257, 600)
+  with_server(() => {
+    open_pipe("ann", "bob")
+    expect send("ann", "send 1\nx".repeat(count) + "done\n") == ""
+    expect receive("bob") == "data 1\nx".repeat(count) + "done\n"
+  })
+}
+
 test "no data passes until both have confirmed" {
   confirmer = each("", "ann", "bob")
   with_server(() => {

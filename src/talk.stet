@@ -13,6 +13,9 @@ const settling_time = 1s
 const waiting_timeout = 60s
 const pipe_timeout = 10m
 
+const max_turn = 256       // how many chunks a device may send between two deliveries
+const catch_up_time = 1ms  // long enough for the partner's task to collect, unless it's held up
+
 pub const options: listener.Options = listener.Options {
   max_connections: 1000,  // Each verdict compares a device with all the others.
   shutdown_timeout: 4s,
@@ -58,7 +61,7 @@ pub fn handle_connection(edit connection: listener.Connection) {
     if listener.is_draining() { fail listener.EndReason.draining }
     session.run_timers()  // This follows the delivery, since a message can put off the expiry.
     session.wait(edit connection)
-    if has_room(session.id) { session.read_command(edit connection) }
+    session.read_commands(edit connection)
   }
 }
 
@@ -125,14 +128,38 @@ fn Session.wait(self, edit connection: listener.Connection) {
   }
 }
 
+// Passes on the chunks that have arrived, for as long as the partner keeps up, and stops after any
+// other command. Nothing is read during a delivery, which takes long if the device is slow, so this
+// is its chance to catch up.
+fn Session.read_commands(edit self, edit connection: listener.Connection) {
+  key = outboxes.wake_key(@id)
+  var chunk_count = 0
+  while chunk_count < max_turn and has_room(@id) {
+    match @read_command(edit connection) {
+      :chunk => {
+        chunk_count += 1
+        _ = connection.wait_for(key, catch_up_time, () => has_room(@id))
+      }
+      :incomplete => {
+        if connection.wait_for_more_input_or(key, 0s, () => false) is not :input { return }
+      }
+      :other => return
+    }
+  }
+}
+
+type Input = chunk | other | incomplete
+
 // Runs the next command, if all of it has arrived.
-fn Session.read_command(edit self, edit connection: listener.Connection) {
+fn Session.read_command(edit self, edit connection: listener.Connection) -> Input {
   {
-    (command, size) = protocol.next_command(connection.buffered()) else return
+    (command, size) = protocol.next_command(connection.buffered()) else return :incomplete
     connection.skip(size)
     @run_command(command)
+    if command is :send(_) { :chunk } else { :other }
   } catch ending {
     @dismiss(ending)
+    :other
   }
 }
 

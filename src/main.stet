@@ -20,6 +20,18 @@ claim never uses Relay.has_room except [talk.has_room]
 claim never uses Relay.collect_messages except [talk.Session.collect_messages]
 claim never uses listener.Connection.send except [talk.Session.deliver]
 
+// Nothing else writes to a socket but the last goodbye. The listener's calls send what it held
+// back.
+claim never uses Net.write except [
+  talk.Session.deliver,
+  talk.send_goodbye,
+  listener.serve,
+  listener.Connection.start_tls,
+  listener.Connection.flush,
+  listener.Connection.wait_for,
+  listener.Connection.wait_for_more_input_or,
+]
+
 // Only a device's own commands tap, confirm or send for it.
 claim never uses Relay.add_taps except [talk.Session.run_command]
 claim never uses Relay.confirm except [talk.Session.run_command]

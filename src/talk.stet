@@ -31,7 +31,11 @@ unique type Session {
   judge_at: MonotonicTime? = none,  // This is set while the device has taps that are settling.
 } cleanup leave(id)
 
-fn arrive() -> DeviceId { shared_state.change(Shared, (relay, _) => relay.arrive()) }
+fn arrive() -> DeviceId {
+  claim last Relay.arrive returned id and result == id
+
+  shared_state.change(Shared, (relay, _) => relay.arrive())
+}
 
 fn leave(id: DeviceId) {
   ending: Ending = if listener.is_draining() { :shutting_down } else { :partner_left }
@@ -44,6 +48,7 @@ pub fn handle_connection(edit connection: listener.Connection) {
   claim before Relay.has_room(_, id) { last arrive returned own and id == own }
   claim before Relay.collect_messages(_, _, id) { last arrive returned own and id == own }
   claim before Session.run_command(runner, _) { last arrive returned own and runner.id == own }
+  claim before Session.dismiss(leaver, _) { last arrive returned own and leaver.id == own }
 
   // It delivers each batch of messages that it collects, once, before it collects another.
   claim before Session.deliver(_, _, messages) {
@@ -102,6 +107,8 @@ fn Session.deliver(
 }
 
 fn Session.collect_messages(self) -> List<Message> {
+  claim last Relay.collect_messages returned collected and result == collected
+
   shared_state.change(Shared, (relay, tx) => relay.collect_messages(edit tx, @id))
 }
 
@@ -152,6 +159,8 @@ type Input = chunk | other | incomplete
 
 // Runs the next command, if all of it has arrived.
 fn Session.read_command(edit self, edit connection: listener.Connection) -> Input {
+  claim Session.run_command.calls.size <= 1
+
   {
     (command, size) = protocol.next_command(connection.buffered()) else return :incomplete
     connection.skip(size)
@@ -172,6 +181,15 @@ fn Session.run_command(edit self, command: Command) fails Ending {
   claim before Relay.confirm(_, _, id, word) { id == old @id and command == :confirm(word) }
   claim before Relay.forward(_, _, id, chunk) { id == old @id and command == :send(chunk) }
   claim before Relay.finish(_, _, id) { id == old @id and command is :done }
+
+  // No command is passed over.
+  claim match command {
+    :taps(_) => Relay.add_taps called
+    :confirm(_) => Relay.confirm called
+    :reject => Relay.dismiss called
+    :send(_) => Relay.forward called
+    :done => Relay.finish called
+  }
 
   match command {
     :taps(times) => {
@@ -199,6 +217,8 @@ fn Session.run_timers(edit self) {
 }
 
 fn Session.dismiss(self, ending: Ending) {
+  claim before Relay.dismiss(_, _, id, _) { id == @id }
+
   shared_state.change(Shared, (relay, tx) => relay.dismiss(edit tx, @id, ending))
 }
 

@@ -501,58 +501,78 @@ fn open_pipe_of_sockets() -> List<net.Conn> {
   sockets
 }
 
-// Ann sends a document as fast as she can. Bob takes 100 ms over each chunk, and then answers it.
+fn send_chunk(socket: net.Conn, chunk: Str) { socket.add("send {chunk.size}\n{chunk}") }
+
+// This doesn't read ahead, so the relay sees the device's true pace.
+fn expect_chunk(socket: net.Conn, chunk: Str) {
+  expected = "data {chunk.size}\n{chunk}"
+  var received = List<u8>()
+  while received.size < expected.size {
+    expect Net.read(socket, edit received, expected.size - received.size) is :ok(_)
+  }
+
+  expect received == expected
+}
+
+// Ann sends a document as fast as she can. Every 100 ms, Bob reads a chunk and sends some answers.
 // This returns the longest that an answer took to reach Ann.
 fn slowest_answer(chunk_size: Size, answer_size: Size, answers_per_chunk: Size) -> Duration {
   chunk_count = 100
   sockets = open_pipe_of_sockets()
   (chunk, answer) = ("x".repeat(chunk_size), "y".repeat(answer_size))
-  (sent_at, received_at, _) = tasks.all(
+  start = Clock.monotonic()
+  (delays, _, _, _) = tasks.all(
+    () => List.filled_by(chunk_count * answers_per_chunk, i => {
+      expect_chunk(sockets[0], answer)
+      Clock.monotonic() - (start + 100ms * (i / answers_per_chunk))
+    }),
     () => {
-      var bob = listener.wrap_outgoing(sockets[1].id(), 60s), times = List<MonotonicTime>()
+      for _ in 0..chunk_count { send_chunk(sockets[0], chunk) }
+    },
+    () => {
       for _ in 0..chunk_count {
-        expect_chunk(edit bob, chunk)
+        expect_chunk(sockets[1], chunk)
         _ = tasks.sleep(100ms)
-        for _ in 0..answers_per_chunk {
-          times.push(Clock.monotonic())
-          sockets[1].add("send {answer_size}\n{answer}")
-        }
       }
-
-      times
     },
     () => {
-      var ann = listener.wrap_outgoing(sockets[0].id(), 60s), times = List<MonotonicTime>()
-      for _ in 0..chunk_count * answers_per_chunk {
-        expect_chunk(edit ann, answer)
-        times.push(Clock.monotonic())
+      for i in 0..chunk_count {
+        _ = tasks.sleep(start + 100ms * i - Clock.monotonic())
+        for _ in 0..answers_per_chunk { send_chunk(sockets[1], answer) }
       }
-
-      times
-    },
-    () => {
-      for _ in 0..chunk_count { sockets[0].add("send {chunk_size}\n{chunk}") }
     },
   )
 
-  List.filled_by(sent_at.size, i => received_at[i] - sent_at[i]).max() else panic("no answers")
-}
-
-fn expect_chunk(edit device: listener.Connection, chunk: Str) {
-  expect device.read_line(100) == "data {chunk.size}"
-  expect device.read_exact(chunk.size) == chunk
+  delays.max() else panic("Bob sent at least one answer")
 }
 
 test "a slow receiver's answers don't wait for the end of the document" {
-  with_server(() => { expect slowest_answer(65_536, 2, 1) < 1s })
+  (chunk_size, answer_size, count) = each((65_536, 2, 1), (709, 1301, 10), (9353, 1301, 10))
+  with_server(() => { expect slowest_answer(chunk_size, answer_size, count) < 1s })
 }
 
-test "a receiver that answers each chunk with another isn't dropped" {
-  with_server(() => { expect slowest_answer(4000, 4000, 1) < 1s })
+test "a receiver that answers each chunk before it reads the next isn't dropped" {
+  chunks = List.filled_by(100, i => "{i.zero_pad(4)}".repeat(2500))
+  with_server(() => {
+    sockets = open_pipe_of_sockets()
+    _ = tasks.all(
+      () => {
+        for chunk in chunks { send_chunk(sockets[0], chunk) }
+      },
+      () => {
+        for chunk in chunks {
+          expect_chunk(sockets[1], chunk)
+          _ = tasks.sleep(100ms)
+          send_chunk(sockets[1], chunk)
+        }
+      },
+      () => {
+        for chunk in chunks { expect_chunk(sockets[0], chunk) }
+      },
+    )
+  })
 }
 
-// Bob stops reading while he writes, so his answers to four chunks have to fit in a socket's
-// buffer.
 type ChunkSize = Int where 1 <= it <= 16_000
 type AnswerSize = Int where 0 <= it <= 1500
 type AnswerCount = Int where 1 <= it <= 10

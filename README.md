@@ -27,7 +27,9 @@ head -n 5 <&4               # confirmed, open, data 6, hello, done
 ```
 
 ## The protocol
-Each command and message is a line. Keep reading while you send, since messages can come at any time.
+Each command and message is a line. Keep reading while you send, since messages can come at any time,
+and the relay reads nothing from a device while it waits to write to it. Wait for `bye` before you
+close the connection, or the end of your document may be lost.
 
 | A device sends | Meaning |
 |-|-|
@@ -86,7 +88,10 @@ device scores with anyone else waiting.
   turn, such as `open` before `confirmed`, or data before `open` or after `done`. src/screen.stet
   is that device.
 - A connection sends the messages that it collects from its own device's queue, once each and in order,
-  up to the first `bye`. It taps, confirms and sends only as that device, and as its commands say.
+  up to the first `bye`. Nothing else writes to its socket but the goodbye for a timeout, an overlong
+  line, a full relay or a shutdown.
+- A connection taps, confirms, sends and rejects only as its own device, and as its commands say. Each
+  command that it runs reaches the relay. That each one which arrives is run just once is only tested.
 
 **Data**
 - Data is accepted through an open pipe until `done`, and never otherwise. It's then queued in order
@@ -102,6 +107,9 @@ aren't proved safe are checked at run time, and a change that panics leaves the 
 ## What's only tested
 - That anything happens in time: that taps are judged once they settle, that each device in line gets
   its turn, and that a connection wakes for its messages.
+- That other devices are judged again when a rival's taps put their word or their `alone` in doubt.
+- That no free word is likelier to be picked than another.
+- That what a slow receiver sends isn't held up by the document that it's receiving.
 - When a device is told `bye` and why, including timeouts, a full relay and a shutdown.
 - Parsing commands, spelling messages and words, the `heard` and `wrong-word` replies, sockets and
   TLS. The tests include devices that act at once, and slow ones.
@@ -113,5 +121,5 @@ aren't proved safe are checked at run time, and a change that panics leaves the 
   code with them gives the same scores, on rhythms of up to 64 taps.
 - The largest sizes: 1,000 devices with 64 taps each, and 128 MB each way through a pipe.
 
-If such a crowd all taps at once, the last verdict takes about 10 s, while open pipes keep moving.
-With every pipe full, the relay uses about 400 MB.
+If such a crowd all taps at once, the last verdict takes about 20 s, while open pipes keep moving.
+With every pipe full, the relay uses about 600 MB.

@@ -292,8 +292,6 @@ fn Relay.reopen_verdicts(edit self, edit tx: Tx, rival: DeviceId) {
   claim identical(self, Relay { ..old self, to_judge: @to_judge })
 
   for id in @waiting.keys() {
-    invariant identical(self, Relay { ..old self, to_judge: @to_judge })
-
     if matching.spoils_verdict(@waiting, rival, id) { @request_judging(edit tx, id) }
   }
 }

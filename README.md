@@ -88,8 +88,8 @@ device scores with anyone else waiting.
   turn, such as `open` before `confirmed`, or data before `open` or after `done`. src/screen.stet
   is that device.
 - A connection sends the messages that it collects from its own device's queue, once each and in order,
-  up to the first `bye`. Nothing else writes to its socket but the goodbye for a timeout, an overlong
-  line, a full relay or a shutdown.
+  up to the first `bye`. Nothing else writes to its socket but the code for a last goodbye, as
+  in a shutdown, which is only tested.
 - A connection taps, confirms, sends and rejects only as its own device, and as its commands say. Each
   command that it runs reaches the relay. That each one which arrives is run just once is only tested.
 

@@ -285,6 +285,41 @@ test "a word stands through more taps that agree, and not through ones that don'
   })
 }
 
+test "a device that tapped by itself can start over with its partner" {
+  with_server(() => {
+    tap("ann", other_tune[..8])
+    settle()
+    expect receive("ann") == "alone\n"
+
+    tap("ann", shifted(tune, 10_000))
+    tap("bob", tune)
+    settle()
+    _ = expect_word("ann", "bob")
+  })
+}
+
+test "the false start may be on the same line as the new rhythm" {
+  with_server(() => {
+    tap("ann", other_tune[..8] + shifted(tune, 10_000))
+    tap("bob", tune)
+    settle()
+    _ = expect_word("ann", "bob")
+  })
+}
+
+test "two devices can start over after a round that went badly" {
+  with_server(() => {
+    tap("ann", tune)
+    tap("bob", other_tune)
+    settle()
+    expect receive("ann") == "alone\n" and receive("bob") == "alone\n"
+
+    for device in ["ann", "bob"] { tap(device, shifted(tune, 12_000)) }
+    settle()
+    _ = expect_word("ann", "bob")
+  })
+}
+
 test "a device that has a word is told when its partner leaves" {
   with_server(() => {
     _ = tap_together("ann", "bob", tune)

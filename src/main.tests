@@ -320,6 +320,39 @@ test "two devices can start over after a round that went badly" {
   })
 }
 
+type TapCount = Int where 0 <= it <= 12
+type Pause = Int where 5000 <= it <= 1_000_000_000
+
+// Has the device tap the start of a song and then pause, once for each try. This returns what its
+// clock reads at the end.
+fn make_false_starts(device: Str, song: [TapTime], tries: [(TapCount, Pause)]) -> Int {
+  var now = 0
+  for (count, pause) in tries {
+    times = shifted(song[..count], now)
+    last = times.last() else continue
+    tap(device, times)
+    settle()
+    expect ["alone\n", "more\n"].has(receive(device))
+    now = last + pause
+  }
+
+  now
+}
+
+test "whatever two people tapped before they both paused, they can then pair" (
+  anns_tries: [(TapCount, Pause); 7],
+  bobs_tries: [(TapCount, Pause); 2],
+) {
+  with_server(() => {
+    anns_clock = make_false_starts("ann", tune, anns_tries)
+    bobs_clock = make_false_starts("bob", other_tune, bobs_tries)
+    tap("ann", shifted(encore, anns_clock - encore[0]))
+    tap("bob", shifted(encore, bobs_clock - encore[0]))
+    settle()
+    _ = expect_word("ann", "bob")
+  })
+}
+
 test "a device that has a word is told when its partner leaves" {
   with_server(() => {
     _ = tap_together("ann", "bob", tune)

@@ -215,12 +215,12 @@ pub fn Relay.collect_messages(edit self, edit tx: Tx, id: DeviceId) -> List<Mess
 // ## Finding a partner
 
 pub fn Relay.add_taps(edit self, edit tx: Tx, id: DeviceId, times: [TapTime]) fails Ending {
-  // Taps that are in order, up to 64 in all, join this device's rhythm and no other.
+  // Taps join this device's rhythm and no other. A pause begins a new one, unless it holds a word.
   claim if (old @waiting).get(id) is some(had) {
-    all_taps = had.rhythm.taps() + times
-    succeeds == (all_taps.size <= 64 and all_taps.is_sorted())
+    (taps, can_restart) = (had.rhythm.taps(), had.stage is not :offered(_))
+    succeeds == rhythm.can_add(taps, times, can_restart)
       and @waiting.get(id) is some(now)
-      and now.rhythm.taps() == if succeeds { all_taps } else { had.rhythm.taps() }
+      and now.rhythm.taps() == if succeeds { rhythm.latest(taps, times, can_restart) } else { taps }
   } else {
     succeeds and identical(self, old self)
   }

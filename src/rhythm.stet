@@ -56,6 +56,26 @@ fn gaps_without_bounces(times: [TapTime]) -> List<Gap> {
 
 pub spec fn Rhythm.taps(self) -> [TapTime] { @times }
 
+// The rhythm of a device that had these taps, once it has sent some more.
+pub spec fn latest(had: [TapTime], sent: [TapTime], can_restart: Bool) -> [TapTime] {
+  claim result.last() == (had + sent).last()
+  claim can_restart or result == had + sent
+
+  time = sent.last() else return had
+  earlier = latest(had, sent[..sent.size - 1], can_restart)
+  if can_restart and follows_pause(earlier, time) { [time] } else { earlier + [time] }
+}
+
+pub spec fn follows_pause(earlier: [TapTime], time: TapTime) -> Bool {
+  earlier.last() is some(previous) and time - previous >= 5000
+}
+
+// Whether the taps are in order, even across a pause, and no rhythm ever has more than 64.
+pub spec fn can_add(had: [TapTime], sent: [TapTime], can_restart: Bool) -> Bool {
+  (had + sent).is_sorted()
+    and every count in 0..=sent.size { latest(had, sent[..count], can_restart).size <= 64 }
+}
+
 // The taps that count. One that comes within 80 ms of the last that counted is a bounce.
 pub spec fn counted(times: [TapTime]) -> [TapTime] {
   claim result.size <= times.size and result.is_empty() == times.is_empty()

@@ -14,10 +14,6 @@
   confirm, and more taps put it right. A margin above 80 would prevent this, but would take more taps
   to meet. In simulation with 12 taps, a margin of 85 cuts the words that a copycat as good as my
   partner gets from 19% to 7%, and the true pairs who match at once from 69% to 65%.
-- **Should taps from an earlier try be forgotten?** If I tap alone, and my partner then joins in, we
-  never match once I'm more than six taps ahead. We're told `alone` or `more` however long we tap,
-  and have to reconnect. The relay could instead align just the latest taps, or take a command to
-  start again. Either would give strangers more chances to match.
 - **Must a device be able to send while it isn't reading?** We take it that it needn't. If it stops
   reading until a large write is over, while a document is coming in, it's dropped after a minute.
   Allowing that would take a second task for each connection.
@@ -28,17 +24,21 @@
 ## Rules that must always hold
 1. I'm paired with someone only if we are each other's best match, by a clear margin, among everyone
    who is waiting. If that's in doubt, I'm asked for more taps.
-2. What my clock reads doesn't matter: shifting all my timestamps by the same amount never changes my
-   score.
+2. What my clock reads doesn't matter: shifting all my timestamps by the same amount changes neither
+   where my rhythm begins nor my score.
 3. No data passes until both of us have confirmed the word that is on our screens.
 4. My partner sees the same word as I do, and nobody else is being shown it.
 5. What I send goes to my partner and to nobody else, whole and in order.
 6. One missed or doubled tap doesn't keep me from my partner, if our rhythm has nine irregular taps
    and nobody else's is like it.
 7. What anyone else is sent doesn't depend on what my partner and I send each other.
+8. Once I've started over, my score with anyone is just what it would be had I only sent the new taps.
+9. A pause alone never takes away a word that I'm being shown.
 
 ## Other rules that a user would notice
-- A device has at most 64 taps in all. One that sends more is disconnected, and can start again.
+- A rhythm has at most 64 taps, even if a pause later on the same line would forget it. A device that
+  sends more is disconnected, and can connect again.
+- A pause is measured from the device's previous tap, even if that was a bounce.
 - A waiting device expires a minute after it connected, last tapped or was last shown a word.
 - A pipe expires after ten minutes with no data in either direction.
 - When a pipe or a word runs out, one device is told `expired`, and its partner `partner-left`.
@@ -49,13 +49,13 @@
 - Closing a connection, even just its sending side, counts as leaving, and a partner who has a word
   or a pipe is then disconnected too. What it had sent whole is still delivered, unless it closed
   both sides and is sent something more, which resets the connection.
-- A rival's leaving doesn't pair those who remain. One of them has to tap again.
+- A rival's leaving or starting over doesn't pair those who remain. One of them has to tap again.
 - A missed or doubled tap can leave a rhythm of fewer than nine taps short of a match. Both devices
   are then asked for more.
 - One device may have up to six more stray taps than the other. Taps that one has sent and the other
   hasn't yet, at the end of the rhythm, cost nothing.
 - A word is picked evenly from those that are free, and is free again as soon as its pair loses it or
   opens their pipe. So compare the two screens at the same moment.
-- A device is never shown the same word twice. If it has used up all that are free, it's asked for more
-  taps until it expires.
+- A device is never shown the same word twice, even if it starts over. If it has used up all that are
+  free, it's asked for more taps until it expires.
 - Taps that arrive after the pipe has opened are ignored.

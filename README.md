@@ -33,7 +33,7 @@ close the connection, or the end of your document may be lost.
 
 | A device sends | Meaning |
 |-|-|
-| `taps T T …` | Adds taps to its rhythm. Times are whole milliseconds on its own clock, in order, within ±2^53. A dozen taps usually do. |
+| `taps T T …` | Adds taps to its rhythm. Times are whole milliseconds on its own clock, in order, within ±2^53. A dozen taps usually do. A long pause [starts over](#starting-over). |
 | `confirm WORD` | Its owner sees this word on both screens. |
 | `reject` | The words differ. This ends the attempt for both devices. |
 | `send N`, then N bytes | Sends up to 65,536 bytes to the partner. Wait for `open` first. |
@@ -42,7 +42,7 @@ close the connection, or the end of your document may be lost.
 | The relay sends | Meaning |
 |-|-|
 | `heard` | The taps were added. They're judged a second after the last `taps`. |
-| `alone` | No other rhythm resembles this one yet. Wait, or tap more. |
+| `alone` | No other rhythm resembles this one yet. Wait, tap more, or start over. |
 | `more` | The rhythm is too short or steady, the match is weak, or a rival is close. Tap some more together. |
 | `word WORD` | A clear match. Show the word until `withdrawn`, `open` or `bye`. |
 | `withdrawn` | Later taps made the match doubtful. The word and any confirmation of it are void. |
@@ -58,6 +58,19 @@ Only the gaps between taps are compared. Two equal gaps earn 25 points, which fa
 has costs 30, a bounce within 80 ms is ignored, and a steady beat (a gap within 60 ms of the one
 before) earns nothing. A match is clear if it scores at least 120, and at least 50 more than either
 device scores with anyone else waiting.
+
+## Starting over
+After a false start, both stop for over five seconds, and then tap together.
+
+A tap that's 5,000 ms or more after the device's previous tap begins a new rhythm, and all of its
+earlier taps are forgotten. Only the timestamps count, and not when they arrive or how they're split
+into lines. The limit of 64 taps is for each rhythm, and taps must be in order across a pause too.
+
+A pause very near five seconds, or one that a missed tap stretches that far, may restart just one
+device. The two then start over again.
+
+While a device holds a word, a pause forgets nothing, then or later. So to get rid of a word that
+your partner doesn't have, `reject` it and connect again.
 
 ## What's proved
 **Scores**

@@ -230,7 +230,7 @@ pub fn Relay.add_taps(edit self, edit tx: Tx, id: DeviceId, times: [TapTime]) fa
   }
 
   edit device = @waiting.get_to_edit(id) else return
-  device.rhythm.add_taps(times) catch problem {
+  device.rhythm.add_taps(times, can_restart: device.stage is not :offered(_)) catch problem {
     fail match problem {
       :out_of_order => Ending.taps_out_of_order
       :too_many => Ending.too_many_taps

@@ -1,10 +1,11 @@
-// The taps that one device has sent, and the gaps between them.
+// The taps that one device has sent since it last started over, and the gaps between them.
 
 pub const max_taps = 64
 
 const max_tap_time = 1 << 53  // JavaScript's numbers are exact up to here.
 const bounce_ms = 80          // A tap that follows another sooner than this is a doubled one.
 const steady_ms = 60          // Two gaps in a row that differ by less than this are a steady beat.
+const restart_ms = 5000       // A tap that follows a pause this long begins a new rhythm.
 
 // A reading of the device's own clock, in milliseconds.
 pub type TapTime = Int where -max_tap_time <= it <= max_tap_time
@@ -14,24 +15,35 @@ pub data Gap { ms: Int, is_steady: Bool }
 
 // The times are private, so other modules can't tell what a device's clock read.
 pub type Rhythm { times: List<TapTime> = [], pub readonly gaps: List<Gap> = [] }
-  claim @times.is_sorted() and are_gaps_between(@gaps, counted(@times))
+  claim @times.size <= 64 and @times.is_sorted() and are_gaps_between(@gaps, counted(@times))
   claim @gaps.size < 64 and every gap in @gaps { gap.ms >= 80 }
 
 pub type TapError = out_of_order | too_many
 
 pub fn Rhythm.new() -> Rhythm { Rhythm {} }
 
-// Adds taps to the end of the rhythm. The pause before them becomes a gap like any other.
-pub fn Rhythm.add_taps(edit self, times: [TapTime]) fails TapError {
-  // Every tap is kept as it was sent, and whether it's accepted doesn't depend on the clock's zero.
-  claim succeeds == (old @times.size + times.size <= max_taps and (old @times + times).is_sorted())
-  claim @times == if succeeds { old @times + times } else { old @times }
+// Adds taps to the end of the rhythm. If it can restart, a long pause forgets all the taps before
+// it. Any other pause becomes a gap for good.
+pub fn Rhythm.add_taps(edit self, times: [TapTime], can_restart: Bool) fails TapError {
+  claim succeeds == can_add(old @times, times, can_restart)
+  claim @times == if succeeds { latest(old @times, times, can_restart) } else { old @times }
 
-  all_times = @times + times
-  if all_times.size > max_taps { fail :too_many }
-  if not all_times.is_sorted() { fail :out_of_order }
-  @gaps = gaps_without_bounces(all_times)
-  @times = all_times
+  var kept = copy @times
+  for at, time in times {
+    invariant kept == latest(@times, times[..at], can_restart)
+    invariant every count in 0..=at { latest(@times, times[..count], can_restart).size <= 64 }
+
+    if can_restart and kept.last() is some(previous) and time - previous >= restart_ms {
+      kept.clear()
+    }
+
+    kept.push(time)
+    if kept.size > max_taps { fail :too_many }
+  }
+
+  if not (@times + times).is_sorted() { fail :out_of_order }
+  @gaps = gaps_without_bounces(kept)
+  @times = kept
 }
 
 fn gaps_without_bounces(times: [TapTime]) -> List<Gap> {
@@ -58,7 +70,7 @@ pub spec fn Rhythm.taps(self) -> [TapTime] { @times }
 
 // The rhythm of a device that had these taps, once it has sent some more.
 pub spec fn latest(had: [TapTime], sent: [TapTime], can_restart: Bool) -> [TapTime] {
-  claim result.last() == (had + sent).last()
+  claim result == (had + sent).last_items(result.size) and result.last() == (had + sent).last()
   claim can_restart or result == had + sent
 
   time = sent.last() else return had
@@ -72,7 +84,8 @@ pub spec fn follows_pause(earlier: [TapTime], time: TapTime) -> Bool {
 
 // Whether the taps are in order, even across a pause, and no rhythm ever has more than 64.
 pub spec fn can_add(had: [TapTime], sent: [TapTime], can_restart: Bool) -> Bool {
-  (had + sent).is_sorted()
+  all = had + sent
+  (every i in 1..all.size { all[i - 1] <= all[i] })
     and every count in 0..=sent.size { latest(had, sent[..count], can_restart).size <= 64 }
 }
 

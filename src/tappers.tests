@@ -11,9 +11,13 @@ pub const other_tune: List<TapTime> = [
 
 pub const encore: List<TapTime> = [9000, 9700, 9950, 10_500, 10_680, 11_500, 11_850]
 
+// This keeps every pause, as for a device that holds a word.
 pub fn rhythm_of(times: [TapTime]) -> Rhythm {
   var rhythm = Rhythm()
-  rhythm.add_taps(times) catch problem { panic("a test's taps were refused: {problem}") }
+  rhythm.add_taps(times, can_restart: false) catch problem {
+    panic("a test's taps were refused: {problem}")
+  }
+
   rhythm
 }
 

@@ -353,6 +353,113 @@ test "whatever two people tapped before they both paused, they can then pair" (
   })
 }
 
+test "a pause of 4,999 ms forgets nothing, and one of 5,000 ms starts over" {
+  pause = each(4999, 5000)
+  with_server(() => {
+    for device in ["ann", "bob"] { tap(device, tune[..5]) }
+    settle()
+    expect receive("ann") == "more\n" and receive("bob") == "more\n"
+
+    for device in ["ann", "bob"] { tap(device, shifted([2100, 2400, 3100], pause)) }
+    settle()
+    if pause == 4999 {
+      _ = expect_word("ann", "bob")
+    } else {
+      expect receive("ann") == "more\n" and receive("bob") == "more\n"
+    }
+  })
+}
+
+test "taps that are slow to arrive don't start over" {
+  with_server(() => {
+    for device in ["ann", "bob"] { tap(device, tune[..5]) }
+    wait(30s)
+    expect receive("ann") == "more\n" and receive("bob") == "more\n"
+
+    for device in ["ann", "bob"] { tap(device, tune[5..7]) }
+    settle()
+    _ = expect_word("ann", "bob")
+  })
+}
+
+test "a stray touch while reading the word costs nothing" {
+  with_server(() => {
+    word = tap_together("ann", "bob", tune)
+    tap("ann", [15_000])
+    settle()
+    expect receive("ann") == "" and receive("bob") == ""
+    expect send("ann", "confirm {word}\n") == "confirmed\n"
+    expect send("bob", "confirm {word}\n") == "confirmed\nopen\n"
+    expect receive("ann") == "open\n"
+  })
+}
+
+test "a pause that came while a device held a word forgets nothing once the word is gone" {
+  with_server(() => {
+    for device in ["ann", "bob"] { tap(device, tune) }
+    settle()
+    _ = expect_word("ann", "bob")
+    for device in ["ann", "bob"] { tap(device, [15_000]) }
+    tap("eve", tune)
+    settle()
+    for device in ["ann", "bob"] { expect receive(device) == "withdrawn\nmore\n" }
+
+    // These would be too few for a match without the taps before the pause.
+    for device in ["ann", "bob"] { tap(device, [15_300, 16_000]) }
+    settle()
+    _ = expect_word("ann", "bob")
+  })
+}
+
+test "the limit of 64 taps is for each rhythm, and taps stay in order across a pause" {
+  with_server(() => {
+    for device in ["ann", "bob"] { tap(device, List.filled_by(64, i => TapTime(i * 100))) }
+    expect_goodbye("bob", "taps 11299\n", "too-many-taps")
+    tap("ann", [11_300])
+    expect_goodbye("ann", "taps 6400\n", "taps-out-of-order")
+  })
+}
+
+test "a forgotten rhythm is nobody's rival, but that doesn't by itself pair the others" {
+  with_server(() => {
+    for device in ["ann", "bob", "cat"] { tap(device, tune) }
+    settle()
+    for device in ["ann", "bob", "cat"] { expect receive(device) == "more\n" }
+
+    tap("cat", shifted(other_tune, 20_000))
+    settle()
+    expect receive("cat") == "alone\n" and receive("ann") == "" and receive("bob") == ""
+
+    tap("ann", [5500])
+    settle()
+    _ = expect_word("ann", "bob")
+    expect receive("cat") == ""
+  })
+}
+
+test "a forgotten rhythm is nobody's match" {
+  with_server(() => {
+    tap("ann", tune + shifted(other_tune, 20_000))
+    tap("bob", tune)
+    settle()
+    expect receive("ann") == "alone\n" and receive("bob") == "alone\n"
+  })
+}
+
+test "a missed tap can restart just one device, and the two can then start over again" {
+  times = tune + shifted(other_tune, 9500)
+  with_server(() => {
+    tap("ann", times)
+    tap("bob", with_slip(times, tune.size, :missed))
+    settle()
+    expect receive("ann") == "alone\n" and receive("bob") == "alone\n"
+
+    for device in ["ann", "bob"] { tap(device, shifted(tune, 21_000)) }
+    settle()
+    _ = expect_word("ann", "bob")
+  })
+}
+
 test "a device that has a word is told when its partner leaves" {
   with_server(() => {
     _ = tap_together("ann", "bob", tune)

@@ -165,11 +165,11 @@ test "a word is on exactly two screens, and data passes only between two that co
 type TapCount = Int where 1 <= it <= 12
 
 // The devices all tap the same song, but some get further than others, so rivals are everywhere.
-// The devices in a round tap at the same time.
+// After a pause the song begins again. The devices in a round tap at the same time.
 test "once all taps are judged, each word is a clear match and each `alone` is true" (
   rounds: List<List<(Seat, TapCount)>>,
 ) {
-  song = tune + encore
+  song = tune + encore + shifted(tune + encore, 20_000)
   var relay = Counter().relay, tx = Tx.for_test(), tapped = [0; seat_count]
   for round in rounds {
     for (id, count) in round {

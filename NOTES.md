@@ -1,6 +1,11 @@
 # Notes
 
 ## Open questions about the spec
+- **Must a stray touch cost nothing even when it disagrees with my partner's taps?** While I hold a
+  word, it's a tap like any other, with or without a pause. If it lines up badly with a tap of my
+  partner's, such as a stray touch of their own, it can cost 40 points, which gets a weak match
+  withdrawn, as rule 1 requires. As a 65th tap, it disconnects me. Ignoring taps that follow a pause
+  while I hold a word would prevent both, but they could then never correct the word.
 - **Is a pair made when the word appears, or when the pipe opens?** We take it as both. The match has
   to be clear at each moment, so a rival who turns up in between gets the word withdrawn.
 - **How private is "private"?** We take it to mean that no other device can read or write the pipe.

@@ -76,14 +76,23 @@ your partner doesn't have, `reject` it and connect again.
 **Scores**
 - The score is that of the best alignment under the rules above, for any two rhythms, starting from
   their timestamps. Both devices get the same score. src/alignment.stet states the rules.
-- Shifting all of one device's timestamps by the same amount never changes its score with anyone.
+- Shifting all of one device's timestamps by the same amount changes neither where its rhythm begins
+  nor its score with anyone.
 - If a rhythm has no bounces, a copy with one tap missed or added scores at most 80 less than a
   perfect one. So the two still match clearly if eight of its gaps aren't steady, and nobody else
-  comes within 130 points of a perfect copy. This is for a copy that's otherwise exact.
+  comes within 130 points of a perfect copy. This is for a copy that's otherwise exact, and a slip
+  that doesn't change where either rhythm begins.
+
+**Pauses**
+- A device's rhythm is the taps that it has sent since it last started over, by the rule above, however
+  they were split into lines. Taps are refused only if they're out of order or a rhythm has over 64.
+- Once it has started over, its score with anyone is what it would be had it sent only the new taps.
+- A device that holds a word forgets no taps, and no taps take a word away until they're judged.
+- The tap that starts a third device over never makes a pair's clear match doubtful.
 
 **Pairing**
 - Two devices are given a word only when their match is clear, and their pipe opens only if it still
-  is. Each is judged on the taps that it sent.
+  is. Each is judged on its own latest rhythm.
 - When a device is judged, a clear match gets a word if any is free, and a doubtful one loses its
   word. A device that's left without a match is told `alone` if it has tapped enough and no other
   rhythm resembles its own. Otherwise it's told `more`, unless that's already its verdict.
@@ -121,6 +130,8 @@ aren't proved safe are checked at run time, and a change that panics leaves the 
 - That anything happens in time: that taps are judged once they settle, that each device in line gets
   its turn, and that a connection wakes for its messages.
 - That other devices are judged again when a rival's taps put their word or their `alone` in doubt.
+- That a device's own stray touch leaves its word standing when it's judged, if the two had tapped
+  just alike.
 - That no free word is likelier to be picked than another.
 - That what a slow receiver sends isn't held up by the document that it's receiving.
 - When a device is told `bye` and why, including timeouts, a full relay and a shutdown.

@@ -394,6 +394,44 @@ test "a stray touch while reading the word costs nothing" {
   })
 }
 
+type EnoughTaps = Int where 6 <= it <= 12
+
+test "no pause takes away a word, whether it's mine, my partner's or someone else's" (
+  count: EnoughTaps,
+  pauses: [Pause; 3],
+) {
+  toucher = each("ann", "bob", "cat")
+  with_server(() => {
+    for device in ["ann", "bob"] { tap(device, tune[..count]) }
+    tap("cat", tune[..3])
+    settle()
+    _ = expect_word("ann", "bob")
+    expect receive("cat") == "more\n"
+
+    var now = tune[count - 1]
+    for pause in pauses {
+      now += pause
+      tap(toucher, [now])
+      settle()
+      if toucher == "cat" { expect receive("cat") == "more\n" }
+      expect receive("ann") == "" and receive("bob") == ""
+    }
+  })
+}
+
+test "stray touches that disagree do count against a weak match, with or without a pause" {
+  delay = each(1000, 10_000)
+  with_server(() => {
+    for device in ["ann", "bob"] { tap(device, tune[..6]) }
+    settle()
+    _ = expect_word("ann", "bob")
+    tap("ann", [tune[5] + delay])
+    tap("bob", [tune[5] + 2 * delay])
+    settle()
+    for device in ["ann", "bob"] { expect receive(device) == "withdrawn\nmore\n" }
+  })
+}
+
 test "a pause that came while a device held a word forgets nothing once the word is gone" {
   with_server(() => {
     for device in ["ann", "bob"] { tap(device, tune) }

@@ -205,6 +205,25 @@ pub proof fn slip_keeps_match(
   }
 }
 
+// When someone else starts over, their pause and the tap that ends it spoil nobody's match.
+pub proof fn restart_keeps_match(
+  before: Devices,
+  after: Devices,
+  restarter: DeviceId,
+  chooser: DeviceId,
+  chosen: DeviceId,
+) {
+  require leads_clearly(before, chooser, chosen), restarter != chooser, restarter != chosen
+  require every id: DeviceId { id == restarter or identical(after.get(id), before.get(id)) }
+  require after.get(restarter) is some(device) and device.rhythm.taps().size == 1
+  claim leads_clearly(after, chooser, chosen)
+
+  if after.get(chooser) is some(mine) and after.get(restarter) is some(theirs) {
+    alignment.sides_agree(mine.rhythm.gaps, theirs.rhythm.gaps)
+    alignment.none_beats_a_copy(theirs.rhythm.gaps, mine.rhythm.gaps)
+  }
+}
+
 // Giving up on a rhythm as too plain never costs it a match.
 pub proof fn plain_rhythm_leads_nowhere(devices: Devices, chooser: DeviceId, chosen: DeviceId) {
   require devices.get(chooser) is some(mine) and full_points(mine.rhythm.gaps) < 120

@@ -229,6 +229,9 @@ pub fn Relay.add_taps(edit self, edit tx: Tx, id: DeviceId, times: [TapTime]) fa
     other == id or identical(@waiting.get(other), (old @waiting).get(other))
   }
 
+  // Whatever the taps and pauses, only a verdict can take a word away.
+  claim every holder: DeviceId { @offer_to(holder) == (old self).offer_to(holder) }
+
   edit device = @waiting.get_to_edit(id) else return
   device.rhythm.add_taps(times, can_restart: device.stage is not :offered(_)) catch problem {
     fail match problem {

@@ -110,7 +110,7 @@ pub spec fn is_shift_of(shifted: Rhythm, original: Rhythm, offset: Int) -> Bool 
   are_shifted(shifted.times, original.times, offset)
 }
 
-spec fn are_shifted(shifted: [TapTime], original: [TapTime], offset: Int) -> Bool {
+pub spec fn are_shifted(shifted: [TapTime], original: [TapTime], offset: Int) -> Bool {
   shifted.size == original.size
     and every i in 0..original.size { shifted[i] == original[i] + offset }
 }

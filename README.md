@@ -127,8 +127,8 @@ These proofs are about calls that return, so they don't rule out a panic. Indexe
 aren't proved safe are checked at run time, and a change that panics leaves the state as it was.
 
 ## What's only tested
-- That anything happens in time: that taps are judged once they settle, that each device in line gets
-  its turn, and that a connection wakes for its messages.
+- That anything happens in time: that taps are judged once, a second after the last line, that each
+  device in line gets its turn, and that a connection wakes for its messages.
 - That other devices are judged again when a rival's taps put their word or their `alone` in doubt.
 - That a device's own stray touch leaves its word standing when it's judged, if the two had tapped
   just alike.

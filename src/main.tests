@@ -86,6 +86,32 @@ test "a device is told that it's alone, once its taps have settled" {
   })
 }
 
+// Ann sends each tap as it happens, this long after the one before. A `tap` takes 100 ms itself.
+fn expect_one_verdict_at_the_end(delays: [Duration]) {
+  tap("ann", [tune[0]])
+  for at, delay in delays {
+    wait(delay - 100ms)
+    tap("ann", [tune[at + 1]])
+  }
+
+  wait(790ms)
+  expect receive("ann") == ""
+  expect write_bytes("ann", "", 20ms).bytes() == "more\n"
+  wait(5s)
+  expect receive("ann") == ""
+}
+
+test "a device that sends each tap as it happens is judged once, a second after the last" {
+  with_server(() => expect_one_verdict_at_the_end([600ms, 600ms, 600ms]))
+}
+
+type DelayMs = Int where 100 <= it <= 990
+
+test "that holds at any pace that leaves under a second between the lines" (delays: [DelayMs; 4]) {
+  count = each(0..=4)
+  with_server(() => expect_one_verdict_at_the_end(delays[..count].map(ms => Duration.from_ms(ms))))
+}
+
 test "a short rhythm or a steady beat needs more taps, even if both devices agree" {
   times = each(copy tune[..4], List.filled_by(30, i => TapTime(i * 400)))
   with_server(() => {

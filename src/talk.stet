@@ -191,6 +191,11 @@ fn Session.run_command(edit self, command: Command) fails Ending {
     :done => Relay.finish called
   }
 
+  // Each line of taps puts off the verdict, until a second from now.
+  claim if succeeds and command is :taps(_) {
+    last Clock.monotonic returned now and @judge_at == now + 1s
+  }
+
   match command {
     :taps(times) => {
       shared_state.change(Shared, (relay, tx) => relay.add_taps(edit tx, @id, times))

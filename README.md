@@ -99,6 +99,7 @@ your partner doesn't have, `reject` it and connect again.
 - A pipe opens only after both devices have confirmed the word that they now share. A confirmation
   never carries over to another word or partner, no two pairs hold the same word at once, and no
   device is shown a word twice.
+- New taps take a device out of the line to be judged.
 - The second confirmation puts the pair in line to be judged. If their match is still clear when
   that happens, the pipe opens.
 - Only a goodbye to a device or its partner takes away its place, its pipe or a word whose match is
@@ -128,7 +129,8 @@ aren't proved safe are checked at run time, and a change that panics leaves the 
 
 ## What's only tested
 - That anything happens in time: that taps are judged once, a second after the last line, that each
-  device in line gets its turn, and that a connection wakes for its messages.
+  device in line gets its turn in the order that it joined, and that a connection wakes for its
+  messages.
 - That other devices are judged again when a rival's taps put their word or their `alone` in doubt.
 - That a device's own stray touch leaves its word standing when it's judged, if the two had tapped
   just alike.

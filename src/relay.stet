@@ -229,6 +229,9 @@ pub fn Relay.add_taps(edit self, edit tx: Tx, id: DeviceId, times: [TapTime]) fa
     other == id or identical(@waiting.get(other), (old @waiting).get(other))
   }
 
+  // New taps take the device out of line, until they have settled.
+  claim if succeeds and @waiting.has(id) { not @to_judge.has(id) }
+
   // Whatever the taps and pauses, only a verdict can take a word away.
   claim every holder: DeviceId { @offer_to(holder) == (old self).offer_to(holder) }
 

@@ -1,7 +1,8 @@
 // Five devices act in any order. The test sees only what they send and what they're sent, so it
 // checks the messages without relying on screen.stet or the claims.
 import clock { FakeRandom }
-import ./tappers { encore, other_tune, shifted, tune, with_slip }
+import random
+import ./tappers { encore, improvise, other_tune, shifted, tune, with_slip }
 
 const seat_count = 5
 
@@ -199,6 +200,56 @@ test "a rival spoils a word even if its partner's verdict saves it from being ju
   counter.relay.tap(edit tx, 3, tune + encore)
   counter.relay.judge_all(edit tx)
   expect [0, 1, 2, 3].map(id => counter.relay.offer_to(id)?.partner) == [none, none, 3, 2]
+}
+
+test "devices are judged in the order that they joined the line, and new taps settle first" {
+  (ann, bob, cat) = (0, 1, 2)
+  var relay = Counter().relay, tx = Tx.for_test(), rng = random.new(1)
+  relay.tap(edit tx, ann, tune)
+  relay.tap(edit tx, bob, other_tune)
+  relay.tap(edit tx, cat, improvise(edit rng, 12))
+  relay.add_taps(edit tx, bob, shifted([6000], bob * 12_345))
+
+  for id in [ann, cat] {
+    expect relay.next_to_judge() == id
+    relay.judge(edit tx, id)
+    expect relay.collect_messages(edit tx, id) == [Message.heard, :alone]
+  }
+
+  expect relay.next_to_judge() is none
+  expect relay.collect_messages(edit tx, bob) == [Message.heard, :heard]
+
+  relay.request_judging(edit tx, bob)  // His tap has settled.
+  relay.judge_all(edit tx)
+  expect relay.collect_messages(edit tx, bob) == [Message.alone]
+}
+
+type LineStep = join(Seat) | tap(Seat) | reconnect(Seat) | judge
+
+// Each tap starts over, so no rhythm is like another, and no verdict puts anyone back in line.
+test "the line to be judged agrees with a plain list" (steps: List<LineStep>) {
+  var relay = Counter().relay, tx = Tx.for_test(), ids = [0, 1, 2, 3, 4], line = List<DeviceId>()
+  for at, step in steps + List.filled(seat_count + 1, LineStep.judge) {
+    match step {
+      :join(seat) => {
+        relay.request_judging(edit tx, ids[seat])
+        line.push_unique(ids[seat])
+      }
+      :tap(seat) => {
+        relay.add_taps(edit tx, ids[seat], [TapTime(at * 5000)])
+        line.retain(id => id != ids[seat])
+      }
+      :reconnect(seat) => {
+        relay.leave(edit tx, ids[seat], :partner_left)
+        line.retain(id => id != ids[seat])
+        ids[seat] = relay.arrive()
+      }
+      :judge => {
+        expect relay.next_to_judge() == line.first()
+        if not line.is_empty() { relay.judge(edit tx, line.remove(0)) }
+      }
+    }
+  }
 }
 
 test "a device that has been shown every word isn't shown one again" {

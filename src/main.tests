@@ -233,6 +233,23 @@ test "a flawless copycat can outscore a partner who missed a tap, but only until
   })
 }
 
+test "starting over doesn't shake off a copycat's word, so it has to be rejected" {
+  with_server(() => {
+    for device in ["ann", "eve"] { tap(device, tune) }
+    settle()
+    _ = expect_word("ann", "eve")
+
+    for device in ["ann", "bob"] { tap(device, shifted(other_tune, 20_000)) }
+    settle()
+    expect receive("ann") == "" and receive("bob") == "alone\n"
+
+    expect_goodbye("ann", "reject\n", "rejected")
+    tap("ann-again", other_tune)
+    settle()
+    _ = expect_word("ann-again", "bob")
+  })
+}
+
 test "a copycat makes the match doubtful, and more taps shake it off" {
   with_server(() => {
     for device in ["ann", "eve", "bob"] { tap(device, tune) }

@@ -145,7 +145,8 @@ aren't proved safe are checked at run time, and a change that panics leaves the 
   hasn't been tried on real people's taps.
 - That the rules in src/alignment.stet are the ones meant. A plain scorer that shares no
   code with them gives the same scores, on rhythms of up to 64 taps.
-- The largest sizes: 1,000 devices with 64 taps each, and 128 MB each way through a pipe.
+- The largest sizes: 1,000 devices with 64 taps each after a false start of 64, and 128 MB each way
+  through a pipe.
 
 If such a crowd all taps at once, the last verdict takes about 20 s, while open pipes keep moving.
 With every pipe full, the relay uses about 600 MB.

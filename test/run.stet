@@ -51,11 +51,16 @@ fn main() {
   if exec.stop(server, :term, 10s) is not :exited(0) { panic("the server didn't stop cleanly") }
 }
 
+// Every device makes the same false start first, which would be a rival to all if it were kept.
 fn taps_line(device: Int) -> Text {
-  var rng = random.new(device / 2), time = device * 1_000_003, line = "taps"
-  for _ in 0..tap_count {
-    time += rng.between(150, 900)
-    line.add(" {time}")
+  var time = device * 1_000_003, line = "taps"
+  for seed in [pair_count, device / 2] {
+    var rng = random.new(seed)
+    time += 5000
+    for _ in 0..tap_count {
+      time += rng.between(150, 900)
+      line.add(" {time}")
+    }
   }
 
   "{line}\n"

@@ -87,7 +87,8 @@ your partner doesn't have, `reject` it and connect again.
 - A device's rhythm is the taps that it has sent since it last started over, by the rule above, however
   they were split into lines. Taps are refused only if they're out of order or a rhythm has over 64.
 - Once it has started over, its score with anyone is what it would be had it sent only the new taps.
-- A device that holds a word forgets no taps, and no taps take a word away until they're judged.
+- A device that holds a word forgets no taps. Taps that are accepted can cost it that word only when
+  they're judged.
 - The tap that starts a third device over never makes a pair's clear match doubtful.
 
 **Pairing**

@@ -17,7 +17,6 @@ pub proof fn false_start_costs_nothing(
   claim score(other, restarted) == score(other, fresh)
 
   pause_forgets_all(had, sent)
-  score.shift_keeps_score(restarted, fresh, 0, other)
 }
 
 proof fn pause_forgets_all(had: [TapTime], sent: [TapTime]) {

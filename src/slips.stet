@@ -55,6 +55,7 @@ proof fn tap_bounces(times: [TapTime], at: Int) {
   require 0 < at < times.size, times[at] - times[at - 1] < 80, are_spaced(times.without(at))
   claim counted(times) == times.without(at)
 
+  // All the taps before the bounce count, and so do all those after it.
   spaced_taps_count([], times[..at])
   spaced_taps_count(times[..at + 1], times[at + 1..])
 }

@@ -1,11 +1,11 @@
 # Notes
 
 ## Open questions about the spec
-- **Must a stray touch cost nothing even when it disagrees with my partner's taps?** While I hold a
-  word, it's a tap like any other, with or without a pause. If it lines up badly with a tap of my
-  partner's, such as a stray touch of their own, it can cost 40 points, which gets a weak match
-  withdrawn, as rule 1 requires. As a 65th tap, it disconnects me. Ignoring taps that follow a pause
-  while I hold a word would prevent both, but they could then never correct the word.
+- **Does a resume that replaces a live connection need one of the 1,000 places for those who are
+  away?** It counts as a drop, and one drop too many ends its pipe. But the device is back in the
+  same instant, so the relay lets it through, however many are away.
+- **Should a device that's dropped partway through a command be told that it can come back?** It gets
+  `bye expired`, as it does from a pipe that has ended. It can only tell the two apart by resuming.
 
 ## Rules that must always hold
 1. I'm paired with someone only if we are each other's best match, by a clear margin, among everyone
@@ -13,7 +13,7 @@
    doubt, I'm asked for more taps.
 2. What my clock reads doesn't matter: shifting all my timestamps by the same amount changes neither
    where my rhythm begins nor my score.
-3. No data passes until both of us have confirmed the word that is on our screens.
+3. No data passes until both of us have confirmed the word that is on our screens, in a kept pipe too.
 4. My partner sees the same word as I do, and nobody else is being shown it.
 5. What I send goes to my partner and to nobody else, whole and in order. The pipe is private from
    other devices. The relay itself sees the bytes, so devices that don't trust it have to encrypt them.
@@ -23,9 +23,15 @@
      the margin is 50. I'm then shown a word that my partner doesn't have.
    - A pause very near five seconds, or one that a missed tap stretches that far, may restart just
      one device. We then start over again.
-7. What anyone else is sent doesn't depend on what my partner and I send each other.
+7. What anyone else is sent doesn't depend on what my partner and I send each other, in a kept pipe too.
 8. Once I've started over, my score with anyone is just what it would be had I only sent the new taps.
-9. A pause alone never takes away a word that I'm being shown.
+9. A pause alone never takes away a word that I'm being shown. There's one limit: a stray touch while
+   I hold a word is a tap like any other. If it lines up badly with a tap of my partner's, it can cost
+   40 points and get a weak match withdrawn, and as a 65th tap it disconnects me.
+10. In a kept pipe, however often either of us drops and resumes, my partner's document reaches me
+    whole and in order, with no byte lost or repeated.
+11. Only a connection that gives my key can take my place, and only one acts for me at a time.
+12. I'm never told that bytes were delivered unless my partner has reported them.
 
 ## Other rules that a user would notice
 - The thresholds and the margin of 50 were chosen against simulated tappers, and stay until there are
@@ -40,7 +46,8 @@
   sends more is disconnected, and can connect again.
 - A pause is measured from the device's previous tap, even if that was a bounce.
 - A waiting device expires a minute after it connected, last tapped or was last shown a word.
-- A pipe expires after ten minutes with no data in either direction.
+- A pipe expires after ten minutes with no data in either direction, and no resume. Receipts don't put
+  that off, and the time runs on while one device or both are away.
 - When a pipe or a word runs out, one device is told `expired`, and its partner `partner-left`.
 - A device must keep reading while it sends. One that stops reading, or stops partway through a
   command, is dropped after a minute.
@@ -48,10 +55,12 @@
   Over TLS, one too many sees its handshake fail, and not `busy`.
 - There's no limit for each address on a private network, since a whole hall may share one. So one
   such address can take every connection.
-- A sender is slowed to its receiver's pace.
+- A sender is slowed to its receiver's pace, unless the receiver is away. So a device whose partner
+  has stalled may not be heard until that partner reads, resumes or is dropped.
 - Closing a connection, even just its sending side, counts as leaving, and a partner who has a word
-  or a pipe is then disconnected too. What it had sent whole is still delivered, unless it closed
-  both sides and is sent something more, which resets the connection.
+  or a plain pipe is then disconnected too. In a kept pipe it counts as dropping out. What it had sent
+  whole is still delivered, unless it closed both sides and is sent something more, which resets the
+  connection.
 - A rival's leaving or starting over doesn't pair those who remain. One of them has to tap again.
 - A missed or doubled tap can leave a rhythm of fewer than nine taps short of a match. Both devices
   are then asked for more.
@@ -62,3 +71,12 @@
 - A device is never shown the same word twice, even if it starts over. If it has used up all that are
   free, it's asked for more taps until it expires.
 - Taps that arrive after the pipe has opened are ignored.
+- A pipe is kept if each device's latest confirmation of its word asked for that. A `confirm` that's
+  answered `wrong-word` changes nothing.
+- The count in `got` or `resume` may be any whole number, so one that's negative or huge is a
+  `bad-count`. Anything else is a `bad-command`. A key is matched exactly as it was given, and is checked
+  before the count.
+- The relay takes a device's word for what it has, even for bytes that it hasn't been sent yet.
+- A device that's away isn't told why its pipe ended. Its key just gets `unknown-key`.
+- A resume needs a free connection like any other, so a full relay answers it `busy`. A connection
+  that has been replaced is counted until it has been sent its goodbye, or dropped for stalling.

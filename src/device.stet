@@ -1,5 +1,6 @@
 // What the relay knows about a device that's waiting for a partner.
 import shared_state { Table }
+import ./protocol { PipeKind }
 import ./rhythm { Rhythm }
 import ./words { Word }
 
@@ -13,7 +14,12 @@ pub type Stage =
   | offered(Offer)
 
 // A word that's on this device's screen and on its partner's.
-pub data Offer { partner: DeviceId, word: Word, is_confirmed: Bool = false }
+pub data Offer {
+  partner: DeviceId,
+  word: Word,
+  is_confirmed: Bool = false,
+  asked_for: PipeKind = :plain,  // This comes from the device's latest confirmation.
+}
 
 pub data Device {
   rhythm: Rhythm = Rhythm(),

@@ -958,3 +958,59 @@ test "what other devices are sent doesn't depend on a pair's document" {
     with Random = FakeRandom {} { expect transcript == outsiders_transcript([]) }
   }
 }
+
+// ## Kept pipes
+
+// Expects the text to be an `open KEY`, and returns the key.
+fn expect_key(text: Str) -> Text {
+  key = text.trim_prefix("open ").trim_suffix("\n")
+  expect text == "open {key}\n"
+  expect key.size == 32 and key.bytes.all(digit => digit is '0'..='9' | 'a'..='f')
+  key
+}
+
+// Returns the two devices' keys.
+fn open_kept_pipe(a: Str, b: Str) -> (Text, Text) {
+  word = tap_together(a, b, tune)
+  expect send(a, "confirm {word} keep\n") == "confirmed\n"
+  reply = send(b, "confirm {word} keep\n")
+  expect reply.starts_with("confirmed\n")
+  (expect_key(receive(a)), expect_key(reply.trim_prefix("confirmed\n")))
+}
+
+test "each device in a kept pipe gets a key of its own" {
+  with_server(() => {
+    (ann, bob) = open_kept_pipe("ann", "bob")
+    (cat, dan) = open_kept_pipe("cat", "dan")
+    expect Set.of([ann, bob, cat, dan]).size == 4
+  })
+}
+
+test "a pipe is kept only if each device's latest confirmation asks for that" {
+  (first, latest, bobs) = (each("", " keep"), each("", " keep"), each("", " keep"))
+  with_server(() => {
+    word = tap_together("ann", "bob", tune)
+    for wish in [first, latest] {
+      expect send("ann", "confirm {word}{wish}\n") == "confirmed\n"
+    }
+
+    other_word = if word == "amber-otter" { "calm-otter" } else { "amber-otter" }
+    expect send("ann", "confirm {other_word}{first}\n") == "wrong-word\n"
+
+    reply = send("bob", "confirm {word}{bobs}\n")
+    if latest == " keep" and bobs == " keep" {
+      expect expect_key(receive("ann")) != expect_key(reply.trim_prefix("confirmed\n"))
+    } else {
+      expect reply == "confirmed\nopen\n" and receive("ann") == "open\n"
+    }
+  })
+}
+
+test "asking for a kept pipe passes no data until both have confirmed" {
+  with_server(() => {
+    word = tap_together("ann", "bob", tune)
+    expect send("ann", "confirm {word} keep\n") == "confirmed\n"
+    expect_goodbye("ann", "send 2\nhi", "not-open")
+    expect_goodbye("bob", "", "partner-left")
+  })
+}

@@ -8,7 +8,13 @@ pub const max_chunk_size = 64 << 10
 // Bytes that go through a pipe. They're frozen, so that a change to an outbox doesn't copy them.
 pub type Chunk = Frozen<List<u8>>
 
-pub type Command = taps(List<TapTime>) | confirm(Word) | reject | send(Chunk) | done
+// The secret that stands for one device's place in a kept pipe.
+pub type PlaceKey = Text
+
+// A kept pipe has receipts, and outlasts a dropped connection.
+pub type PipeKind = plain | kept
+
+pub type Command = taps(List<TapTime>) | confirm(Word, PipeKind) | reject | send(Chunk) | done
 
 pub type Message =
   | heard
@@ -19,6 +25,7 @@ pub type Message =
   | confirmed
   | wrong_word
   | open
+  | open_kept(PlaceKey)
   | data(Chunk)
   | done
   | bye(Ending)
@@ -58,7 +65,8 @@ pub fn next_command(input: [u8]) -> (Command, Size)? fails Ending {
 fn parse_line(parts: [Str]) -> Command? {
   match parts {
     ["taps", _, ..] => :taps(try parse_times(parts[1..]))
-    ["confirm", word] => :confirm(try words.parse(word))
+    ["confirm", word] => :confirm(try words.parse(word), :plain)
+    ["confirm", word, "keep"] => :confirm(try words.parse(word), :kept)
     ["reject"] => :reject
     ["done"] => :done
     else => none
@@ -81,6 +89,7 @@ pub fn encode(message: Message) -> List<u8> {
     :confirmed => line("confirmed")
     :wrong_word => line("wrong-word")
     :open => line("open")
+    :open_kept(key) => line("open {key}")
     :data(chunk) => line("data {chunk.size}") + chunk.value
     :done => line("done")
     :bye(ending) => line("bye {ending.label}")

@@ -1,7 +1,8 @@
 test "a command is read once its line is whole" {
   expect next_command(each("", "taps 1")) is none
   expect next_command("taps -5 0 250\r\ntaps") == (:taps([-5, 0, 250]), 15)
-  expect next_command("confirm amber-otter\n") == (:confirm(14), 20)
+  expect next_command("confirm amber-otter\n") == (:confirm(14, :plain), 20)
+  expect next_command("confirm amber-otter keep\n") == (:confirm(14, :kept), 25)
 }
 
 test "the longest rhythm fits on a line" {
@@ -21,6 +22,7 @@ test "a chunk that's too large is refused before it arrives" {
 test "anything else is refused" {
   text = each("", "taps", "taps 1.5", "taps 9007199254740993", "tap 1", "confirm", "confirm yes")
   expect next_command("{text}\n") fails :bad_command
+  expect next_command("confirm amber-otter {each("kept", "keep keep")}\n") fails :bad_command
   expect next_command([255, '\n']) fails :bad_command
   expect next_command("taps {"0".repeat(2043)}") fails :bad_command
 }

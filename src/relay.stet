@@ -1,13 +1,14 @@
 // The state that all connections share, and its rules. A change runs on a draft, so if it fails or
 // panics, the state stays as it was and the other connections carry on.
-part privacy
+part kept, privacy
 
+import codec
 import shared_state { KeyQueue, SharedState, Table, Tx, Visitor }
 import tasks
 import ./device { Device, DeviceId, Devices, Offer }
 import ./matching { are_partners }
 import ./outboxes { Outboxes }
-import ./protocol { Chunk, Ending, Message }
+import ./protocol { Chunk, Ending, Message, PipeKind, PlaceKey }
 import ./rhythm { TapTime }
 import ./screen
 import ./words { Word }
@@ -20,13 +21,18 @@ pub const judging_due = tasks.Notify.new()
 pub shared port Shared = SharedState<Relay>
 
 // One device's end of an open pipe. It's done once that device has finished sending.
-data PipeEnd { partner: DeviceId, is_done: Bool = false }
+data PipeEnd {
+  partner: DeviceId,
+  is_done: Bool = false,
+  key: PlaceKey? = none,  // This is set in a kept pipe.
+}
 
 // A device is first waiting, and then has a pipe. One that has been dismissed keeps just its
 // outbox, until its task has sent the goodbye.
 pub type Relay {
   waiting: Devices = Table(),
   pipes: Table<DeviceId, PipeEnd> = Table(),
+  places: Table<PlaceKey, Place> = Table(),
   outboxes: Outboxes = Outboxes(),
   to_judge: KeyQueue<DeviceId> = KeyQueue(),
   next_id: DeviceId = 0,
@@ -141,6 +147,7 @@ pub type Relay {
 fn Relay.visit_tables(edit self, edit visitor: Visitor) {
   @waiting.visit(edit visitor)
   @pipes.visit(edit visitor)
+  @places.visit(edit visitor)
   @outboxes.visit(edit visitor)
   @to_judge.visit(edit visitor)
 }
@@ -165,6 +172,7 @@ pub fn Relay.dismiss(edit self, edit tx: Tx, id: DeviceId, ending: Ending) {
   claim @true_screen(id) == :closed and @spares_others(old self, id)
 
   if @partner_of(id) is some(partner) {
+    if @key_of(partner) is some(key) { @places.remove(key) }
     @waiting.remove(partner)
     @pipes.remove(partner)
     @outboxes.post(
@@ -174,6 +182,7 @@ pub fn Relay.dismiss(edit self, edit tx: Tx, id: DeviceId, ending: Ending) {
     )
   }
 
+  if @key_of(id) is some(key) { @places.remove(key) }
   @waiting.remove(id)
   @pipes.remove(id)
   @outboxes.post(edit tx, id, :bye(ending))
@@ -447,11 +456,11 @@ fn Relay.withdraw_if_doubtful(edit self, edit tx: Tx, id: DeviceId) {
 // ## Confirming
 
 // The device names the word, since the offer may have changed while its owner was looking.
-pub fn Relay.confirm(edit self, edit tx: Tx, id: DeviceId, word: Word) {
+pub fn Relay.confirm(edit self, edit tx: Tx, id: DeviceId, word: Word, kind: PipeKind) {
   claim every other: DeviceId {
     @offer_to(other)
       == if other == id and (old self).offer_to(id) is some(had) and had.word == word {
-        Offer { ..had, is_confirmed: true }
+        Offer { ..had, is_confirmed: true, asked_for: kind }
       } else {
         (old self).offer_to(other)
       }
@@ -467,7 +476,7 @@ pub fn Relay.confirm(edit self, edit tx: Tx, id: DeviceId, word: Word) {
   offer = @offer_to(id) else return @outboxes.post(edit tx, id, :wrong_word)
   if offer.word != word { return @outboxes.post(edit tx, id, :wrong_word) }
 
-  confirmed = Offer { ..offer, is_confirmed: true }
+  confirmed = Offer { ..offer, is_confirmed: true, asked_for: kind }
   @waiting.at_to_edit(id).stage = :offered(confirmed)
   @outboxes.post(edit tx, id, :confirmed)
   if @have_both_confirmed(confirmed) { @request_judging(edit tx, id) }
@@ -482,11 +491,19 @@ fn Relay.open_pipe(edit self, edit tx: Tx, a: DeviceId, b: DeviceId) {
   proved require are_partners(@waiting, a, b)
   claim @pipes.get(a)?.partner == b
 
+  is_kept = @offer_to(a)?.asked_for == :kept and @offer_to(b)?.asked_for == :kept
+  (key_a, key_b): (PlaceKey?, PlaceKey?) = if is_kept {
+    (add_place(edit @places, a), add_place(edit @places, b))
+  } else {
+    (none, none)
+  }
+
   @waiting.remove(a)
   @waiting.remove(b)
-  @pipes.put(a, PipeEnd { partner: b })
-  @pipes.put(b, PipeEnd { partner: a })
-  @outboxes.post_to_both(edit tx, a, b, :open)
+  @pipes.put(a, PipeEnd { partner: b, key: key_a })
+  @pipes.put(b, PipeEnd { partner: a, key: key_b })
+  @outboxes.post(edit tx, a, if key_a is some(key) { :open_kept(key) } else { :open })
+  @outboxes.post(edit tx, b, if key_b is some(key) { :open_kept(key) } else { :open })
 }
 
 // ## The pipe
@@ -529,7 +546,7 @@ pub fn Relay.finish(edit self, edit tx: Tx, id: DeviceId) fails Ending {
   }
 
   partner = @receiver(id)
-  @pipes.put(id, PipeEnd { partner, is_done: true })
+  @pipes.at_to_edit(id).is_done = true
   @outboxes.post(edit tx, partner, :done)
   if @pipes.at(partner).is_done { @dismiss(edit tx, id, :finished) }
 }
@@ -582,7 +599,7 @@ spec fn Relay.keeps_place(self, before: Relay, id: DeviceId) -> Bool {
   if before.pipes.has(id) { return @pipes.get(id) == before.pipes.get(id) }
   if before.offer_to(id) is some(had) and are_partners(before.waiting, id, had.partner) {
     return @pipes.has(id)
-      or @was_offered(id, had) and (not had.is_confirmed or @offer_to(id) == had)
+      or @was_offered(id, had) and (not had.is_confirmed or @offer_to(id)?.is_confirmed == true)
   }
 
   not before.waiting.has(id) or @waiting.has(id) or @pipes.has(id)

@@ -74,10 +74,10 @@ fn Counter.send_command(edit self, edit tx: Tx, seat: Seat, action: Action) fail
     :confirm => {
       word = screen.word else return
       screen.has_confirmed = true
-      @relay.confirm(edit tx, id, word)
+      @relay.confirm(edit tx, id, word, :plain)
     }
     :confirm_old => if screen.word != screen.old_word {
-      @relay.confirm(edit tx, id, screen.old_word)
+      @relay.confirm(edit tx, id, screen.old_word, :plain)
     }
     :send => @relay.forward(edit tx, id, chunk_from(id))
     :done => @relay.finish(edit tx, id)
@@ -107,7 +107,7 @@ fn Screen.show(edit self, message: Message) {
     :withdrawn => {
       self = Screen { id: @id, old_word: @word else panic("there was no word to withdraw") }
     }
-    :open => {
+    :open | :open_kept(_) => {
       expect @has_confirmed
       @word = none
       @is_open = true

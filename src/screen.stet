@@ -30,7 +30,7 @@ pub spec fn next(screen: Screen, message: Message) -> Screen {
     (:blank | :alone | :asked, :word(word)) => :showing(word)
     (:showing(_) | :confirmed(_), :withdrawn) => :blank
     (:showing(word) | :confirmed(word), :confirmed) => :confirmed(word)
-    (:confirmed(_), :open) => :open
+    (:confirmed(_), :open | :open_kept(_)) => :open
     (:open, :data(_)) => :open
     (:open, :done) => :complete
     else => :garbled

@@ -114,7 +114,7 @@ fn Session.collect_messages(self) -> List<Message> {
 
 fn Session.note_sent(edit self, message: Message) {
   if message is :heard | :word(_) { @extend(waiting_timeout) }
-  if message is :open | :data(_) { @extend(pipe_timeout) }
+  if message is :open | :open_kept(_) | :data(_) { @extend(pipe_timeout) }
 }
 
 fn Session.extend(edit self, time: Duration) {
@@ -178,14 +178,17 @@ fn Session.run_command(edit self, command: Command) fails Ending {
     id == old @id and command is :taps(sent) and times == sent
   }
 
-  claim before Relay.confirm(_, _, id, word) { id == old @id and command == :confirm(word) }
+  claim before Relay.confirm(_, _, id, word, kind) {
+    id == old @id and command == :confirm(word, kind)
+  }
+
   claim before Relay.forward(_, _, id, chunk) { id == old @id and command == :send(chunk) }
   claim before Relay.finish(_, _, id) { id == old @id and command is :done }
 
   // No command is passed over.
   claim match command {
     :taps(_) => Relay.add_taps called
-    :confirm(_) => Relay.confirm called
+    :confirm(_, _) => Relay.confirm called
     :reject => Relay.dismiss called
     :send(_) => Relay.forward called
     :done => Relay.finish called
@@ -201,7 +204,9 @@ fn Session.run_command(edit self, command: Command) fails Ending {
       shared_state.change(Shared, (relay, tx) => relay.add_taps(edit tx, @id, times))
       @judge_at = Clock.monotonic() + settling_time
     }
-    :confirm(word) => shared_state.change(Shared, (relay, tx) => relay.confirm(edit tx, @id, word))
+    :confirm(word, kind) => {
+      shared_state.change(Shared, (relay, tx) => relay.confirm(edit tx, @id, word, kind))
+    }
     :reject => @dismiss(:rejected)
     :send(chunk) => {
       shared_state.change(Shared, (relay, tx) => relay.forward(edit tx, @id, chunk))

@@ -36,6 +36,8 @@ pub table Ending    | label: Str {
   taps_out_of_order | "taps-out-of-order"
   too_many_taps     | "too-many-taps"
   not_open          | "not-open"
+  bad_count         | "bad-count"
+  too_far_ahead     | "too-far-ahead"
   finished          | "finished"
   rejected          | "rejected"
   partner_left      | "partner-left"

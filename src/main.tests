@@ -744,16 +744,23 @@ test "a slow receiver gets everything in order, even after the sender has gone" 
 }
 
 // Opens a pipe between two plain sockets, which a test can read at its own pace.
-fn open_pipe_of_sockets() -> List<net.Conn> {
+fn open_pipe_of_sockets(is_kept: Bool = false) -> List<net.Conn> {
   sockets = List.filled_by(2, _ => net.connect("127.0.0.1", 8090))
   var devices = sockets.map(socket => listener.wrap_outgoing(socket.id(), 60s))
   for edit device in devices { device.send(taps_line(tune)) }
   for edit device in devices {
     expect device.read_line(100) == "heard"
-    device.send(device.read_line(100).replace("word", "confirm") + "\n")
+    device.send(
+      device.read_line(100).replace("word", "confirm") + if is_kept { " keep\n" } else { "\n" }
+    )
   }
 
-  for edit device in devices { expect device.read_exact(15) == "confirmed\nopen\n" }
+  for edit device in devices {
+    expect device.read_exact(10) == "confirmed\n"
+    line = device.read_until('\n', 100).utf8_lossy()
+    if is_kept { _ = expect_key("{line}\n") } else { expect line == "open" }
+  }
+
   sockets
 }
 
@@ -1012,5 +1019,103 @@ test "asking for a kept pipe passes no data until both have confirmed" {
     expect send("ann", "confirm {word} keep\n") == "confirmed\n"
     expect_goodbye("ann", "send 2\nhi", "not-open")
     expect_goodbye("bob", "", "partner-left")
+  })
+}
+
+test "a receipt is refused outside a kept pipe" {
+  with_server(() => {
+    expect_goodbye("cat", "got 0\n", "bad-command")
+    word = tap_together("ann", "bob", tune)
+    expect send("ann", "confirm {word} keep\n") == "confirmed\n"
+    expect send("bob", "confirm {word}\n") == "confirmed\nopen\n"
+    expect receive("ann") == "open\n"
+    expect_goodbye("ann", "got 0\n", "bad-command")
+    expect_goodbye("bob", "", "partner-left")
+  })
+}
+
+test "a kept pipe finishes once every byte has been reported" {
+  with_server(() => {
+    _ = open_kept_pipe("ann", "bob")
+    expect send("ann", "send 5\nhellodone\n") == ""
+    expect send("bob", "done\n") == "data 5\nhellodone\n"
+    expect receive("ann") == "done\n"
+    expect send("bob", "got 3\ngot 3\n") == "" and receive("ann") == "delivered 3\n"
+    expect_goodbye("bob", "got 5\n", "finished")
+    expect receive("ann") == "delivered 5\nbye finished\n"
+  })
+}
+
+test "it finishes at the last `done`, if the receipts came first" {
+  with_server(() => {
+    _ = open_kept_pipe("ann", "bob")
+    expect send("ann", "send 2\nhidone\n") == ""
+    expect send("bob", "got 2\nsend 3\nyes") == "data 2\nhidone\n"
+    expect send("ann", "got 3\n") == "delivered 2\ndata 3\nyes"
+    expect send("bob", "done\n") == "delivered 3\nbye finished\n"
+    expect receive("ann") == "done\nbye finished\n"
+  })
+}
+
+test "a count that goes back, or past what was sent, ends the pipe" {
+  with_server(() => {
+    _ = open_kept_pipe("ann", "bob")
+    expect send("ann", "send 5\nhello") == ""
+    expect send("bob", "got 0\ngot 3\n") == "data 5\nhello"
+    expect_goodbye("bob", "got {each("2", "6", "-1", "9".repeat(30))}\n", "bad-count")
+    expect receive("ann") == "delivered 3\nbye partner-left\n"
+  })
+}
+
+test "a device can be 262,144 bytes ahead of the reports, and no more" {
+  chunk = "x".repeat(65_536)
+  with_server(() => {
+    _ = open_kept_pipe("ann", "bob")
+    for _ in 0..4 {
+      expect send("ann", "send 65536\n{chunk}") == "" and receive("bob") == "data 65536\n{chunk}"
+    }
+
+    expect send("ann", "send 0\n") == "" and receive("bob") == "data 0\n"
+    expect_goodbye("ann", "send 1\ny", "too-far-ahead")
+    expect_goodbye("bob", "", "partner-left")
+  })
+}
+
+test "receipts don't keep a pipe from expiring" {
+  with_server(() => {
+    _ = open_kept_pipe("ann", "bob")
+    wait(599s)
+    expect send("ann", "send 2\nhi") == ""
+    wait(590s)
+    expect send("bob", "got 2\n") == "data 2\nhi" and receive("ann") == "delivered 2\n"
+    wait(10s)
+    expect [receive("ann"), receive("bob")].sorted() == ["bye expired\n", "bye partner-left\n"]
+  })
+}
+
+test "a slow receiver's receipts don't fall behind, though it sends one for each chunk" {
+  (chunk, chunk_count) = ("x".repeat(1000), 200)
+  with_server(() => {
+    sockets = open_pipe_of_sockets(is_kept: true)
+    start = Clock.monotonic()
+    _ = tasks.all(
+      () => {
+        for _ in 0..chunk_count { send_chunk(sockets[0], chunk) }
+      },
+      () => {
+        for count in 1..=chunk_count {
+          expect_chunk(sockets[1], chunk)
+          sockets[1].add("got {count * chunk.size}\n")
+          _ = tasks.sleep(100ms)
+        }
+      },
+      () => {
+        var ann = listener.wrap_outgoing(sockets[0].id(), 60s)
+        for count in 1..=chunk_count {
+          expect ann.read_line(100) == "delivered {count * chunk.size}"
+          expect Clock.monotonic() - start < 100ms * count + 1s
+        }
+      },
+    )
   })
 }

@@ -14,7 +14,13 @@ pub type PlaceKey = Text
 // A kept pipe has receipts, and outlasts a dropped connection.
 pub type PipeKind = plain | kept
 
-pub type Command = taps(List<TapTime>) | confirm(Word, PipeKind) | reject | send(Chunk) | done
+pub type Command =
+  | taps(List<TapTime>)
+  | confirm(Word, PipeKind)
+  | reject
+  | send(Chunk)
+  | done
+  | got(Int)
 
 pub type Message =
   | heard
@@ -28,6 +34,7 @@ pub type Message =
   | open_kept(PlaceKey)
   | data(Chunk)
   | done
+  | delivered(Size)
   | bye(Ending)
 
 // Why the relay is closing a connection.
@@ -71,6 +78,7 @@ fn parse_line(parts: [Str]) -> Command? {
     ["confirm", word, "keep"] => :confirm(try words.parse(word), :kept)
     ["reject"] => :reject
     ["done"] => :done
+    ["got", count] => :got(try parse_count(count))
     else => none
   }
 }
@@ -79,6 +87,13 @@ fn parse_times(parts: [Str]) -> List<TapTime>? {
   var times = List<TapTime>()
   for part in parts { times.push(try TapTime.of(try part.to_int())) }
   times
+}
+
+// A number that doesn't fit in an Int is still a count, and as bad as any other that's too large.
+fn parse_count(text: Str) -> Int? {
+  text.parse_int() catch problem {
+    if problem is :malformed { none } else { Int.max_value() }
+  }
 }
 
 pub fn encode(message: Message) -> List<u8> {
@@ -94,6 +109,7 @@ pub fn encode(message: Message) -> List<u8> {
     :open_kept(key) => line("open {key}")
     :data(chunk) => line("data {chunk.size}") + chunk.value
     :done => line("done")
+    :delivered(count) => line("delivered {count}")
     :bye(ending) => line("bye {ending.label}")
   }
 }

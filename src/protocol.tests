@@ -19,6 +19,13 @@ test "a chunk that's too large is refused before it arrives" {
   expect next_command("send {each("65537", "-1", "x", "9".repeat(30))}\n") fails :bad_command
 }
 
+test "a count is any whole number" {
+  expect next_command("got 262144\n") == (:got(262_144), 11)
+  expect next_command("got -1\n") == (:got(-1), 7)
+  expect next_command("got {"9".repeat(30)}\n") == (:got(Int.max_value()), 35)
+  expect next_command(each("got\n", "got x\n", "got 1.5\n", "got 1 2\n")) fails :bad_command
+}
+
 test "anything else is refused" {
   text = each("", "taps", "taps 1.5", "taps 9007199254740993", "tap 1", "confirm", "confirm yes")
   expect next_command("{text}\n") fails :bad_command

@@ -6,6 +6,7 @@ import codec
 import shared_state { KeyQueue, SharedState, Table, Tx, Visitor }
 import tasks
 import ./device { Device, DeviceId, Devices, Offer }
+import ./document { Document }
 import ./matching { are_partners }
 import ./outboxes { Outboxes }
 import ./protocol { Chunk, Ending, Message, PipeKind, PlaceKey }
@@ -128,7 +129,7 @@ pub type Relay {
   }
 
   // Only `dismiss` and its callers end a device's wait, its pipe or a word that's still deserved.
-  claim every method except [dismiss, leave, finish] {
+  claim every method except [dismiss, leave, finish, close_if_finished, report] {
     every id: DeviceId { @keeps_place(old self, id) }
   }
 
@@ -525,7 +526,9 @@ pub fn Relay.forward(edit self, edit tx: Tx, id: DeviceId, chunk: Chunk) fails E
     fails and identical(self, old self)
   }
 
-  @outboxes.post(edit tx, @receiver(id), :data(chunk))
+  partner = @receiver(id)
+  if @key_of(id) is some(key) { @places.at_to_edit(key).document.add(chunk) }
+  @outboxes.post(edit tx, partner, :data(chunk))
 }
 
 // The device has nothing more to send, though it can still receive.
@@ -548,7 +551,19 @@ pub fn Relay.finish(edit self, edit tx: Tx, id: DeviceId) fails Ending {
   partner = @receiver(id)
   @pipes.at_to_edit(id).is_done = true
   @outboxes.post(edit tx, partner, :done)
-  if @pipes.at(partner).is_done { @dismiss(edit tx, id, :finished) }
+  @close_if_finished(edit tx, id)
+}
+
+fn Relay.close_if_finished(edit self, edit tx: Tx, id: DeviceId) {
+  if @has_finished(id) and @has_finished(@pipes.at(id).partner) { @dismiss(edit tx, id, :finished) }
+}
+
+// Whether the device has sent its whole document, and has any receipts that it's due.
+fn Relay.has_finished(self, id: DeviceId) -> Bool {
+  end = @pipes.at(id)
+  key = end.key else return end.is_done
+  place = @places.at(key)
+  end.is_done and place.document.reported == place.document.sent
 }
 
 fn Relay.receiver(self, sender: DeviceId) -> DeviceId fails Ending {

@@ -117,7 +117,7 @@ fn Screen.show(edit self, message: Message) {
       @is_closed = true
     }
     :alone | :more => expect @word is none and not @is_open
-    :data(_) | :done => expect @is_open
+    :data(_) | :done | :delivered(_) => expect @is_open
     :heard | :confirmed | :wrong_word => {}
   }
 }

@@ -13,7 +13,7 @@ const settling_time = 1s
 const waiting_timeout = 60s
 const pipe_timeout = 10m
 
-const max_turn = 256       // how many chunks a device may send between two deliveries
+const max_turn = 256       // how many chunks and receipts a device may send between two deliveries
 const catch_up_time = 1ms  // long enough for the partner's task to collect, unless it's held up
 
 pub const options: listener.Options = listener.Options {
@@ -135,16 +135,16 @@ fn Session.wait(self, edit connection: listener.Connection) {
   }
 }
 
-// Passes on the chunks that have arrived, for as long as the partner keeps up, and stops after any
-// other command. Nothing is read during a delivery, which takes long if the device is slow, so this
-// is its chance to catch up.
+// Passes on the chunks and receipts that have arrived, for as long as the partner keeps up, and
+// stops after any other command. Nothing is read during a delivery, which takes long if the device
+// is slow, so this is its chance to catch up.
 fn Session.read_commands(edit self, edit connection: listener.Connection) {
   key = outboxes.wake_key(@id)
-  var chunk_count = 0
-  while chunk_count < max_turn and has_room(@id) {
+  var passed_count = 0
+  while passed_count < max_turn and has_room(@id) {
     match @read_command(edit connection) {
-      :chunk => {
-        chunk_count += 1
+      :passed_on => {
+        passed_count += 1
         _ = connection.wait_for(key, catch_up_time, () => has_room(@id))
       }
       :incomplete => {
@@ -155,7 +155,7 @@ fn Session.read_commands(edit self, edit connection: listener.Connection) {
   }
 }
 
-type Input = chunk | other | incomplete
+type Input = passed_on | other | incomplete
 
 // Runs the next command, if all of it has arrived.
 fn Session.read_command(edit self, edit connection: listener.Connection) -> Input {
@@ -165,7 +165,7 @@ fn Session.read_command(edit self, edit connection: listener.Connection) -> Inpu
     (command, size) = protocol.next_command(connection.buffered()) else return :incomplete
     connection.skip(size)
     @run_command(command)
-    if command is :send(_) { :chunk } else { :other }
+    if command is :send(_) | :got(_) { :passed_on } else { :other }
   } catch ending {
     @dismiss(ending)
     :other
@@ -184,6 +184,7 @@ fn Session.run_command(edit self, command: Command) fails Ending {
 
   claim before Relay.forward(_, _, id, chunk) { id == old @id and command == :send(chunk) }
   claim before Relay.finish(_, _, id) { id == old @id and command is :done }
+  claim before Relay.report(_, _, id, count) { id == old @id and command == :got(count) }
 
   // No command is passed over.
   claim match command {
@@ -192,6 +193,7 @@ fn Session.run_command(edit self, command: Command) fails Ending {
     :reject => Relay.dismiss called
     :send(_) => Relay.forward called
     :done => Relay.finish called
+    :got(_) => Relay.report called
   }
 
   // Each line of taps puts off the verdict, until a second from now.
@@ -213,6 +215,7 @@ fn Session.run_command(edit self, command: Command) fails Ending {
       @extend(pipe_timeout)
     }
     :done => shared_state.change(Shared, (relay, tx) => relay.finish(edit tx, @id))
+    :got(count) => shared_state.change(Shared, (relay, tx) => relay.report(edit tx, @id, count))
   }
 }
 

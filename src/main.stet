@@ -5,6 +5,7 @@ import tasks
 import tls { Identity, Tls }
 import server/config
 import server/listener
+import ./absences
 import ./judge
 import ./outboxes { Outboxes }
 import ./relay { Relay, Shared }
@@ -68,7 +69,7 @@ fn main() {
         talk.handle_connection(edit connection)
       },
       talk.send_goodbye,
-      background: judge.run,
+      background: () => { _ = tasks.all(judge.run, absences.run) },
     )
     if not has_listened { tasks.quit(1) }
   }

@@ -1119,3 +1119,91 @@ test "a slow receiver's receipts don't fall behind, though it sends one for each
     )
   })
 }
+
+test "a place is held for two minutes after a drop" {
+  with_server(() => {
+    _ = open_kept_pipe("ann", "bob")
+    expect send("ann", "send 2\nhisend 5\nthe") == ""
+    close("ann")
+    expect receive("bob") == "data 2\nhiaway\n"
+    wait(119s)
+    expect send("bob", "got 2\n" + "send 3\nyes".repeat(10) + "done\n") == ""
+    wait(1s)
+    expect_goodbye("bob", "", "partner-left")
+  })
+}
+
+test "each place is held from its own drop" {
+  with_server(() => {
+    _ = open_kept_pipe("ann", "bob")
+    _ = open_kept_pipe("cat", "dan")
+    close("cat")
+    wait(30s)
+    close("ann")
+    wait(89s)
+    expect receive("bob") == "away\n" and receive("dan") == "away\n"
+    wait(1s)
+    expect receive("bob") == "" and receive("dan") == "bye partner-left\n"
+    wait(30s)
+    expect_goodbye("bob", "", "partner-left")
+  })
+}
+
+test "a kept pipe doesn't finish while a device is away" {
+  with_server(() => {
+    _ = open_kept_pipe("ann", "bob")
+    expect send("ann", "done\n") == ""
+    close("ann")
+    expect receive("bob") == "done\naway\n"
+    expect send("bob", "done\n") == ""
+    wait(2m)
+    expect_goodbye("bob", "", "partner-left")
+  })
+}
+
+test "a receiver that stops reading is away, and no longer holds up the sender" {
+  with_server(() => {
+    _ = open_kept_pipe("ann", "bob")
+    for _ in 0..30 { expect send("ann", "send 4000\n{"x".repeat(4000)}") == "" }
+    wait(65s)
+    expect receive("ann") == "away\n"
+    for _ in 0..35 { expect send("ann", "send 4000\n{"x".repeat(4000)}") == "" }
+    expect send("ann", "send 2144\n{"x".repeat(2144)}") == ""
+    expect_goodbye("ann", "send 1\nx", "too-far-ahead")
+  })
+}
+
+test "a sender that stops partway through a chunk is away after a minute" {
+  with_server(() => {
+    _ = open_kept_pipe("ann", "bob")
+    expect send("ann", "send 5\nthe") == ""
+    wait(61s)
+    expect_goodbye("ann", "", "expired")
+    expect receive("bob") == "away\n"
+  })
+}
+
+test "the ten idle minutes run on while a device is away" {
+  with_server(() => {
+    _ = open_kept_pipe("ann", "bob")
+    wait(9m)
+    close("ann")
+    wait(59s)
+    expect receive("bob") == "away\n"
+    wait(1s)
+    expect_goodbye("bob", "", "expired")
+  })
+}
+
+test "a shutdown ends a kept pipe, and doesn't wait for a device that's away" {
+  with_server(() => {
+    _ = open_kept_pipe("ann", "bob")
+    _ = open_kept_pipe("cat", "dan")
+    close("cat")
+    expect receive("dan") == "away\n"
+    since = checkpoint()
+    send_sigterm()
+    expect since.exit_codes() == [0] and checkpoint().at - since.at < 1000
+    for device in ["ann", "bob", "dan"] { expect receive(device) == "bye shutting-down\n" }
+  })
+}

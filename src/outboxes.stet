@@ -40,7 +40,7 @@ pub fn Outboxes.remove(edit self, id: DeviceId) {
   @boxes.remove(id)
 }
 
-pub fn Outboxes.backlog(self, id: DeviceId) -> Size { @boxes.at(id).messages.size }
+pub fn Outboxes.backlog(self, id: DeviceId) -> Size { @boxes.get(id)?.messages.size else 0 }
 
 pub fn Outboxes.post(edit self, edit tx: Tx, id: DeviceId, take message: Message) {
   claim @messages(id) == (old self).messages(id) + [message] and @differs_only_at(old self, id)
@@ -51,6 +51,11 @@ pub fn Outboxes.post(edit self, edit tx: Tx, id: DeviceId, take message: Message
 
   @boxes.at_to_edit(id).messages.push(message)
   tx.wake_all(wake_key(id))
+}
+
+// A device that's away has no outbox. It's told what it missed when it resumes.
+pub fn Outboxes.post_if_connected(edit self, edit tx: Tx, id: DeviceId, take message: Message) {
+  if @boxes.has(id) { @post(edit tx, id, message) }
 }
 
 pub fn Outboxes.post_to_both(edit self, edit tx: Tx, a: DeviceId, b: DeviceId, message: Message) {

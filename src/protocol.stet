@@ -35,6 +35,7 @@ pub type Message =
   | data(Chunk)
   | done
   | delivered(Size)
+  | away
   | bye(Ending)
 
 // Why the relay is closing a connection.
@@ -110,6 +111,7 @@ pub fn encode(message: Message) -> List<u8> {
     :data(chunk) => line("data {chunk.size}") + chunk.value
     :done => line("done")
     :delivered(count) => line("delivered {count}")
+    :away => line("away")
     :bye(ending) => line("bye {ending.label}")
   }
 }

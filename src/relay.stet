@@ -17,6 +17,8 @@ import ./words { Word }
 // With this many messages in a device's outbox, its partner has to wait.
 const max_backlog = 4
 
+pub const pipe_timeout = 10m
+
 pub const judging_due = tasks.Notify.new()
 
 pub shared port Shared = SharedState<Relay>
@@ -29,7 +31,7 @@ data PipeEnd {
 }
 
 // A device is first waiting, and then has a pipe. One that has been dismissed keeps just its
-// outbox, until its task has sent the goodbye.
+// outbox, until its task has sent the goodbye. One that's away keeps all but its outbox.
 pub type Relay {
   waiting: Devices = Table(),
   pipes: Table<DeviceId, PipeEnd> = Table(),
@@ -129,7 +131,15 @@ pub type Relay {
   }
 
   // Only `dismiss` and its callers end a device's wait, its pipe or a word that's still deserved.
-  claim every method except [dismiss, leave, finish, close_if_finished, report] {
+  claim every method except [
+    dismiss,
+    leave,
+    finish,
+    close_if_finished,
+    report,
+    drop_out,
+    end_overdue_pipe,
+  ] {
     every id: DeviceId { @keeps_place(old self, id) }
   }
 
@@ -176,7 +186,7 @@ pub fn Relay.dismiss(edit self, edit tx: Tx, id: DeviceId, ending: Ending) {
     if @key_of(partner) is some(key) { @places.remove(key) }
     @waiting.remove(partner)
     @pipes.remove(partner)
-    @outboxes.post(
+    @outboxes.post_if_connected(
       edit tx,
       partner,
       :bye(if ending is :rejected | :finished | :shutting_down { ending } else { :partner_left }),
@@ -186,7 +196,7 @@ pub fn Relay.dismiss(edit self, edit tx: Tx, id: DeviceId, ending: Ending) {
   if @key_of(id) is some(key) { @places.remove(key) }
   @waiting.remove(id)
   @pipes.remove(id)
-  @outboxes.post(edit tx, id, :bye(ending))
+  @outboxes.post_if_connected(edit tx, id, :bye(ending))
 }
 
 // The device's connection has closed, so only its partner will see a goodbye.
@@ -527,8 +537,13 @@ pub fn Relay.forward(edit self, edit tx: Tx, id: DeviceId, chunk: Chunk) fails E
   }
 
   partner = @receiver(id)
-  if @key_of(id) is some(key) { @places.at_to_edit(key).document.add(chunk) }
-  @outboxes.post(edit tx, partner, :data(chunk))
+  if @key_of(id) is some(key) {
+    edit place = @places.at_to_edit(key)
+    place.document.add(chunk)
+    place.active_at = Clock.monotonic()
+  }
+
+  @outboxes.post_if_connected(edit tx, partner, :data(chunk))
 }
 
 // The device has nothing more to send, though it can still receive.
@@ -550,7 +565,7 @@ pub fn Relay.finish(edit self, edit tx: Tx, id: DeviceId) fails Ending {
 
   partner = @receiver(id)
   @pipes.at_to_edit(id).is_done = true
-  @outboxes.post(edit tx, partner, :done)
+  @outboxes.post_if_connected(edit tx, partner, :done)
   @close_if_finished(edit tx, id)
 }
 
@@ -558,12 +573,12 @@ fn Relay.close_if_finished(edit self, edit tx: Tx, id: DeviceId) {
   if @has_finished(id) and @has_finished(@pipes.at(id).partner) { @dismiss(edit tx, id, :finished) }
 }
 
-// Whether the device has sent its whole document, and has any receipts that it's due.
+// Whether the device has sent its whole document, has any receipts that it's due, and isn't away.
 fn Relay.has_finished(self, id: DeviceId) -> Bool {
   end = @pipes.at(id)
   key = end.key else return end.is_done
   place = @places.at(key)
-  end.is_done and place.document.reported == place.document.sent
+  end.is_done and place.document.reported == place.document.sent and place.dropped_at is none
 }
 
 fn Relay.receiver(self, sender: DeviceId) -> DeviceId fails Ending {

@@ -117,7 +117,7 @@ fn Screen.show(edit self, message: Message) {
       @is_closed = true
     }
     :alone | :more => expect @word is none and not @is_open
-    :data(_) | :done | :delivered(_) => expect @is_open
+    :data(_) | :done | :delivered(_) | :away => expect @is_open
     :heard | :confirmed | :wrong_word => {}
   }
 }
@@ -326,4 +326,42 @@ test "whatever the others do, they can't tell whether a pair is passing document
 ) {
   start = each(0, 1, 2, 3, 4)
   expect outsiders_view(start, steps, true) == outsiders_view(start, steps, false)
+}
+
+// ## Kept pipes
+
+// Returns the two devices, which have collected their messages.
+fn Relay.open_kept_pipe(edit self, edit tx: Tx) -> (DeviceId, DeviceId) {
+  ids = [@arrive(), @arrive()]
+  for id in ids { @tap(edit tx, id, tune) }
+  @judge_all(edit tx)
+  word = @offer_to(ids[0])?.word else panic("they tapped the same tune")
+  for id in ids { @confirm(edit tx, id, word, :kept) }
+  @judge_all(edit tx)
+  for id in ids {
+    expect @collect_messages(edit tx, id).last() is some(:open_kept(_))
+  }
+
+  (ids[0], ids[1])
+}
+
+test "1,000 devices can be away, and one more drop ends just its own pipe" {
+  var relay = Relay {}, tx = Tx.for_test()
+  pairs = List.filled_by(502, _ => relay.open_kept_pipe(edit tx))
+  for (a, b) in pairs[..499] {
+    for id in [a, b] { relay.drop_out(edit tx, id) }
+  }
+
+  for (a, b) in pairs[499..501] {
+    for _ in 0..2 { relay.drop_out(edit tx, a) }
+    expect relay.collect_messages(edit tx, b) == [Message.away]
+  }
+
+  relay.drop_out(edit tx, pairs[501].0)
+  expect relay.collect_messages(edit tx, pairs[501].1) == [Message.bye(:partner_left)]
+  expect relay.away_count() == 1000 and relay.places.size() == 1002
+
+  // Nothing is left of those whose time runs out.
+  while relay.next_deadline() is some(due) { relay.end_overdue_pipe(edit tx, due) }
+  expect relay.places.is_empty() and relay.pipes.is_empty()
 }

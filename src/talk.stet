@@ -6,12 +6,11 @@ import server/listener
 import ./device { DeviceId }
 import ./outboxes
 import ./protocol { Command, Ending, Message }
-import ./relay { Relay, Shared }
+import ./relay { Relay, Shared, pipe_timeout }
 
 // Taps are judged this long after they arrive, so that the partner's and any rival's are in too.
 const settling_time = 1s
 const waiting_timeout = 60s
-const pipe_timeout = 10m
 
 const max_turn = 256       // how many chunks and receipts a device may send between two deliveries
 const catch_up_time = 1ms  // long enough for the partner's task to collect, unless it's held up
@@ -38,8 +37,11 @@ fn arrive() -> DeviceId {
 }
 
 fn leave(id: DeviceId) {
-  ending: Ending = if listener.is_draining() { :shutting_down } else { :partner_left }
-  shared_state.change(Shared, (relay, tx) => relay.leave(edit tx, id, ending))
+  if listener.is_draining() {
+    shared_state.change(Shared, (relay, tx) => relay.leave(edit tx, id, :shutting_down))
+  } else {
+    shared_state.change(Shared, (relay, tx) => relay.drop_out(edit tx, id))
+  }
 }
 
 pub fn handle_connection(edit connection: listener.Connection) {

@@ -10,7 +10,7 @@ pub const device_dropped = tasks.Notify.new()
 data Place {
   holder: DeviceId,
   document: Document = Document(),    // what this device has sent
-  active_at: MonotonicTime,           // when its pipe opened, or it last sent data
+  active_at: MonotonicTime,           // when its pipe opened, or it last sent data or resumed
   dropped_at: MonotonicTime? = none,  // This is set while it's away.
 }
 
@@ -78,4 +78,42 @@ pub fn Relay.end_overdue_pipe(edit self, edit tx: Tx, now: MonotonicTime) {
   overdue = @places.keys_where((_, place) => @deadline(place) is some(due) and now >= due)
   key = overdue.first() else return
   @dismiss(edit tx, @places.at(key).holder, :partner_left)
+}
+
+// ## Coming back
+
+// A new connection takes the place that has this key, and reports `count` bytes. The pipe's end
+// moves to its id, so the connection that held it is left with nothing to act on.
+pub fn Relay.resume(edit self, edit tx: Tx, id: DeviceId, key: PlaceKey, count: Int) fails Ending {
+  if @waiting.get(id)?.stage != :tapping { fail :bad_command }
+  place = copy (@places.get(key) else fail :unknown_key)
+  end = copy @pipes.at(place.holder)
+  partners_end = copy @pipes.at(end.partner)
+  partners_key = partners_end.key else panic("both ends of a kept pipe have keys")
+  is_news = @places.at_to_edit(partners_key).document.report(count)
+
+  if place.dropped_at is none {
+    @outboxes.post(edit tx, place.holder, :bye(:replaced))
+    @outboxes.post_if_connected(edit tx, end.partner, :away)
+  }
+
+  @waiting.remove(id)
+  @pipes.remove(place.holder)
+  @pipes.put(id, end)
+  @pipes.at_to_edit(end.partner).partner = id
+  @places.put(key, Place { holder: id, document: place.document, active_at: Clock.monotonic() })
+
+  (mine, theirs) = (place.document, @places.at(partners_key))
+  progress = Progress { sent: mine.sent, delivered: mine.reported, is_done: end.is_done }
+  @outboxes.post(edit tx, id, :resumed(progress))
+  if theirs.dropped_at is not none { @outboxes.post(edit tx, id, :away) }
+  for piece in theirs.document.unreported() { @outboxes.post(edit tx, id, :data(piece)) }
+  if partners_end.is_done { @outboxes.post(edit tx, id, :done) }
+
+  @outboxes.post_if_connected(edit tx, end.partner, :back)
+  if is_news {
+    @outboxes.post_if_connected(edit tx, end.partner, :delivered(count))
+  }
+
+  @close_if_finished(edit tx, id)
 }

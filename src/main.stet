@@ -33,12 +33,13 @@ claim never uses Net.write except [
   listener.Connection.wait_for_more_input_or,
 ]
 
-// Only a device's own commands tap, confirm, send or report for it.
+// Only a device's own commands tap, confirm, send, report or resume for it.
 claim never uses Relay.add_taps except [talk.Session.run_command]
 claim never uses Relay.confirm except [talk.Session.run_command]
 claim never uses Relay.forward except [talk.Session.run_command]
 claim never uses Relay.finish except [talk.Session.run_command]
 claim never uses Relay.report except [talk.Session.run_command]
+claim never uses Relay.resume except [talk.Session.run_command]
 
 data Options is cli.Cli {
   listen: net.Address,  // where devices connect

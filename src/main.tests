@@ -1207,3 +1207,180 @@ test "a shutdown ends a kept pipe, and doesn't wait for a device that's away" {
     for device in ["ann", "bob", "dan"] { expect receive(device) == "bye shutting-down\n" }
   })
 }
+
+test "a device that resumes is sent the rest of its partner's document" {
+  with_server(() => {
+    (_, bob) = open_kept_pipe("ann", "bob")
+    expect send("ann", "send 5\nhello") == ""
+    close("bob")
+    expect receive("ann") == "away\n"
+    expect send("ann", "send 5\nworlddone\n") == ""
+    expect send("bob", "resume {bob} 3\n") == "resumed 0 0\ndata 7\nloworlddone\n"
+    expect receive("ann") == "back\ndelivered 3\n"
+  })
+}
+
+test "it's told where to send on from, and half a chunk doesn't count" {
+  with_server(() => {
+    (ann, _) = open_kept_pipe("ann", "bob")
+    expect send("ann", "send 5\nhellosend 5\nwo") == ""
+    close("ann")
+    expect receive("bob") == "data 5\nhelloaway\n"
+    expect send("bob", "got 5\n") == ""
+    expect send("ann", "resume {ann} 0\n") == "resumed 5 5\n"
+    expect send("ann", "send 5\nworld") == ""
+    expect receive("bob") == "back\ndata 5\nworld"
+  })
+}
+
+test "a resume replaces a connection that looks alive, and nothing more from that one counts" {
+  late = each("send 3\nold", "done\n", "reject\n", "got 7\n", "nonsense\n")
+  with_server(() => {
+    (ann, _) = open_kept_pipe("ann", "bob")
+    expect send("ann-again", "resume {ann} 0\n") == "resumed 0 0\n"
+    expect receive("bob") == "away\nback\n"
+    expect_goodbye("ann", late, "replaced")
+    close("ann")
+    expect send("ann-again", "send 3\nnew") == ""
+    wait(3m)
+    expect receive("bob") == "data 3\nnew"
+  })
+}
+
+test "a resume that's refused changes nothing for the pair" {
+  with_server(() => {
+    (ann, bob) = open_kept_pipe("ann", "bob")
+    expect send("ann", "send 5\nhello") == ""
+    expect send("bob", "got 3\n") == "data 5\nhello"
+    close("bob")
+    expect receive("ann") == "delivered 3\naway\n"
+
+    for at, key in ["0".repeat(32), "{bob.first_bytes(31)}", "{bob}0", "nonsense"] {
+      expect_goodbye("guesser-{at}", "resume {key} 3\n", "unknown-key")
+    }
+
+    for count in [2, 6] {
+      expect_goodbye("bob-{count}", "resume {bob} {count}\n", "bad-count")
+    }
+
+    expect_goodbye("ann-again", "resume {ann} 1\n", "bad-count")
+    expect send("tapper", "taps 0\nresume {bob} 5\n") == "heard\nbye bad-command\n"
+    expect send("confirmer", "confirm amber-otter\nresume {bob} 5\n")
+      == "wrong-word\nbye bad-command\n"
+    expect receive("ann") == ""
+
+    expect_goodbye("ann", "reject\n", "rejected")
+    expect_goodbye("bob", "resume {bob} 5\n", "unknown-key")
+  })
+}
+
+test "a device can get 262,144 bytes ahead of a partner who's away" {
+  chunks = List.filled_by(4, i => "{i}".repeat(65_536))
+  with_server(() => {
+    (_, bob) = open_kept_pipe("ann", "bob")
+    close("bob")
+    expect receive("ann") == "away\n"
+    for chunk in chunks { expect send("ann", "send 65536\n{chunk}") == "" }
+    expect send("bob", "resume {bob} 0\n")
+      == "resumed 0 0\n" + chunks.map(chunk => "data 65536\n{chunk}").join("")
+    expect receive("ann") == "back\n"
+
+    expect send("bob", "got 1\n") == "" and receive("ann") == "delivered 1\n"
+    expect send("ann", "send 1\nx") == "" and receive("bob") == "data 1\nx"
+    expect_goodbye("ann", "send 1\ny", "too-far-ahead")
+    expect_goodbye("bob", "", "partner-left")
+  })
+}
+
+test "both devices can be away, and the pipe finishes when the second is back" {
+  with_server(() => {
+    (ann, bob) = open_kept_pipe("ann", "bob")
+    expect send("ann", "send 2\nhidone\n") == ""
+    close("ann")
+    expect receive("bob") == "data 2\nhidone\naway\n"
+    expect send("bob", "got 2\ndone\n") == ""
+    close("bob")
+    expect send("ann", "resume {ann} 0\n") == "resumed 2 2 done\naway\ndone\n"
+    expect send("bob", "resume {bob} 2\n") == "resumed 0 0 done\ndone\nbye finished\n"
+    expect receive("ann") == "back\nbye finished\n"
+    for key in [ann, bob] { expect_goodbye(key, "resume {key} 0\n", "unknown-key") }
+  })
+}
+
+test "a key works again after each drop, for two minutes" {
+  with_server(() => {
+    (ann, bob) = open_kept_pipe("ann", "bob")
+    for _ in 0..3 {
+      close("ann")
+      wait(119s)
+      expect send("ann", "resume {ann} 0\n") == "resumed 0 0\n"
+      expect receive("bob") == "away\nback\n"
+    }
+
+    // The first hold to run out ends the pipe for both.
+    close("ann")
+    wait(1m)
+    close("bob")
+    wait(61s)
+    for key in [ann, bob] { expect_goodbye(key, "resume {key} 0\n", "unknown-key") }
+  })
+}
+
+test "a resume starts the ten idle minutes again, for both devices" {
+  with_server(() => {
+    (ann, _) = open_kept_pipe("ann", "bob")
+    wait(590s)
+    expect send("ann-again", "resume {ann} 0\n") == "resumed 0 0\n"
+    wait(598s)
+    expect receive("ann-again") == "" and receive("bob") == "away\nback\n"
+    wait(2s)
+    expect [receive("ann-again"), receive("bob")].sorted()
+      == ["bye expired\n", "bye partner-left\n"]
+  })
+}
+
+test "the idle minutes run out even if both are away, counting from either's data or resume" {
+  (activity, is_late) = (each("none", "data", "resume"), each(false, true))
+  with_server(() => {
+    (ann, bob) = open_kept_pipe("ann", "bob")
+    if activity != "none" { wait(5m) }
+    if activity == "data" { expect send("bob", "send 2\nhi") == "" }
+    if activity == "resume" {
+      close("bob")
+      expect send("bob", "resume {bob} 0\n") == "resumed 0 0\n"
+    }
+
+    wait(9m)
+    for device in ["ann", "bob"] { close(device) }
+    wait(if is_late { 61s } else { 59s })
+    reply = send("ann", "resume {ann} 0\n")
+    if is_late {
+      expect reply == "bye unknown-key\n"
+    } else {
+      expect reply == "resumed 0 0\naway\n" + if activity == "data" { "data 2\nhi" } else { "" }
+    }
+  })
+}
+
+test "a refused command ends the pipe for a partner who's away too" {
+  with_server(() => {
+    (ann, bob) = open_kept_pipe("ann", "bob")
+    close("bob")
+    expect receive("ann") == "away\n"
+    command = each("nonsense\n", "resume {ann} 0\n", "resume {bob} 0\n")
+    expect_goodbye("ann", command, "bad-command")
+    for key in [ann, bob] { expect_goodbye(key, "resume {key} 0\n", "unknown-key") }
+  })
+}
+
+test "a connection that has stalled can be replaced, and its later drop doesn't count" {
+  chunk = "x".repeat(5000)
+  with_server(() => {
+    (_, bob) = open_kept_pipe("ann", "bob")
+    for _ in 0..24 { expect send("ann", "send 5000\n{chunk}") == "" }
+    expect send("bob-again", "resume {bob} 0\n")
+      == "resumed 0 0\n" + "data 5000\n{chunk}".repeat(24)
+    wait(4m)
+    expect receive("ann") == "away\nback\n" and receive("bob-again") == ""
+  })
+}

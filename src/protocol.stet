@@ -21,6 +21,7 @@ pub type Command =
   | send(Chunk)
   | done
   | got(Int)
+  | resume(PlaceKey, Int)
 
 pub type Message =
   | heard
@@ -36,7 +37,12 @@ pub type Message =
   | done
   | delivered(Size)
   | away
+  | back
+  | resumed(Progress)
   | bye(Ending)
+
+// How far a device had got with its own document when it dropped out.
+pub data Progress { sent: Size, delivered: Size, is_done: Bool }
 
 // Why the relay is closing a connection.
 pub table Ending    | label: Str {
@@ -46,6 +52,8 @@ pub table Ending    | label: Str {
   not_open          | "not-open"
   bad_count         | "bad-count"
   too_far_ahead     | "too-far-ahead"
+  unknown_key       | "unknown-key"
+  replaced          | "replaced"
   finished          | "finished"
   rejected          | "rejected"
   partner_left      | "partner-left"
@@ -80,6 +88,7 @@ fn parse_line(parts: [Str]) -> Command? {
     ["reject"] => :reject
     ["done"] => :done
     ["got", count] => :got(try parse_count(count))
+    ["resume", key, count] => :resume(key, try parse_count(count))
     else => none
   }
 }
@@ -112,6 +121,10 @@ pub fn encode(message: Message) -> List<u8> {
     :done => line("done")
     :delivered(count) => line("delivered {count}")
     :away => line("away")
+    :back => line("back")
+    :resumed(Progress { sent, delivered, is_done }) => {
+      line("resumed {sent} {delivered}{if is_done { " done" } else { "" }}")
+    }
     :bye(ending) => line("bye {ending.label}")
   }
 }

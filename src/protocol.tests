@@ -26,6 +26,11 @@ test "a count is any whole number" {
   expect next_command(each("got\n", "got x\n", "got 1.5\n", "got 1 2\n")) fails :bad_command
 }
 
+test "a resume has a key and a count, and any word will do for the key" {
+  expect next_command("resume nonsense 3\n") == (:resume("nonsense", 3), 18)
+  expect next_command(each("resume\n", "resume 3\n", "resume key x\n")) fails :bad_command
+}
+
 test "anything else is refused" {
   text = each("", "taps", "taps 1.5", "taps 9007199254740993", "tap 1", "confirm", "confirm yes")
   expect next_command("{text}\n") fails :bad_command

@@ -9,7 +9,7 @@ import ./device { Device, DeviceId, Devices, Offer }
 import ./document { Document }
 import ./matching { are_partners }
 import ./outboxes { Outboxes }
-import ./protocol { Chunk, Ending, Message, PipeKind, PlaceKey }
+import ./protocol { Chunk, Ending, Message, PipeKind, PlaceKey, Progress }
 import ./rhythm { TapTime }
 import ./screen
 import ./words { Word }
@@ -137,6 +137,7 @@ pub type Relay {
     finish,
     close_if_finished,
     report,
+    resume,
     drop_out,
     end_overdue_pipe,
   ] {

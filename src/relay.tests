@@ -117,7 +117,7 @@ fn Screen.show(edit self, message: Message) {
       @is_closed = true
     }
     :alone | :more => expect @word is none and not @is_open
-    :data(_) | :done | :delivered(_) | :away => expect @is_open
+    :data(_) | :done | :delivered(_) | :away | :back | :resumed(_) => expect @is_open
     :heard | :confirmed | :wrong_word => {}
   }
 }
@@ -359,6 +359,15 @@ test "1,000 devices can be away, and one more drop ends just its own pipe" {
 
   relay.drop_out(edit tx, pairs[501].0)
   expect relay.collect_messages(edit tx, pairs[501].1) == [Message.bye(:partner_left)]
+  expect relay.away_count() == 1000 and relay.places.size() == 1002
+
+  // A device that replaces its own connection is never away, and one that comes back makes room.
+  for id in [pairs[499].1, pairs[0].0] {
+    (key, newcomer) = (relay.key_of(id) else panic("its pipe is kept"), relay.arrive())
+    relay.resume(edit tx, newcomer, key, 0)
+  }
+
+  relay.drop_out(edit tx, pairs[500].1)
   expect relay.away_count() == 1000 and relay.places.size() == 1002
 
   // Nothing is left of those whose time runs out.

@@ -33,7 +33,8 @@ pub spec fn next(screen: Screen, message: Message) -> Screen {
     (:confirmed(_), :open | :open_kept(_)) => :open
     (:open, :data(_)) => :open
     (:open, :done) => :complete
-    (:open | :complete, :delivered(_) | :away) => screen
+    (:open | :complete, :delivered(_) | :away | :back) => screen
+    (:blank, :resumed(_)) => :open
     else => :garbled
   }
 }

@@ -28,6 +28,7 @@ unique type Session {
   id: DeviceId,
   expires_at: MonotonicTime,
   judge_at: MonotonicTime? = none,  // This is set while the device has taps that are settling.
+  has_spoken: Bool = false,         // whether it has sent any command
 } cleanup leave(id)
 
 fn arrive() -> DeviceId {
@@ -116,7 +117,7 @@ fn Session.collect_messages(self) -> List<Message> {
 
 fn Session.note_sent(edit self, message: Message) {
   if message is :heard | :word(_) { @extend(waiting_timeout) }
-  if message is :open | :open_kept(_) | :data(_) { @extend(pipe_timeout) }
+  if message is :open | :open_kept(_) | :data(_) | :resumed(_) | :back { @extend(pipe_timeout) }
 }
 
 fn Session.extend(edit self, time: Duration) {
@@ -187,6 +188,9 @@ fn Session.run_command(edit self, command: Command) fails Ending {
   claim before Relay.forward(_, _, id, chunk) { id == old @id and command == :send(chunk) }
   claim before Relay.finish(_, _, id) { id == old @id and command is :done }
   claim before Relay.report(_, _, id, count) { id == old @id and command == :got(count) }
+  claim before Relay.resume(_, _, id, key, count) {
+    id == old @id and command == :resume(key, count) and not old @has_spoken
+  }
 
   // No command is passed over.
   claim match command {
@@ -196,13 +200,17 @@ fn Session.run_command(edit self, command: Command) fails Ending {
     :send(_) => Relay.forward called
     :done => Relay.finish called
     :got(_) => Relay.report called
+    :resume(_, _) => if old @has_spoken { fails :bad_command } else { Relay.resume called }
   }
+
+  claim @has_spoken
 
   // Each line of taps puts off the verdict, until a second from now.
   claim if succeeds and command is :taps(_) {
     last Clock.monotonic returned now and @judge_at == now + 1s
   }
 
+  is_first = not replace(edit @has_spoken, true)
   match command {
     :taps(times) => {
       shared_state.change(Shared, (relay, tx) => relay.add_taps(edit tx, @id, times))
@@ -218,6 +226,10 @@ fn Session.run_command(edit self, command: Command) fails Ending {
     }
     :done => shared_state.change(Shared, (relay, tx) => relay.finish(edit tx, @id))
     :got(count) => shared_state.change(Shared, (relay, tx) => relay.report(edit tx, @id, count))
+    :resume(key, count) => {
+      if not is_first { fail :bad_command }
+      shared_state.change(Shared, (relay, tx) => relay.resume(edit tx, @id, key, count))
+    }
   }
 }
 

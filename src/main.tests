@@ -913,10 +913,10 @@ test "a sender that stops partway through a chunk is dropped after a minute" {
 
 // Ann sends Bob a document, which he doesn't read yet. Meanwhile others wait, pair, use a pipe and
 // are refused. This returns every byte that those others are sent, step by step.
-fn outsiders_transcript(document: [Text]) -> List<Text> {
+fn outsiders_transcript(document: [Text], is_kept: Bool) -> List<Text> {
   var transcript = List<Text>()
   with_server(() => {
-    open_pipe("ann", "bob")
+    if is_kept { _ = open_kept_pipe("ann", "bob") } else { open_pipe("ann", "bob") }
     for chunk in document { expect send("ann", "send {chunk.size}\n{chunk}") == "" }
 
     for device in ["cat", "dan"] { transcript.push(send(device, taps_line(tune))) }
@@ -936,6 +936,8 @@ fn outsiders_transcript(document: [Text]) -> List<Text> {
       ("hal", "taps 2 1\n"),
       ("ivy", "taps 1\nreject\n"),
       ("jon", "taps 1\n"),
+      ("kim", "resume {"0".repeat(32)} 1\n"),
+      ("lee", "got 1\n"),
       ("cat", "done\n"),
       ("dan", ""),
     ] {
@@ -959,10 +961,10 @@ test "what other devices are sent doesn't depend on a pair's document" {
   ]
 
   // With the same random numbers, even their word has to be the same.
-  document = documents[each(0..documents.size)]
+  (document, is_kept) = (documents[each(0..documents.size)], each(false, true))
   with Random = FakeRandom {} {
-    transcript = outsiders_transcript(document)
-    with Random = FakeRandom {} { expect transcript == outsiders_transcript([]) }
+    transcript = outsiders_transcript(document, is_kept)
+    with Random = FakeRandom {} { expect transcript == outsiders_transcript([], is_kept) }
   }
 }
 
@@ -1382,5 +1384,69 @@ test "a connection that has stalled can be replaced, and its later drop doesn't 
       == "resumed 0 0\n" + "data 5000\n{chunk}".repeat(24)
     wait(4m)
     expect receive("ann") == "away\nback\n" and receive("bob-again") == ""
+  })
+}
+
+test "of several connections that resume at once, just one is left with the place" {
+  with_server(() => {
+    (ann, _) = open_kept_pipe("ann", "bob")
+    replies = simulate(only: [], () => tasks.map_index(3, i => {
+      write_bytes_until("ann-{i}", "resume {ann} 0\n", 2s, _ => false).bytes().utf8_lossy()
+    }))
+
+    expect replies.count(reply => reply == "resumed 0 0\nbye replaced\n") == 2
+    expect receive("bob") == "away\nback\n".repeat(3)
+    expect_goodbye("ann", "", "replaced")
+    for i in 0..3 { _ = send("ann-{i}", "send 1\n{i}") }
+    expect receive("bob") == "data 1\n{replies.find("resumed 0 0\n") else panic("one is left")}"
+  })
+}
+
+// Passes the document and returns the partner's. Until it has sent all of that, it gives up each
+// connection partway through a chunk, and leaves every other one looking alive.
+fn exchange_despite_drops(key: Str, document: Str, chunk_size: Size) -> List<u8> {
+  var received = List<u8>(), abandoned = List<net.Conn>()
+  loop {
+    socket = net.connect("127.0.0.1", 8090)
+    var device = listener.wrap_outgoing(socket.id(), 60s)
+    socket.add("resume {key} {received.size}\n")
+    greeting = device.read_line(100).utf8_lossy()
+    ["resumed", sent, _] = greeting.words().list() else panic("it was told {greeting}")
+    rest = document[sent.to_int() else panic("it was told {greeting}")..]
+    if rest.is_empty() {
+      socket.add("done\n")
+    } else {
+      send_chunk(socket, rest.first_bytes(chunk_size))
+    }
+
+    // It reads what has come so far, or to the end once it has sent everything.
+    while rest.is_empty() or device.buffered_size() > 0 {
+      line = device.read_line(100).utf8_lossy()
+      if line == "bye finished" { return received }
+      if line.strip_prefix("data ") is some(size) {
+        received.extend(device.read_exact(size.to_int() else panic("it was told {line}")))
+        socket.add("got {received.size}\n")
+      }
+    }
+
+    socket.add("send 5\nth")
+    _ = tasks.sleep(10ms)
+    if rest.size / chunk_size % 2 == 0 { abandoned.push(socket) }
+  }
+}
+
+test "two devices that keep dropping out at the same time still exchange their documents" {
+  documents = ["a", "b"].map(name => List.filled_by(1000, i => "{name}{i} ").join(""))
+  with_server(() => {
+    (ann, bob) = open_kept_pipe("ann", "bob")
+    (to_ann, to_bob) = simulate(
+      only: [],
+      () => tasks.all(
+        () => exchange_despite_drops(ann, documents[0], 700),
+        () => exchange_despite_drops(bob, documents[1], 1100),
+      ),
+    )
+
+    expect to_ann == documents[1] and to_bob == documents[0]
   })
 }

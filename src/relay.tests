@@ -374,3 +374,146 @@ test "1,000 devices can be away, and one more drop ends just its own pipe" {
   while relay.next_deadline() is some(due) { relay.end_overdue_pipe(edit tx, due) }
   expect relay.places.is_empty() and relay.pipes.is_empty()
 }
+
+type Side = Int where 0 <= it <= 1
+
+type Move =
+  | send(u8)
+  | done
+  | read(u8)  // It takes in this many messages, and the rest stay on the network.
+  | report
+  | drop
+  | resume  // This replaces its connection, if it hasn't dropped.
+  | meddle  // Its earlier connections, and a stranger, try everything.
+
+// A device that keeps to the protocol. It knows only what it has been sent.
+data Phone {
+  id: DeviceId,
+  key: PlaceKey,
+  earlier_ids: List<DeviceId> = [],
+  unread: List<Message> = [],
+  is_connected: Bool = true,
+  is_resuming: Bool = false,
+  sent: Int = 0,
+  is_done: Bool = false,
+  received: List<u8> = [],
+  has_all: Bool = false,
+  reported: Int = 0,
+  delivered: Int = 0,
+  is_partner_away: Bool = false,
+  is_finished: Bool = false,
+}
+
+type Call { relay: Relay, phones: List<Phone> }
+
+fn Call.new() -> Call {
+  var relay = Relay {}, tx = Tx.for_test()
+  (a, b) = relay.open_kept_pipe(edit tx)
+  phones = [a, b].map(id => Phone { id, key: relay.key_of(id) else panic("its pipe is kept") })
+  Call { relay, phones }
+}
+
+fn document_of(side: Side, from: Int, to: Int) -> List<u8> {
+  List.filled_by(to - from, i => u8(((from + i) * (7 + side)) % 251))
+}
+
+fn Call.make_move(edit self, side: Side, move: Move) {
+  var tx = Tx.for_test()
+  if @relay.pipes.is_empty() and move is not :read(_) { return }  // Its goodbye is on the way.
+
+  edit phone = @phones[side]
+  is_ready = phone.is_connected and not phone.is_resuming
+  match move {
+    :send(size) => if is_ready and not phone.is_done {
+      @relay.forward(edit tx, phone.id, Frozen.of(document_of(side, phone.sent, phone.sent + size)))
+      phone.sent += size
+    }
+    :done => if is_ready and not phone.is_done {
+      @relay.finish(edit tx, phone.id)
+      phone.is_done = true
+    }
+    :read(count) => if phone.is_connected {
+      phone.unread += @relay.collect_messages(edit tx, phone.id)
+      for _ in 0..min(Int(count), phone.unread.size) { phone.take_in(phone.unread.remove(0)) }
+    }
+    :report => if is_ready {
+      phone.reported = phone.received.size
+      @relay.report(edit tx, phone.id, phone.reported)
+    }
+    :drop => {
+      @relay.drop_out(edit tx, phone.id)
+      phone.is_connected = false
+    }
+    :resume => {
+      phone.earlier_ids.push(replace(edit phone.id, @relay.arrive()))
+      phone.unread.clear()
+      (phone.is_connected, phone.is_resuming) = (true, true)
+      phone.reported = phone.received.size
+      @relay.resume(edit tx, phone.id, phone.key, phone.reported)
+    }
+    :meddle => for id in phone.earlier_ids + [@relay.arrive()] { @relay.meddle(edit tx, id) }
+  }
+
+  (mine, theirs) = (@phones[side], @phones[1 - side])
+  expect mine.received == document_of(1 - side, 0, mine.received.size)
+  expect mine.received.size <= theirs.sent and mine.delivered <= theirs.reported
+  if mine.has_all { expect theirs.is_done and mine.received.size == theirs.sent }
+  if mine.is_finished { expect mine.has_all and mine.delivered == mine.sent }
+
+  // Once it has read everything, it's up to date.
+  if move is :read(_) and mine.is_connected and mine.unread.is_empty() {
+    expect mine.received.size == theirs.sent and mine.has_all == theirs.is_done
+    expect mine.delivered == theirs.reported and mine.is_partner_away == not theirs.is_connected
+  }
+}
+
+fn Relay.meddle(edit self, edit tx: Tx, id: DeviceId) {
+  expect @resume(edit tx, id, "0".repeat(32), 0) fails _
+  expect @forward(edit tx, id, chunk_from(id)) fails :not_open
+  expect @finish(edit tx, id) fails :not_open
+  expect @report(edit tx, id, 0) fails :bad_command
+  @dismiss(edit tx, id, :rejected)
+  @drop_out(edit tx, id)
+}
+
+fn Phone.take_in(edit self, message: Message) {
+  expect not @is_finished and @is_resuming == (message is :resumed(_))
+  match message {
+    :resumed(progress) => {
+      expect progress.sent == @sent and progress.is_done == @is_done
+      expect progress.delivered >= @delivered
+      @delivered = progress.delivered
+      (@is_resuming, @is_partner_away, @has_all) = (false, false, false)
+    }
+    :data(chunk) => {
+      expect not @has_all
+      @received.extend(chunk.value)
+    }
+    :done => expect not replace(edit @has_all, true)
+    :delivered(count) => expect replace(edit @delivered, count) < count
+    :away => expect not replace(edit @is_partner_away, true)
+    :back => expect replace(edit @is_partner_away, false)
+    else => {
+      expect message == :bye(:finished)
+      @is_finished = true
+    }
+  }
+}
+
+test "however two devices drop and resume, each gets the other's document exactly once" (
+  moves: List<(Side, Move)>,
+) {
+  var call = Call()
+  for (side, move) in moves { call.make_move(side, move) }
+
+  // From wherever that leaves them, they can finish.
+  for side in 0..2 {
+    if not call.phones[side].is_connected { call.make_move(side, :resume) }
+  }
+
+  for move in [Move.read(255), :done, :read(255), :report, :read(255)] {
+    for side in 0..2 { call.make_move(side, move) }
+  }
+
+  expect call.phones.all(phone => phone.is_finished) and call.relay.places.is_empty()
+}

@@ -80,3 +80,6 @@
 - A device that's away isn't told why its pipe ended. Its key just gets `unknown-key`.
 - A resume needs a free connection like any other, so a full relay answers it `busy`. A connection
   that has been replaced is counted until it has been sent its goodbye, or dropped for stalling.
+- A resume is also answered `busy`, and changes nothing, while 10,000 messages are waiting for a
+  partner who has stalled. That takes over 3,000 resumes, and ends when the partner reads, resumes or
+  is dropped.

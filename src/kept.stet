@@ -4,6 +4,11 @@ part of relay
 const hold_time = 2m
 const max_away = 1000
 
+// A resume doesn't wait for the partner to catch up, as other commands do. Without this bound,
+// thousands of them could grow a stalled partner's outbox until no change had the memory to edit
+// it.
+const max_backlog_to_resume = 10_000
+
 pub const device_dropped = tasks.Notify.new()
 
 // One device's part in a kept pipe. It's filed under that device's key until the pipe ends.
@@ -90,6 +95,7 @@ pub fn Relay.resume(edit self, edit tx: Tx, id: DeviceId, key: PlaceKey, count: 
   end = copy @pipes.at(place.holder)
   partners_end = copy @pipes.at(end.partner)
   partners_key = partners_end.key else panic("both ends of a kept pipe have keys")
+  if @outboxes.backlog(end.partner) >= max_backlog_to_resume { fail :busy }
   is_news = @places.at_to_edit(partners_key).document.report(count)
 
   if place.dropped_at is none {

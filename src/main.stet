@@ -12,7 +12,7 @@ import ./relay { Relay, Shared }
 import ./talk
 
 // Nothing looks in an outbox, where documents wait, but the functions that privacy.stet covers.
-claim never uses Outboxes.backlog except [Relay.has_messages, Relay.has_room]
+claim never uses Outboxes.backlog except [Relay.has_messages, Relay.has_room, Relay.resume]
 claim never uses Outboxes.collect except [Relay.collect_messages]
 
 // Only a device's own task calls those, and it sends just what it collects.

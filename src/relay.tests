@@ -375,6 +375,18 @@ test "1,000 devices can be away, and one more drop ends just its own pipe" {
   expect relay.places.is_empty() and relay.pipes.is_empty()
 }
 
+test "endless resumes can't fill the outbox of a partner who isn't reading" {
+  var relay = Relay {}, tx = Tx.for_test()
+  (ann, bob) = relay.open_kept_pipe(edit tx)
+  key = relay.key_of(ann) else panic("its pipe is kept")
+  for _ in 0..5000 { relay.resume(edit tx, relay.arrive(), key, 0) }
+
+  newcomer = relay.arrive()
+  expect relay.resume(edit tx, newcomer, key, 0) fails :busy
+  expect relay.collect_messages(edit tx, bob).size == 10_000
+  relay.resume(edit tx, newcomer, key, 0)
+}
+
 type Side = Int where 0 <= it <= 1
 
 type Move =

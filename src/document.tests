@@ -2,7 +2,7 @@ import random
 
 fn chunk_of(text: Str) -> Chunk { Frozen.of(copy text.bytes) }
 
-fn Document.held_bytes(self) -> List<u8> { @unreported().flat_map(piece => piece.value) }
+fn Document.held_bytes(self) -> List<u8> { @after(@reported).flat_map(piece => piece.value) }
 
 test "a report lets go of just the bytes that it covers" {
   var document = Document()
@@ -10,13 +10,13 @@ test "a report lets go of just the bytes that it covers" {
   expect document.report(3) and not document.report(3)
   expect document.report(each(-1, 2, 11)) fails :bad_count
   expect document.held_bytes() == "loworld"
-  expect document.report(10) and document.unreported().is_empty()
+  expect document.report(10) and document.after(10).is_empty()
 }
 
 test "bytes that come one at a time are held in a few pieces" {
   var document = Document()
   for _ in 0..20_000 { document.add(chunk_of("x")) }
-  expect document.unreported().size == 5
+  expect document.after(0).size == 5
 }
 
 type ChunkSize = Int where 0 <= it <= 65_536
@@ -50,6 +50,6 @@ test "a document agrees with a plain list of its bytes" (steps: [Step; 20]) {
 
     expect (document.sent, document.reported) == (whole.size, reported)
     expect document.held_bytes() == whole[reported..]
-    expect document.unreported().all(piece => 1 <= piece.size <= 65_536)
+    expect document.after(reported).all(piece => 1 <= piece.size <= 65_536)
   }
 }

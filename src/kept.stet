@@ -14,12 +14,25 @@ pub const device_dropped = tasks.Notify.new()
 // One device's part in a kept pipe. It's filed under that device's key until the pipe ends.
 data Place {
   holder: DeviceId,
-  document: Document = Document(),    // what this device has sent
-  active_at: MonotonicTime,           // when its pipe opened, or it last sent data or resumed
+  document: Document = Document(),  // what this device has sent
+  active_at: MonotonicTime,  // when its pipe opened, or it last sent data or resumed
   dropped_at: MonotonicTime? = none,  // This is set while it's away.
+  resumed_from: ProofOnly<Size> = proof_only(0),  // the count in its holder's `resume`
 }
 
-fn add_place(edit places: Table<PlaceKey, Place>, holder: DeviceId) -> PlaceKey {
+type Places = Table<PlaceKey, Place>
+
+fn add_place(edit places: Places, holder: DeviceId) -> PlaceKey {
+  claim not (old places).has(result)
+  claim places.get(result) is some(place)
+    and place.holder == holder
+    and place.document.sent == 0
+    and place.dropped_at is none
+    and place.resumed_from == 0
+  claim every other: PlaceKey {
+    other == result or identical(places.get(other), (old places).get(other))
+  }
+
   loop {
     key = codec.hex(Random.bytes(16))
     if places.has(key) { continue }
@@ -34,27 +47,113 @@ fn Relay.key_of(self, id: DeviceId) -> PlaceKey? { (try @pipes.get(id)).key }
 
 // The device has the first `count` bytes of its partner's document.
 pub fn Relay.report(edit self, edit tx: Tx, id: DeviceId, count: Int) fails Ending {
+  claim succeeds == (old self).can_report(id, count) and @spares_others(old self, id)
+  claim @has_only_reported(old self, id, if succeeds { count } else { none })
+
+  // Unless that finishes the pipe, only the partner is told, and it carries on as it was.
+  claim if succeeds and @pipes.has(id) {
+    identical(@pipes, old @pipes) and @outboxes.messages(id) == (old @outboxes).messages(id)
+  }
+
+  claim every key: PlaceKey {
+    if @places.get(key) is some(place) {
+      (old @places).get(key) is some(had)
+        and identical(place, Place { ..had, document: place.document })
+    }
+  }
+
+  claim if succeeds { not @waiting.has(id) } else { identical(@outboxes, old @outboxes) }
+
+  // The pipe finishes if this was all that it was waiting for, and not otherwise.
+  claim if succeeds and (old self).partners_place(id) is some(theirs) {
+    @pipes.has(id)
+      != (count == theirs.document.sent
+        and theirs.dropped_at is none
+        and (old self).are_both_done(id)
+        and (old self).is_settled(id))
+  }
+
   end = @pipes.get(id) else fail :bad_command
   partners_key = @key_of(end.partner) else fail :bad_command
   if @places.at_to_edit(partners_key).document.report(count) {
     @outboxes.post_if_connected(edit tx, end.partner, :delivered(count))
-    @close_if_finished(edit tx, id)
   }
+
+  @close_if_finished(edit tx, id)
 }
 
 // ## Dropping out
 
 // The device's connection has closed. It leaves, unless it has a place that can be held.
 pub fn Relay.drop_out(edit self, edit tx: Tx, id: DeviceId) {
-  key = @key_of(id) else return @leave(edit tx, id, :partner_left)
-  if @places.at(key).dropped_at is not none { return }  // A cleanup may run twice.
-  if @away_count() >= max_away { return @leave(edit tx, id, :partner_left) }
+  claim not @outboxes.has(id) and @spares_others(old self, id)
+  claim every other: DeviceId {
+    @outboxes.chunks(other) == if other == id { [] } else { (old @outboxes).chunks(other) }
+  }
 
-  @places.at_to_edit(key).dropped_at = Clock.monotonic()
+  claim if (old self).key_of(id) is not none
+      and ((old self).is_away(id) or (old self).away_count() < 1000) {
+    @is_away(id) and identical(@pipes, old @pipes)
+  } else {
+    not @pipes.has(id)
+  }
+
+  key = @key_of(id) else return @leave(edit tx, id, :partner_left)
+
+  // It may be away already, since a cleanup can run twice.
+  if @places.at(key).dropped_at is none and @away_count() >= max_away {
+    return @leave(edit tx, id, :partner_left)
+  }
+
+  @step_away(edit tx, key, :partner_left)
   @outboxes.remove(id)
   @to_judge.remove(id)
-  @outboxes.post_if_connected(edit tx, @pipes.at(id).partner, :away)
   tx.wake_all(device_dropped)
+}
+
+// Says goodbye to the connection that holds this place, if there is one, and holds the place.
+fn Relay.step_away(edit self, edit tx: Tx, key: PlaceKey, ending: Ending) {
+  proved require @places.has(key)
+  claim (old @places).get(key) is some(had)
+    and @places.get(key) is some(place)
+    and place.dropped_at is not none
+    and identical(place, Place { ..had, dropped_at: place.dropped_at })
+    and @spares_others(old self, had.holder)
+  claim every other: PlaceKey {
+    other == key or identical(@places.get(other), (old @places).get(other))
+  }
+
+  claim identical(self, Relay { ..old self, places: @places, outboxes: @outboxes })
+
+  if @places.at(key).dropped_at is not none { return }
+  holder = copy @places.at(key).holder
+  partner = @pipes.at(holder).partner
+  @places.at_to_edit(key).dropped_at = Clock.monotonic()
+  @outboxes.post(edit tx, holder, :bye(ending))
+  @outboxes.post_if_connected(edit tx, partner, :away)
+
+  prove every other: DeviceId {
+    other == holder
+      or identical(place_in(@pipes, @places, other), place_in(old @pipes, old @places, other))
+  }
+
+  prove every other: DeviceId {
+    if other != holder and other != partner {
+      pipe_screen(@pipes, @places, other) == pipe_screen(old @pipes, old @places, other)
+        and @outboxes.is_same_for(old @outboxes, other)
+    }
+  }
+
+  prove pipe_screen(@pipes, @places, holder) == :closed and @outboxes.screen(holder) == :closed
+  prove if @outboxes.screen(partner) is some(shown) {
+    shown == pipe_screen(@pipes, @places, partner)
+  }
+
+  prove every other: DeviceId {
+    if @outboxes.screen(other) is some(shown) {
+      shown == screen_in(@waiting, @pipes, @places, other)
+    }
+  }
 }
 
 fn Relay.away_count(self) -> Int { @places.count((_, place) => place.dropped_at is not none) }
@@ -80,46 +179,307 @@ pub fn Relay.next_deadline(self) -> MonotonicTime? {
 
 // Ends one of the pipes whose deadline has come, if there are any.
 pub fn Relay.end_overdue_pipe(edit self, edit tx: Tx, now: MonotonicTime) {
-  overdue = @places.keys_where((_, place) => @deadline(place) is some(due) and now >= due)
-  key = overdue.first() else return
-  @dismiss(edit tx, @places.at(key).holder, :partner_left)
+  // Only a pipe that someone is away from can end this way.
+  claim every id: DeviceId {
+    @is_same_for(old self, id)
+      or (old self).is_away(id)
+      or (old self).partners_place(id)?.dropped_at is not none
+  }
+
+  for key in @places.keys() {
+    place = @places.at(key)
+    if @deadline(place) is some(due) and now >= due {
+      return @dismiss(edit tx, copy place.holder, :partner_left)
+    }
+  }
 }
 
 // ## Coming back
 
-// A new connection takes the place that has this key, and reports `count` bytes. The pipe's end
-// moves to its id, so the connection that held it is left with nothing to act on.
+// A new connection takes the place that has this key, and reports `count` bytes.
 pub fn Relay.resume(edit self, edit tx: Tx, id: DeviceId, key: PlaceKey, count: Int) fails Ending {
-  if @waiting.get(id)?.stage != :tapping { fail :bad_command }
-  place = copy (@places.get(key) else fail :unknown_key)
-  end = copy @pipes.at(place.holder)
-  partners_end = copy @pipes.at(end.partner)
-  partners_key = partners_end.key else panic("both ends of a kept pipe have keys")
-  if @outboxes.backlog(end.partner) >= max_backlog_to_resume { fail :busy }
-  is_news = @places.at_to_edit(partners_key).document.report(count)
-
-  if place.dropped_at is none {
-    @outboxes.post(edit tx, place.holder, :bye(:replaced))
-    @outboxes.post_if_connected(edit tx, end.partner, :away)
+  // It takes the key and a good count. A resume that's refused changes nothing.
+  claim succeeds == (old self).can_resume(id, key, count)
+  claim if fails { identical(self, old self) }
+  claim if (old @waiting).get(id)?.stage == :tapping and not (old @places).has(key) {
+    fails :unknown_key
   }
+
+  claim if succeeds and (old @places).get(key) is some(had) {
+    @has_handed_over(old self, had.holder, id) and @has_only_reported(old self, had.holder, count)
+  }
+
+  claim if succeeds and @places.get(key) is some(place) {
+    place.holder == id and place.resumed_from == count and place.dropped_at is none
+  }
+
+  if @waiting.get(id)?.stage != :tapping { fail :bad_command }
+  holder = @places.get(key)?.holder else fail :unknown_key
+  partner = @pipes.at(holder).partner
+  missed = @places.at(@key_of(partner) else panic("both ends have keys")).document.after(count)
+  if @outboxes.backlog(partner) >= max_backlog_to_resume { fail :busy }
+
+  @step_away(edit tx, key, :replaced)
+  @take_over(edit tx, id, key, count, missed)
+  @report(edit tx, id, count)
+}
+
+// The pipe's end moves to the new connection's id, so the old one is left with nothing to act on.
+fn Relay.take_over(
+  edit self,
+  edit tx: Tx,
+  id: DeviceId,
+  key: PlaceKey,
+  count: Size,
+  missed: [Chunk],
+) {
+  proved require @waiting.get(id)?.stage == :tapping
+  proved require @places.get(key) is some(place)
+    and place.dropped_at is not none
+    and @partners_place(place.holder) is some(theirs)
+    and count <= theirs.document.sent
+    and document.joined(missed) == theirs.document.whole[count..]
+  claim (old @places).get(key) is some(had)
+    and @has_handed_over(old self, had.holder, id)
+    and @pipes.get(id) == (old @pipes).get(had.holder)
+    and @places.get(key) is some(place)
+    and place.holder == id
+    and place.resumed_from == count
+    and place.dropped_at is none
+    and identical(place.document, had.document)
+  claim every other: PlaceKey {
+    other == key or identical(@places.get(other), (old @places).get(other))
+  }
+
+  holder = copy @places.at(key).holder
+  end = copy @pipes.at(holder)
+  progress = Progress {
+    sent: @places.at(key).document.sent,
+    delivered: @places.at(key).document.reported,
+    is_done: end.is_done,
+  }
+
+  is_partner_away =
+    @places.at(@key_of(end.partner) else panic("both ends have keys")).dropped_at is not none
+  is_complete = @pipes.at(end.partner).is_done
+  catch_up(edit @outboxes, edit tx, id, progress, is_partner_away, missed, is_complete)
+  @outboxes.post_if_connected(edit tx, end.partner, :back)
 
   @waiting.remove(id)
-  @pipes.remove(place.holder)
-  @pipes.put(id, end)
-  @pipes.at_to_edit(end.partner).partner = id
-  @places.put(key, Place { holder: id, document: place.document, active_at: Clock.monotonic() })
+  move_end(edit @pipes, holder, id)
+  edit place = @places.at_to_edit(key)
+  place.holder = id
+  place.active_at = Clock.monotonic()
+  place.dropped_at = none
+  place.resumed_from = proof_only(count)
 
-  (mine, theirs) = (place.document, @places.at(partners_key))
-  progress = Progress { sent: mine.sent, delivered: mine.reported, is_done: end.is_done }
-  @outboxes.post(edit tx, id, :resumed(progress))
-  if theirs.dropped_at is not none { @outboxes.post(edit tx, id, :away) }
-  for piece in theirs.document.unreported() { @outboxes.post(edit tx, id, :data(piece)) }
-  if partners_end.is_done { @outboxes.post(edit tx, id, :done) }
-
-  @outboxes.post_if_connected(edit tx, end.partner, :back)
-  if is_news {
-    @outboxes.post_if_connected(edit tx, end.partner, :delivered(count))
+  prove every other: DeviceId {
+    if other != end.partner and other != holder and (old @pipes).get(other) is some(kept) {
+      kept.partner != end.partner
+        and kept.partner != holder
+        and kept.partner != id
+        and kept.key != key
+    }
   }
 
-  @close_if_finished(edit tx, id)
+  prove every other: DeviceId {
+    if other != id and other != holder {
+      identical(place_in(@pipes, @places, other), place_in(old @pipes, old @places, other))
+    }
+  }
+
+  prove every other: DeviceId {
+    if other != id and other != end.partner and other != holder {
+      pipe_screen(@pipes, @places, other) == pipe_screen(old @pipes, old @places, other)
+    }
+  }
+
+  prove @outboxes.screen(id) == pipe_screen(@pipes, @places, id)
+  prove if @outboxes.screen(end.partner) is some(shown) {
+    shown == pipe_screen(@pipes, @places, end.partner)
+  }
+
+  prove if @outboxes.screen(holder) is some(shown) { shown == :closed }
+  prove screen_in(@waiting, @pipes, @places, holder) == :closed
+  prove every other: DeviceId {
+    if other != id and other != end.partner and other != holder {
+      screen_in(@waiting, @pipes, @places, other)
+          == screen_in(old @waiting, old @pipes, old @places, other)
+        and @outboxes.is_same_for(old @outboxes, other)
+    }
+  }
+
+  prove every other: DeviceId {
+    if @outboxes.screen(other) is some(shown) {
+      shown == screen_in(@waiting, @pipes, @places, other)
+    }
+  }
+}
+
+fn move_end(edit pipes: Pipes, from: DeviceId, to: DeviceId) {
+  proved require pipes.get(from) is some(end) and end.partner != from and pipes.has(end.partner)
+  proved require not pipes.has(to)
+  claim (old pipes).get(from) is some(end)
+    and (old pipes).get(end.partner) is some(partners_end)
+    and pipes.get(to) == end
+    and not pipes.has(from)
+    and pipes.get(end.partner) == PipeEnd { ..partners_end, partner: to }
+    and every id: DeviceId {
+      id == from or id == to or id == end.partner or pipes.get(id) == (old pipes).get(id)
+    }
+
+  end = copy pipes.at(from)
+  pipes.remove(from)
+  pipes.at_to_edit(end.partner).partner = to
+  pipes.put(to, end)
+}
+
+// Tells a device that has resumed all that it needs to carry on.
+fn catch_up(
+  edit boxes: Outboxes,
+  edit tx: Tx,
+  id: DeviceId,
+  progress: Progress,
+  is_partner_away: Bool,
+  missed: [Chunk],
+  is_complete: Bool,
+) {
+  proved require boxes.screen(id) == :blank
+  claim boxes.differs_only_at(old boxes, id)
+  claim boxes.messages(id).get((old boxes).messages(id).size) == :resumed(progress)
+  claim boxes.screen(id) == :kept(screen.KeptView {
+    received: document.joined(missed),
+    is_complete,
+    delivered: progress.delivered,
+    is_partner_away,
+  })
+
+  boxes.post(edit tx, id, :resumed(progress))
+  if is_partner_away { boxes.post(edit tx, id, :away) }
+  for at, piece in missed {
+    invariant boxes.differs_only_at(old boxes, id)
+    invariant boxes.messages(id).get((old boxes).messages(id).size) == :resumed(progress)
+    invariant boxes.screen(id) == :kept(screen.KeptView {
+      received: document.joined(missed[..at]),
+      delivered: progress.delivered,
+      is_partner_away,
+    })
+
+    boxes.post(edit tx, id, :data(piece))
+  }
+
+  if is_complete { boxes.post(edit tx, id, :done) }
+}
+
+// ## Terms for claims
+
+spec fn Relay.place_of(self, id: DeviceId) -> Place? { place_in(@pipes, @places, id) }
+
+spec fn place_in(pipes: Pipes, places: Places, id: DeviceId) -> Place? {
+  places.get(try (try pipes.get(id)).key)
+}
+
+spec fn Relay.partners_place(self, id: DeviceId) -> Place? {
+  @place_of((try @pipes.get(id)).partner)
+}
+
+spec fn Relay.partners_key(self, key: PlaceKey) -> PlaceKey? {
+  @key_of((try @pipes.get((try @places.get(key)).holder)).partner)
+}
+
+spec fn Relay.is_away(self, id: DeviceId) -> Bool {
+  @place_of(id) is some(place) and place.dropped_at is not none
+}
+
+spec fn Relay.bytes_sent(self, key: PlaceKey) -> [u8] {
+  place = @places.get(key) else return []
+  place.document.whole
+}
+
+spec fn Relay.count_reported(self, key: PlaceKey) -> Int {
+  @places.get(key)?.document.reported else 0
+}
+
+// Whether the device can send this many more bytes without getting too far ahead.
+spec fn Relay.can_hold(self, id: DeviceId, size: Int) -> Bool {
+  place = @place_of(id) else return true
+  place.document.sent + size <= place.document.reported + 262_144
+}
+
+// Whether the device is connected, and isn't waiting for any receipt.
+spec fn Relay.is_settled(self, id: DeviceId) -> Bool {
+  place = @place_of(id) else return true
+  place.document.reported == place.document.sent and place.dropped_at is none
+}
+
+spec fn Relay.are_both_done(self, id: DeviceId) -> Bool {
+  @pipes.get(id) is some(end) and end.is_done and @pipes.get(end.partner)?.is_done == true
+}
+
+spec fn Relay.can_report(self, id: DeviceId, count: Int) -> Bool {
+  @partners_place(id) is some(theirs) and theirs.document.reported <= count <= theirs.document.sent
+}
+
+// Whether no count has changed, but for any that this device gave of its partner's document.
+spec fn Relay.has_only_reported(self, before: Relay, id: DeviceId, count: Int?) -> Bool {
+  every key: PlaceKey {
+    if @places.has(key) and before.places.get(key) is some(had) {
+      @count_reported(key)
+        == if before.partner_of(id) == had.holder and count is some(given) {
+          given
+        } else {
+          had.document.reported
+        }
+    }
+  }
+}
+
+spec fn Relay.can_resume(self, id: DeviceId, key: PlaceKey, count: Int) -> Bool {
+  @waiting.get(id)?.stage == :tapping
+    and @places.get(key) is some(place)
+    and @can_report(place.holder, count)
+    and @pipes.get(place.holder) is some(end)
+    and @outboxes.messages(end.partner).size < 10_000
+}
+
+// Whether one connection has been shut out, and another has its end of the pipe, unless that has
+// finished since. Nobody else has been touched but the partner.
+spec fn Relay.has_handed_over(self, before: Relay, from: DeviceId, to: DeviceId) -> Bool {
+  end = before.pipes.get(from) else return false
+  had = before.place_of(from) else return false
+  not @pipes.has(from)
+    and not @waiting.has(from)
+    and not @waiting.has(to)
+    and (every id: DeviceId {
+      id == from or id == to or id == end.partner or @is_same_for(before, id)
+    })
+    and if @pipes.has(to) {
+      @pipes.get(to) == end
+        and @pipes.get(end.partner)?.is_done == before.pipes.get(end.partner)?.is_done
+        and identical(
+          @place_of(end.partner)?.resumed_from,
+          before.place_of(end.partner)?.resumed_from,
+        )
+        and @outboxes.messages(to).get(before.outboxes.messages(to).size) is some(:resumed(told))
+        and told.sent == had.document.sent
+        and told.is_done == end.is_done
+    } else {
+      before.are_both_done(from)
+    }
+}
+
+// What a device with a pipe ought to be showing. In a kept one, its connection has its partner's
+// document from just where it said that it had got to, and knows of just what has been reported.
+spec fn pipe_screen(pipes: Pipes, places: Places, id: DeviceId) -> screen.Screen? {
+  end = try pipes.get(id)
+  is_complete = pipes.get(end.partner)?.is_done == true
+  mine = place_in(pipes, places, id) else return if is_complete { :complete } else { :open }
+  if mine.dropped_at is not none { return :closed }
+  theirs = place_in(pipes, places, end.partner) else return :garbled
+  :kept(screen.KeptView {
+    received: theirs.document.whole[min(mine.resumed_from, theirs.document.sent)..],
+    is_complete,
+    delivered: mine.document.reported,
+    is_partner_away: theirs.dropped_at is not none,
+  })
 }

@@ -6,6 +6,7 @@ import tls { Identity, Tls }
 import server/config
 import server/listener
 import ./absences
+import ./document { Document }
 import ./judge
 import ./outboxes { Outboxes }
 import ./relay { Relay, Shared }
@@ -14,6 +15,9 @@ import ./talk
 // Nothing looks in an outbox, where documents wait, but the functions that privacy.stet covers.
 claim never uses Outboxes.backlog except [Relay.has_messages, Relay.has_room, Relay.resume]
 claim never uses Outboxes.collect except [Relay.collect_messages]
+
+// Only a resume gets the bytes that a kept pipe holds.
+claim never uses Document.after except [Relay.resume, Document.report]
 
 // Only a device's own task calls those, and it sends just what it collects.
 claim never uses Relay.has_messages except [talk.has_messages]

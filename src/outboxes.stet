@@ -40,7 +40,11 @@ pub fn Outboxes.remove(edit self, id: DeviceId) {
   @boxes.remove(id)
 }
 
-pub fn Outboxes.backlog(self, id: DeviceId) -> Size { @boxes.get(id)?.messages.size else 0 }
+pub fn Outboxes.backlog(self, id: DeviceId) -> Size {
+  claim result == @messages(id).size
+
+  @boxes.get(id)?.messages.size else 0
+}
 
 pub fn Outboxes.post(edit self, edit tx: Tx, id: DeviceId, take message: Message) {
   claim @messages(id) == (old self).messages(id) + [message] and @differs_only_at(old self, id)
@@ -55,6 +59,18 @@ pub fn Outboxes.post(edit self, edit tx: Tx, id: DeviceId, take message: Message
 
 // A device that's away has no outbox. It's told what it missed when it resumes.
 pub fn Outboxes.post_if_connected(edit self, edit tx: Tx, id: DeviceId, take message: Message) {
+  claim @differs_only_at(old self, id)
+  claim if (old self).screen(id) is some(was) {
+    @messages(id) == (old self).messages(id) + [message]
+      and @screen(id) == screen.next(was, message)
+  } else {
+    @is_same_for(old self, id)
+  }
+
+  claim if message is not :data(_) {
+    every other: DeviceId { @chunks(other) == (old self).chunks(other) }
+  }
+
   if @boxes.has(id) { @post(edit tx, id, message) }
 }
 

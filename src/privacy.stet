@@ -10,13 +10,21 @@ pub type Twins { one: Relay, other: Relay, a: DeviceId, b: DeviceId }
   // `a` and `b` have a pipe between them, or have left it.
   claim @one.is_past_pairing(@a, @b) and @one.is_past_pairing(@b, @a)
 
-  // The relays differ only in what's waiting to be sent to those two.
+  // The relays differ only in what's waiting to be sent to those two, and in their own places.
   claim identical(@one.waiting, @other.waiting)
   claim identical(@one.pipes, @other.pipes)
+  claim every key: PlaceKey {
+    @is_theirs(key) or identical(@one.places.get(key), @other.places.get(key))
+  }
+
   claim identical(@one.to_judge, @other.to_judge) and @one.next_id == @other.next_id
   claim every id: DeviceId {
     id == @a or id == @b or @one.outboxes.messages(id) == @other.outboxes.messages(id)
   }
+
+spec fn Twins.is_theirs(self, key: PlaceKey) -> Bool {
+  @one.key_of(@a) == key or @one.key_of(@b) == key
+}
 
 // This starts from any open pipe in any relay.
 pub fn Twins.of(relay: Relay, a: DeviceId) -> Twins? {
@@ -50,4 +58,10 @@ pub fn Twins.poll(self, id: DeviceId) -> Bool {
   claim result or id == @a or id == @b
 
   @one.has_messages(id) == @other.has_messages(id) and @one.has_room(id) == @other.has_room(id)
+}
+
+// A resume also looks at a backlog and a document, but only of the pipe whose key it gives.
+pub proof fn resume_tells_nothing(twins: Twins, id: DeviceId, key: PlaceKey, count: Int) {
+  require not twins.is_theirs(key)
+  claim twins.one.can_resume(id, key, count) == twins.other.can_resume(id, key, count)
 }

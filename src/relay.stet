@@ -30,12 +30,14 @@ data PipeEnd {
   key: PlaceKey? = none,  // This is set in a kept pipe.
 }
 
+type Pipes = Table<DeviceId, PipeEnd>
+
 // A device is first waiting, and then has a pipe. One that has been dismissed keeps just its
 // outbox, until its task has sent the goodbye. One that's away keeps all but its outbox.
 pub type Relay {
   waiting: Devices = Table(),
-  pipes: Table<DeviceId, PipeEnd> = Table(),
-  places: Table<PlaceKey, Place> = Table(),
+  pipes: Pipes = Table(),
+  places: Places = Table(),
   outboxes: Outboxes = Outboxes(),
   to_judge: KeyQueue<DeviceId> = KeyQueue(),
   next_id: DeviceId = 0,
@@ -63,12 +65,29 @@ pub type Relay {
     }
   }
 
+  // Each end of a kept pipe has a place of its own, and each place has just one holder.
   claim every id: DeviceId {
-    if @waiting.has(id) or @pipes.has(id) { @outboxes.has(id) }
+    if @pipes.get(id) is some(end) and end.key is some(key) {
+      @places.get(key)?.holder == id and @key_of(end.partner) is not none
+    }
+  }
+
+  claim every key: PlaceKey {
+    if @places.get(key) is some(place) { @key_of(place.holder) == key }
   }
 
   claim every id: DeviceId {
-    if @outboxes.has(id) { id < @next_id }
+    if @place_of(id) is some(mine) and @partners_place(id) is some(theirs) {
+      mine.resumed_from <= theirs.document.sent
+    }
+  }
+
+  claim every id: DeviceId {
+    if @waiting.has(id) or @pipes.has(id) and not @is_away(id) { @outboxes.has(id) }
+  }
+
+  claim every id: DeviceId {
+    if @outboxes.has(id) or @pipes.has(id) { id < @next_id }
   }
 
   // What a device is sent tells it just where it stands, so the rules here are about what the two
@@ -87,13 +106,16 @@ pub type Relay {
   }
 
   // A pipe opens only between two that have both confirmed, and whose match is still clear.
-  claim every method {
+  // It's kept if both asked for that.
+  claim every method except [resume, take_over] {
     every id: DeviceId {
       if @pipes.get(id) is some(end) and (old @pipes).get(id)?.partner != end.partner {
         (old self).offer_to(id) is some(offer)
           and offer.partner == end.partner
           and offer.is_confirmed
           and matching.leads_clearly(old @waiting, id, end.partner)
+          and (end.key is not none)
+            == (offer.asked_for == :kept and (old self).offer_to(end.partner)?.asked_for == :kept)
       }
     }
   }
@@ -138,22 +160,62 @@ pub type Relay {
     close_if_finished,
     report,
     resume,
+    take_over,
     drop_out,
     end_overdue_pipe,
   ] {
     every id: DeviceId { @keeps_place(old self, id) }
   }
 
-  // A device that has had a pipe never waits again, or gets another partner.
-  claim every method {
+  // A device that has had a pipe never waits again, or gets another partner but by a resume.
+  claim every method except [resume, take_over] {
     every id: DeviceId, partner: DeviceId {
       if (old self).is_past_pairing(id, partner) { @is_past_pairing(id, partner) }
     }
   }
 
-  // Only `forward` puts data in an outbox, and none is taken out until it's collected.
-  claim every method except [forward, collect_messages, arrive, leave] {
+  // Only `forward` and a resume put data in an outbox, and none is taken out until it's collected.
+  claim every method except [
+    forward,
+    resume,
+    take_over,
+    collect_messages,
+    arrive,
+    leave,
+    drop_out,
+  ] {
     every id: DeviceId { @outboxes.chunks(id) == (old @outboxes).chunks(id) }
+  }
+
+  // Two keys that share a pipe do so until it ends.
+  claim every method {
+    every key: PlaceKey {
+      if @places.has(key) and (old @places).has(key) {
+        @partners_key(key) == (old self).partners_key(key)
+      }
+    }
+  }
+
+  // Only a resume gives a place to another connection.
+  claim every method except [resume, take_over] {
+    every key: PlaceKey {
+      if @places.get(key) is some(place) and (old @places).get(key) is some(had) {
+        place.holder == had.holder and place.resumed_from == had.resumed_from
+      }
+    }
+  }
+
+  // A kept document is just what was forwarded, and only a report says that any of it has arrived.
+  claim every method except [forward] {
+    every key: PlaceKey {
+      if @places.has(key) { @bytes_sent(key) == (old self).bytes_sent(key) }
+    }
+  }
+
+  claim every method except [report, resume] {
+    every key: PlaceKey {
+      if @places.has(key) { @count_reported(key) == (old self).count_reported(key) }
+    }
   }
 
 fn Relay.visit_tables(edit self, edit visitor: Visitor) {
@@ -182,11 +244,12 @@ pub fn Relay.arrive(edit self) -> DeviceId {
 // Ends the device's part in everything, and has its task say goodbye.
 pub fn Relay.dismiss(edit self, edit tx: Tx, id: DeviceId, ending: Ending) {
   claim @true_screen(id) == :closed and @spares_others(old self, id)
+  claim not @pipes.has(id) and not @waiting.has(id)
+  claim if (old self).partner_of(id) is some(partner) { not @pipes.has(partner) }
 
   if @partner_of(id) is some(partner) {
-    if @key_of(partner) is some(key) { @places.remove(key) }
     @waiting.remove(partner)
-    @pipes.remove(partner)
+    remove_end(edit @pipes, edit @places, partner)
     @outboxes.post_if_connected(
       edit tx,
       partner,
@@ -194,10 +257,25 @@ pub fn Relay.dismiss(edit self, edit tx: Tx, id: DeviceId, ending: Ending) {
     )
   }
 
-  if @key_of(id) is some(key) { @places.remove(key) }
   @waiting.remove(id)
-  @pipes.remove(id)
+  remove_end(edit @pipes, edit @places, id)
   @outboxes.post_if_connected(edit tx, id, :bye(ending))
+}
+
+fn remove_end(edit pipes: Pipes, edit places: Places, id: DeviceId) {
+  claim every other: DeviceId {
+    pipes.get(other) == if other == id { none } else { (old pipes).get(other) }
+  }
+
+  claim every key: PlaceKey {
+    identical(
+      places.get(key),
+      if (old pipes).get(id)?.key == key { none } else { (old places).get(key) },
+    )
+  }
+
+  if pipes.get(id)?.key is some(key) { places.remove(key) }
+  pipes.remove(id)
 }
 
 // The device's connection has closed, so only its partner will see a goodbye.
@@ -528,14 +606,28 @@ pub fn Relay.has_room(self, id: DeviceId) -> Bool {
 
 pub fn Relay.forward(edit self, edit tx: Tx, id: DeviceId, chunk: Chunk) fails Ending {
   // Data passes only through an open pipe. It joins the end of the partner's outbox, and no other.
-  claim if (old @pipes).get(id) is some(end) and not end.is_done {
+  claim if (old @pipes).get(id) is some(end)
+      and not end.is_done
+      and (old self).can_hold(id, chunk.size) {
     succeeds
-      and @outboxes.messages(end.partner)
-        == (old @outboxes).messages(end.partner) + [Message.data(chunk)]
+      and (@is_away(end.partner)
+        or @outboxes.messages(end.partner)
+          == (old @outboxes).messages(end.partner) + [Message.data(chunk)])
       and @outboxes.differs_only_at(old @outboxes, end.partner)
   } else {
-    fails and identical(self, old self)
+    fails and identical(@outboxes, old @outboxes)
   }
+
+  // In a kept pipe, it also joins the end of the sender's document, and no other.
+  claim every key: PlaceKey {
+    if succeeds and @key_of(id) == key {
+      @bytes_sent(key) == (old self).bytes_sent(key) + chunk.value
+    } else {
+      identical(@places.get(key), (old @places).get(key))
+    }
+  }
+
+  claim identical(self, Relay { ..old self, outboxes: @outboxes, places: @places })
 
   partner = @receiver(id)
   if @key_of(id) is some(key) {
@@ -553,12 +645,13 @@ pub fn Relay.finish(edit self, edit tx: Tx, id: DeviceId) fails Ending {
   claim if (old @pipes).get(id) is some(end) and not end.is_done {
     succeeds
       and @spares_others(old self, id)
-      and if (old @pipes).get(end.partner)?.is_done == true {
+      and if (old self).is_settled(id) and (old self).has_finished(end.partner) {
         @true_screen(id) == :closed
           and @outboxes.messages(end.partner)
             == (old @outboxes).messages(end.partner) + [Message.done, :bye(:finished)]
       } else {
-        @true_screen(id) == :open and @true_screen(end.partner) == :complete
+        @pipes.get(id) == PipeEnd { ..end, is_done: true }
+          and @pipes.get(end.partner) == (old @pipes).get(end.partner)
       }
   } else {
     fails and identical(self, old self)
@@ -571,11 +664,26 @@ pub fn Relay.finish(edit self, edit tx: Tx, id: DeviceId) fails Ending {
 }
 
 fn Relay.close_if_finished(edit self, edit tx: Tx, id: DeviceId) {
+  proved require @pipes.has(id)
+  claim if (old @pipes).get(id) is some(end)
+      and (old self).has_finished(id)
+      and (old self).has_finished(end.partner) {
+    not @pipes.has(id)
+      and not @waiting.has(id)
+      and @spares_others(old self, id)
+      and @outboxes.messages(end.partner)
+        == (old @outboxes).messages(end.partner) + [Message.bye(:finished)]
+  } else {
+    identical(self, old self)
+  }
+
   if @has_finished(id) and @has_finished(@pipes.at(id).partner) { @dismiss(edit tx, id, :finished) }
 }
 
 // Whether the device has sent its whole document, has any receipts that it's due, and isn't away.
 fn Relay.has_finished(self, id: DeviceId) -> Bool {
+  claim result == (@pipes.get(id)?.is_done == true and @is_settled(id))
+
   end = @pipes.at(id)
   key = end.key else return end.is_done
   place = @places.at(key)
@@ -592,11 +700,12 @@ fn Relay.receiver(self, sender: DeviceId) -> DeviceId fails Ending {
 
 // What the device ought to be showing.
 spec fn Relay.true_screen(self, id: DeviceId) -> screen.Screen {
-  if @pipes.get(id) is some(end) {
-    return if @pipes.get(end.partner)?.is_done == true { :complete } else { :open }
-  }
+  screen_in(@waiting, @pipes, @places, id)
+}
 
-  device = @waiting.get(id) else return :closed
+spec fn screen_in(waiting: Devices, pipes: Pipes, places: Places, id: DeviceId) -> screen.Screen {
+  if pipe_screen(pipes, places, id) is some(shown) { return shown }
+  device = waiting.get(id) else return :closed
   match device.stage {
     :tapping => :blank
     :alone => :alone
@@ -639,12 +748,15 @@ spec fn Relay.keeps_place(self, before: Relay, id: DeviceId) -> Bool {
 // Whether nothing has changed for anyone but this device and its partner.
 spec fn Relay.spares_others(self, before: Relay, id: DeviceId) -> Bool {
   every other: DeviceId {
-    if other != id and before.partner_of(id) != other {
-      identical(@waiting.get(other), before.waiting.get(other))
-        and @pipes.get(other) == before.pipes.get(other)
-        and @outboxes.is_same_for(before.outboxes, other)
-    }
+    if other != id and before.partner_of(id) != other { @is_same_for(before, other) }
   }
+}
+
+spec fn Relay.is_same_for(self, before: Relay, id: DeviceId) -> Bool {
+  identical(@waiting.get(id), before.waiting.get(id))
+    and @pipes.get(id) == before.pipes.get(id)
+    and identical(@place_of(id), before.place_of(id))
+    and @outboxes.is_same_for(before.outboxes, id)
 }
 
 // Whether the device is in a pipe with this partner, or has gone.

@@ -3,7 +3,15 @@
 import ./protocol { Message }
 import ./words { Word }
 
-pub type Screen =
+// What a device knows of its kept pipe from its present connection.
+pub spec data KeptView {
+  received: List<u8> = [],  // all the data, joined
+  is_complete: Bool = false,
+  delivered: Int = 0,
+  is_partner_away: Bool = false,
+}
+
+pub spec type Screen =
   | blank  // It has no verdict on its latest taps.
   | alone
   | asked
@@ -11,6 +19,7 @@ pub type Screen =
   | confirmed(Word)
   | open
   | complete  // The pipe is open, and the partner's whole document has arrived.
+  | kept(KeptView)
   | closed
   | garbled  // A message came that made no sense at that point.
 
@@ -30,11 +39,25 @@ pub spec fn next(screen: Screen, message: Message) -> Screen {
     (:blank | :alone | :asked, :word(word)) => :showing(word)
     (:showing(_) | :confirmed(_), :withdrawn) => :blank
     (:showing(word) | :confirmed(word), :confirmed) => :confirmed(word)
-    (:confirmed(_), :open | :open_kept(_)) => :open
+    (:confirmed(_), :open) => :open
     (:open, :data(_)) => :open
     (:open, :done) => :complete
-    (:open | :complete, :delivered(_) | :away | :back) => screen
-    (:blank, :resumed(_)) => :open
+    (:confirmed(_), :open_kept(_)) => :kept(KeptView {})
+    (:blank, :resumed(progress)) => :kept(KeptView { delivered: progress.delivered })
+    (:kept(view), _) => next_in_kept_pipe(view, message)
+    else => :garbled
+  }
+}
+
+spec fn next_in_kept_pipe(view: KeptView, message: Message) -> Screen {
+  match message {
+    :data(chunk) if not view.is_complete => {
+      :kept(KeptView { ..view, received: view.received + chunk.value })
+    }
+    :done if not view.is_complete => :kept(KeptView { ..view, is_complete: true })
+    :delivered(count) if count > view.delivered => :kept(KeptView { ..view, delivered: count })
+    :away if not view.is_partner_away => :kept(KeptView { ..view, is_partner_away: true })
+    :back if view.is_partner_away => :kept(KeptView { ..view, is_partner_away: false })
     else => :garbled
   }
 }

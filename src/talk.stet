@@ -5,7 +5,7 @@ import tasks
 import server/listener
 import ./device { DeviceId }
 import ./outboxes
-import ./protocol { Command, Ending, Message }
+import ./protocol { Command, Ending, Message, PlaceKey }
 import ./relay { Relay, Shared, pipe_timeout }
 
 // Taps are judged this long after they arrive, so that the partner's and any rival's are in too.
@@ -187,7 +187,10 @@ fn Session.run_command(edit self, command: Command) fails Ending {
 
   claim before Relay.forward(_, _, id, chunk) { id == old @id and command == :send(chunk) }
   claim before Relay.finish(_, _, id) { id == old @id and command is :done }
-  claim before Relay.report(_, _, id, count) { id == old @id and command == :got(count) }
+  claim before Relay.report(_, _, id, count) {
+    id == old @id and command is :got(given) | :resume(_, given) and count == given
+  }
+
   claim before Relay.resume(_, _, id, key, count) {
     id == old @id and command == :resume(key, count) and not old @has_spoken
   }
@@ -196,11 +199,11 @@ fn Session.run_command(edit self, command: Command) fails Ending {
   claim match command {
     :taps(_) => Relay.add_taps called
     :confirm(_, _) => Relay.confirm called
-    :reject => Relay.dismiss called
+    :reject => Session.dismiss called
     :send(_) => Relay.forward called
     :done => Relay.finish called
     :got(_) => Relay.report called
-    :resume(_, _) => if old @has_spoken { fails :bad_command } else { Relay.resume called }
+    :resume(_, _) => if old @has_spoken { fails :bad_command } else { Session.resume called }
   }
 
   claim @has_spoken
@@ -228,9 +231,15 @@ fn Session.run_command(edit self, command: Command) fails Ending {
     :got(count) => shared_state.change(Shared, (relay, tx) => relay.report(edit tx, @id, count))
     :resume(key, count) => {
       if not is_first { fail :bad_command }
-      shared_state.change(Shared, (relay, tx) => relay.resume(edit tx, @id, key, count))
+      @resume(key, count)
     }
   }
+}
+
+fn Session.resume(self, key: PlaceKey, count: Int) fails Ending {
+  claim Relay.resume called
+
+  shared_state.change(Shared, (relay, tx) => relay.resume(edit tx, @id, key, count))
 }
 
 fn Session.run_timers(edit self) {
@@ -245,6 +254,7 @@ fn Session.run_timers(edit self) {
 
 fn Session.dismiss(self, ending: Ending) {
   claim before Relay.dismiss(_, _, id, _) { id == @id }
+  claim Relay.dismiss called
 
   shared_state.change(Shared, (relay, tx) => relay.dismiss(edit tx, @id, ending))
 }

@@ -35,6 +35,7 @@ close the connection, or the end of your document may be lost.
 |-|-|
 | `taps T T …` | Adds taps to its rhythm. Times are whole milliseconds on its own clock, in order, within ±2^53. A dozen taps usually do. A long pause [starts over](#starting-over). |
 | `confirm WORD` | Its owner sees this word on both screens. |
+| `confirm WORD keep` | The same, and it asks for a [kept pipe](#kept-pipes). |
 | `reject` | The words differ. This ends the attempt for both devices. |
 | `send N`, then N bytes | Sends up to 65,536 bytes to the partner. Wait for `open` first. |
 | `done` | It has nothing more to send, but still receives. |
@@ -50,7 +51,60 @@ close the connection, or the end of your document may be lost.
 | `open` | Both have confirmed. |
 | `data N`, then N bytes | The partner sent these. |
 | `done` | The partner has finished. Without this, its document may have been cut off. |
-| `bye REASON` | The connection is closing. The reason is `finished` (both sent `done`), `rejected`, `partner-left`, `expired`, `busy`, `shutting-down`, `bad-command`, `taps-out-of-order`, `too-many-taps` or `not-open`. |
+| `bye REASON` | The connection is closing. The reason is `finished` (both sent `done`), `rejected`, `partner-left`, `expired`, `busy`, `shutting-down`, `bad-command`, `taps-out-of-order`, `too-many-taps` or `not-open`. Kept pipes add a few more. |
+
+## Kept pipes
+A kept pipe has receipts, and can be picked up again after a dropped connection. It opens if both
+devices' latest confirmations had `keep`. Otherwise the pipe is a plain one, with none of what follows.
+
+| A device sends | Meaning |
+|-|-|
+| `got N` | It has the first N bytes of its partner's document. This is allowed after `done`. |
+| `resume KEY N` | It takes its place again, and reports N as `got` does. This must be a connection's first command. |
+
+| The relay sends | Meaning |
+|-|-|
+| `open KEY` | This replaces `open`. The key is 32 hex digits, is this device's alone, and works until the pipe ends. |
+| `delivered N` | The partner has raised its count to N. |
+| `away`, `back` | The partner has dropped out, or has resumed. |
+| `resumed S D`, `resumed S D done` | The relay has taken S bytes from this device, which sends on from there, and its partner has reported D of them. With `done`, the relay has that too. Next come `away` if the partner is away, the partner's document after its first N bytes, and `done` if the partner has sent it. |
+| `bye finished` | Both have sent `done` and reported every byte, and neither is away. |
+| `bye bad-count` | N was lower than before, or more than the partner has sent. |
+| `bye too-far-ahead` | A `send` would have gone over 262,144 bytes ahead of the partner's reports. So wait for `delivered`, and send `got` as you receive. |
+| `bye unknown-key` | No open pipe has that key. |
+| `bye replaced` | Another connection has resumed with this device's key. Nothing more from this one counts. |
+
+**Anyone who learns a key can take that device's place,** even while it's connected. They can then
+read what it hasn't reported, and send as that device. So keep keys secret, and use TLS on an open
+network.
+
+A device is away once its connection closes, breaks or is dropped for stalling. No part of a half-sent
+`send` counts. Its place is held for two minutes from each drop, and then its partner gets
+`bye partner-left`. Both may be away at once. At most 1,000 devices can be away, besides the 1,000
+connections, and one more drop ends its own pipe.
+
+A `resume` that's refused closes only that connection. Any other refused command, `reject`, ten idle
+minutes or a shutdown ends the pipe for both.
+
+Here Bob drops out when he has three of Ann's bytes, and resumes.
+
+```bash
+exec 3<>/dev/tcp/127.0.0.1/9000 4<>/dev/tcp/127.0.0.1/9000
+for device in 3 4; do echo "taps 0 220 900 1250 2100 2290 2800 3090 3850 4270" >&$device; done
+for device in 3 4; do
+  read -u $device
+  read -u $device _ word
+  echo "confirm $word keep" >&$device
+done
+read -u 4; read -u 4 _ key  # confirmed, open KEY
+printf 'send 6\nhello\n' >&3
+exec 4<&-
+head -n 3 <&3               # confirmed, open KEY, away
+exec 4<>/dev/tcp/127.0.0.1/9000
+echo "resume $key 3" >&4
+head -n 3 <&4               # resumed 0 0, data 3, lo
+head -n 2 <&3               # back, delivered 3
+```
 
 ## Matching
 Only the gaps between taps are compared. Two equal gaps earn 25 points, which falls to 0 when they're
@@ -97,33 +151,50 @@ your partner doesn't have, `reject` it and connect again.
 - When a device is judged, a clear match gets a word if any is free, and a doubtful one loses its
   word. A device that's left without a match is told `alone` if it has tapped enough and no other
   rhythm resembles its own. Otherwise it's told `more`, unless that's already its verdict.
-- A pipe opens only after both devices have confirmed the word that they now share. A confirmation
-  never carries over to another word or partner, no two pairs hold the same word at once, and no
-  device is shown a word twice.
+- A pipe opens only after both devices have confirmed the word that they now share, and is kept just
+  if both of their latest confirmations asked for that. A confirmation never carries over to another
+  word or partner, no two pairs hold the same word at once, and no device is shown a word twice.
 - New taps take a device out of the line to be judged.
 - The second confirmation puts the pair in line to be judged. If their match is still clear when
   that happens, the pipe opens.
-- Only a goodbye to a device or its partner takes away its place, its pipe or a word whose match is
-  still clear.
+- A device loses its place, its pipe or a word whose match is still clear only if it or its partner
+  is told goodbye, leaves or is away, or to a resume with its key.
 
 **Messages**
 - A device that follows its `alone`, `more`, `word`, `withdrawn`, `confirmed`, `open`, `done` and
-  `bye` messages shows just what the relay holds for it, once it has had them all. None comes out of
-  turn, such as `open` before `confirmed`, or data before `open` or after `done`. src/screen.stet
-  is that device.
+  `bye` messages, and those of a kept pipe, shows just what the relay holds for it, once it has had
+  them all. None comes out of turn, such as `open` before `confirmed`, or data before `open` or after
+  `done`. src/screen.stet is that device.
 - A connection sends the messages that it collects from its own device's queue, once each and in order,
   up to the first `bye`. Nothing else writes to its socket but the code for a last goodbye, as
   in a shutdown, which is only tested.
-- A connection taps, confirms, sends and rejects only as its own device, and as its commands say. Each
-  command that it runs reaches the relay. That each one which arrives is run just once is only tested.
+- A connection taps, confirms, sends, reports and rejects only as its own device, and as its commands
+  say. Each command that it runs reaches the relay, but for a `resume` that isn't its first. That each
+  one which arrives is run just once is only tested.
 
 **Data**
-- Data is accepted through an open pipe until `done`, and never otherwise. It's then queued in order
-  for the partner, and for nobody else.
-- What a pair sends changes nothing in the relay's state but their own two queues. It makes no
-  difference to what another device finds in its queue, or to whether that device is told to wait.
-  The compiler checks that nothing else calls the two functions that look in a queue. This says
-  nothing of timing or memory, which all devices share.
+- Data is accepted through an open pipe until `done`, unless it would be too far ahead in a kept one,
+  and never otherwise. It's then queued in order for the partner, or held if that's away, and for
+  nobody else.
+- What a pair sends changes nothing in the relay's state but their own two queues and places. It makes
+  no difference to what another device finds in its queue, to whether that device is told to wait, or
+  to whether a resume with any other key is accepted. The compiler checks that nothing else calls the
+  functions that look in a queue or at held bytes. This says nothing of timing, memory or the room for
+  connections and for devices that are away, which all devices share.
+
+**Kept pipes**
+- For as long as a connection holds a place, the data queued for it since it opened or resumed is
+  exactly its partner's document, from the count that it gave on. That's so however often either has
+  dropped. `resumed` says just how many bytes were taken from the device, and whether `done` was.
+- Each place has a key of its own, and one connection at most. It passes to another only by a `resume`
+  with that key, and the old connection is then left with no pipe. A resume that's refused changes
+  nothing for the pair, and one that's accepted touches no other pair.
+- The relay accepts a new connection's resume if it has a key and a good count, unless the partner
+  has stalled with 10,000 messages waiting (see NOTES.md).
+- The count that a device is told was delivered is the one that its partner last gave in a `got` or a
+  `resume`. It never goes down or past what was sent, and no device gets over 262,144 bytes ahead of it.
+- A `done` or a `got` finishes the pipe just when both devices are done, have reported every byte and
+  are connected.
 
 These proofs are about calls that return, so they don't rule out a panic. Indexes and sums that
 aren't proved safe are checked at run time, and a change that panics leaves the state as it was.
@@ -138,6 +209,12 @@ aren't proved safe are checked at run time, and a change that panics leaves the 
 - That no free word is likelier to be picked than another.
 - That what a slow receiver sends isn't held up by the document that it's receiving.
 - When a device is told `bye` and why, including timeouts, a full relay and a shutdown.
+- That a place is held for two minutes, that a closed or stalled connection counts as a drop, and that
+  at most 1,000 devices are away.
+- That half a `send` doesn't count, that a resume has to be a connection's first command, that its
+  messages come in the order given above, and that its chunks are at most 65,536 bytes.
+- That each key is 32 hex digits and is sent to its own device. It's made from 16 of the system's
+  random bytes.
 - Parsing commands, spelling messages and words, the `heard` and `wrong-word` replies, sockets and
   TLS. The tests include devices that act at once, and slow ones.
 - That other devices are sent the very same bytes, whatever document a pair is passing.
@@ -147,7 +224,9 @@ aren't proved safe are checked at run time, and a change that panics leaves the 
 - That the rules in src/alignment.stet are the ones meant. A plain scorer that shares no
   code with them gives the same scores, on rhythms of up to 64 taps.
 - The largest sizes: 1,000 devices with 64 taps each after a false start of 64, and 128 MB each way
-  through a pipe.
+  through a pipe. For kept pipes, 128 MB with 512 resumes, 262,144 chunks of one byte, and 1,000 devices
+  away beside 1,000 connected, each with 262,144 bytes held.
 
 If such a crowd all taps at once, the last verdict takes about 20 s, while open pipes keep moving.
-With every pipe full, the relay uses about 600 MB.
+With every pipe full, the relay uses about 600 MB. With 262,144 bytes held for each of 2,000
+devices in kept pipes, it uses about 570 MB.

@@ -4,7 +4,8 @@ import ./protocol { PipeKind }
 import ./rhythm { Rhythm }
 import ./words { Word }
 
-// This names one connection. It's never reused, and never sent to a device.
+// This names one connection, so a device that resumes gets a new one. It's never reused, and never
+// sent to a device.
 pub type DeviceId = Int
 
 pub type Stage =

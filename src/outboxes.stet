@@ -57,7 +57,7 @@ pub fn Outboxes.post(edit self, edit tx: Tx, id: DeviceId, take message: Message
   tx.wake_all(wake_key(id))
 }
 
-// A device that's away has no outbox. It's told what it missed when it resumes.
+// A device that has dropped out has no outbox. It's told what it missed when it resumes.
 pub fn Outboxes.post_if_connected(edit self, edit tx: Tx, id: DeviceId, take message: Message) {
   claim @differs_only_at(old self, id)
   claim if (old self).screen(id) is some(was) {

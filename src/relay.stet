@@ -152,7 +152,8 @@ pub type Relay {
     }
   }
 
-  // Only `dismiss` and its callers end a device's wait, its pipe or a word that's still deserved.
+  // Only `dismiss`, its callers and a resume end a device's wait, its pipe or a word that's still
+  // deserved.
   claim every method except [
     dismiss,
     leave,

@@ -23,7 +23,8 @@ pub const options: listener.Options = listener.Options {
   memory_per_connection: 12 * protocol.max_chunk_size,  // Its outbox, its input and its output.
 }
 
-// However the connection ends, even in a panic, its Session is dropped and the device leaves.
+// However the connection ends, even in a panic, its Session is dropped, and the device leaves or is
+// away.
 unique type Session {
   id: DeviceId,
   expires_at: MonotonicTime,

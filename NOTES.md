@@ -1,11 +1,10 @@
 # Notes
 
 ## Open questions about the spec
-- **Does a resume that replaces a live connection need one of the 1,000 places for those who are
-  away?** It counts as a drop, and one drop too many ends its pipe. But the device is back in the
-  same instant, so the relay lets it through, however many are away.
-- **Should a device that's dropped partway through a command be told that it can come back?** It gets
-  `bye expired`, as it does from a pipe that has ended. It can only tell the two apart by resuming.
+- **Should a note reach a partner before both have confirmed?** The ticket allows `reject NOTE` wherever
+  `reject` is, and has the partner get the note. But SPEC.md and rule 3 let no data pass until both
+  confirm, and until then the partner may be a stranger or a copycat. So the rule is kept: the `reject`
+  works, the note is dropped, and both get a plain `bye rejected`.
 
 ## Rules that must always hold
 1. I'm paired with someone only if we are each other's best match, by a clear margin, among everyone
@@ -14,6 +13,7 @@
 2. What my clock reads doesn't matter: shifting all my timestamps by the same amount changes neither
    where my rhythm begins nor my score.
 3. No data passes until both of us have confirmed the word that is on our screens, in a kept pipe too.
+   That goes for the note on a `reject` as well.
 4. My partner sees the same word as I do, and nobody else is being shown it.
 5. What I send goes to my partner and to nobody else, whole and in order. The pipe is private from
    other devices. The relay itself sees the bytes, so devices that don't trust it have to encrypt them.
@@ -32,6 +32,8 @@
     whole and in order, with no byte lost or repeated.
 11. Only a connection that gives my key can take my place, and only one acts for me at a time.
 12. I'm never told that bytes were delivered unless my partner has reported them.
+13. Nobody but my partner ever sees my note.
+14. Whatever a note says, it can't pass for data or for another message from the relay.
 
 ## Other rules that a user would notice
 - The thresholds and the margin of 50 were chosen against simulated tappers, and stay until there are
@@ -78,8 +80,15 @@
   before the count.
 - The relay takes a device's word for what it has, even for bytes that it hasn't been sent yet.
 - A device that's away isn't told why its pipe ended. Its key just gets `unknown-key`.
+- A resume that replaces a live connection needs no place among the 1,000 who are away.
 - A resume needs a free connection like any other, so a full relay answers it `busy`. A connection
   that has been replaced is counted until it has been sent its goodbye, or dropped for stalling.
 - A resume is also answered `busy`, and changes nothing, while 10,000 messages are waiting for a
   partner who has stalled. That takes over 3,000 resumes, and ends when the partner reads, resumes or
   is dropped.
+- The white space that's trimmed from a note is what parts the words of any command: spaces, tabs,
+  carriage returns and form feeds. Other Unicode spaces are part of the note. The 200 bytes are counted
+  after trimming, and the whole line still has to fit in 2,048.
+- A note passes from the moment of the second confirmation, even if `open` hasn't been sent yet. Before
+  that it's dropped, but one that isn't allowed is still a `bad-command`.
+- If both devices reject at once, only the first that the relay reads counts, so one note at most arrives.

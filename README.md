@@ -83,6 +83,9 @@ A device is away once its connection closes, breaks or is dropped for stalling. 
 `bye partner-left`. Both may be away at once. At most 1,000 devices can be away, besides the 1,000
 connections, and one more drop ends its own pipe.
 
+It's worth resuming after `bye expired`. A device that's dropped partway through a command is told
+that, though its place is held. If the pipe really has ended, the answer is `bye unknown-key`.
+
 A `resume` that's refused closes only that connection. Any other refused command, `reject`, ten idle
 minutes or a shutdown ends the pipe for both.
 

@@ -1235,6 +1235,18 @@ test "it's told where to send on from, and half a chunk doesn't count" {
   })
 }
 
+test "a device that's told `expired` partway through a command can resume" {
+  partial = each("send 5\nthe", "got")
+  with_server(() => {
+    (ann, _) = open_kept_pipe("ann", "bob")
+    expect send("ann", partial) == ""
+    wait(61s)
+    expect_goodbye("ann", "", "expired")
+    expect send("ann-again", "resume {ann} 0\n") == "resumed 0 0\n"
+    expect receive("bob") == "away\nback\n"
+  })
+}
+
 test "a resume replaces a connection that looks alive, and nothing more from that one counts" {
   late = each("send 3\nold", "done\n", "reject\n", "got 7\n", "nonsense\n")
   with_server(() => {

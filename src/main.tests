@@ -1462,3 +1462,91 @@ test "two devices that keep dropping out at the same time still exchange their d
     expect to_ann == documents[1] and to_bob == documents[0]
   })
 }
+
+// ## Notes
+
+fn open_either_pipe(is_kept: Bool) {
+  if is_kept { _ = open_kept_pipe("ann", "bob") } else { open_pipe("ann", "bob") }
+}
+
+test "only the partner is told why a device rejected" {
+  with_server(() => {
+    open_either_pipe(is_kept: each(false, true))
+    expect send("ann", "send 5\nhello") == "" and receive("bob") == "data 5\nhello"
+    expect_goodbye("bob", "reject too big for this phone\n", "rejected")
+    expect_goodbye("ann", "", "rejected too big for this phone")
+  })
+}
+
+test "a note follows all that the partner was due, even `done`" {
+  with_server(() => {
+    open_either_pipe(is_kept: each(false, true))
+    expect_goodbye("ann", "send 5\nhellodone\nreject wrong file\n", "rejected")
+    expect receive("bob") == "data 5\nhellodone\nbye rejected wrong file\n"
+  })
+}
+
+test "a note arrives whole, less the white space at its ends" {
+  (line, reason) = each(
+    ("reject   not  this one \r\n", "rejected not  this one"),
+    ("reject   \n", "rejected"),
+    ("reject {"é".repeat(100)}\n", "rejected {"é".repeat(100)}"),
+  )
+
+  with_server(() => {
+    open_pipe("ann", "bob")
+    expect_goodbye("ann", line, "rejected")
+    expect_goodbye("bob", "", reason)
+  })
+}
+
+test "a note that's too long, has a control or isn't UTF-8 is a bad command" {
+  note = each(concat(["é".repeat(100), "x"]), concat(["a\tb"]), concat(["a\rdone"]), [0xff])
+  with_server(() => {
+    open_pipe("ann", "bob")
+    expect write_bytes("ann", concat(["reject ", note, "\n"]), 100ms).bytes() == "bye bad-command\n"
+    expect_goodbye("bob", "", "partner-left")
+  })
+}
+
+test "a device that's 262,144 bytes ahead can still send a note" {
+  chunk = "x".repeat(65_536)
+  with_server(() => {
+    _ = open_kept_pipe("ann", "bob")
+    for _ in 0..4 {
+      expect send("ann", "send 65536\n{chunk}") == "" and receive("bob") == "data 65536\n{chunk}"
+    }
+
+    expect_goodbye("ann", "reject no receipts\n", "rejected")
+    expect_goodbye("bob", "", "rejected no receipts")
+  })
+}
+
+test "a partner who's away never gets the note" {
+  with_server(() => {
+    (_, bob) = open_kept_pipe("ann", "bob")
+    close("bob")
+    expect receive("ann") == "away\n"
+    expect_goodbye("ann", "reject gave up\n", "rejected")
+    expect_goodbye("bob-again", "resume {bob} 0\n", "unknown-key")
+  })
+}
+
+test "a note from a device with no partner goes nowhere" {
+  with_server(() => {
+    open_pipe("ann", "bob")
+    expect_goodbye("cy", "reject nobody here\n", "rejected")
+    expect receive("ann") == "" and receive("bob") == ""
+    expect send("ann", "send 5\nhello") == "" and receive("bob") == "data 5\nhello"
+  })
+}
+
+test "no note passes until both have confirmed" {
+  with_server(() => {
+    word = tap_together("ann", "bob", tune)
+    confirmer: Text? = each(none, "ann", "bob")
+    if confirmer is some(device) { expect send(device, "confirm {word}\n") == "confirmed\n" }
+    expect_goodbye("ann", "reject my number is 555 0100\n", "rejected")
+    expect_goodbye("bob", "", "rejected")
+  })
+}

@@ -11,13 +11,18 @@ pub type Chunk = Frozen<List<u8>>
 // The secret that stands for one device's place in a kept pipe.
 pub type PlaceKey = Text
 
+// Why a device rejected, in its own words. With no control characters, it can't end its line early.
+pub type Note = Text where 1 <= it.size <= 200 and not it.chars.any(is_control)
+
+fn is_control(char: Char) -> Bool { Int(char) is 0..=0x1f | 0x7f..=0x9f }
+
 // A kept pipe has receipts, and outlasts a dropped connection.
 pub type PipeKind = plain | kept
 
 pub type Command =
   | taps(List<TapTime>)
   | confirm(Word, PipeKind)
-  | reject
+  | reject(Note?)
   | send(Chunk)
   | done
   | got(Int)
@@ -45,21 +50,37 @@ pub type Message =
 pub data Progress { sent: Size, delivered: Size, is_done: Bool }
 
 // Why the relay is closing a connection.
-pub table Ending    | label: Str {
-  bad_command       | "bad-command"
-  taps_out_of_order | "taps-out-of-order"
-  too_many_taps     | "too-many-taps"
-  not_open          | "not-open"
-  bad_count         | "bad-count"
-  too_far_ahead     | "too-far-ahead"
-  unknown_key       | "unknown-key"
-  replaced          | "replaced"
-  finished          | "finished"
-  rejected          | "rejected"
-  partner_left      | "partner-left"
-  expired           | "expired"
-  busy              | "busy"
-  shutting_down     | "shutting-down"
+pub type Ending =
+  | bad_command
+  | taps_out_of_order
+  | too_many_taps
+  | not_open
+  | bad_count
+  | too_far_ahead
+  | unknown_key
+  | replaced
+  | finished
+  | rejected(Note?)
+  | partner_left
+  | expired
+  | busy
+  | shutting_down
+
+table label(ending: Ending) -> Str {
+  :bad_command       => "bad-command"
+  :taps_out_of_order => "taps-out-of-order"
+  :too_many_taps     => "too-many-taps"
+  :not_open          => "not-open"
+  :bad_count         => "bad-count"
+  :too_far_ahead     => "too-far-ahead"
+  :unknown_key       => "unknown-key"
+  :replaced          => "replaced"
+  :finished          => "finished"
+  :rejected(_)       => "rejected"
+  :partner_left      => "partner-left"
+  :expired           => "expired"
+  :busy              => "busy"
+  :shutting_down     => "shutting-down"
 }
 
 // Returns the command that the input begins with and its size, or none if it hasn't all arrived.
@@ -72,7 +93,8 @@ pub fn next_command(input: [u8]) -> (Command, Size)? fails Ending {
   text = input[..line_end].utf8() else fail :bad_command
   parts = text.words().list()
   line_size = line_end + 1
-  ["send", size_text] = parts else return (parse_line(parts) else fail :bad_command, line_size)
+  ["send", size_text] =
+    parts else return (parse_line(text, parts) else fail :bad_command, line_size)
 
   size = size_text.parse_digits(10) else fail :bad_command
   if size > max_chunk_size { fail :bad_command }
@@ -80,12 +102,13 @@ pub fn next_command(input: [u8]) -> (Command, Size)? fails Ending {
   (:send(Frozen.of(copy try input.slice(line_size, end))), end)
 }
 
-fn parse_line(parts: [Str]) -> Command? {
+fn parse_line(text: Str, parts: [Str]) -> Command? {
   match parts {
     ["taps", _, ..] => :taps(try parse_times(parts[1..]))
     ["confirm", word] => :confirm(try words.parse(word), :plain)
     ["confirm", word, "keep"] => :confirm(try words.parse(word), :kept)
-    ["reject"] => :reject
+    ["reject"] => :reject(none)
+    ["reject", _, ..] => :reject(try Note.of(text.trim().trim_prefix("reject").trim()))
     ["done"] => :done
     ["got", count] => :got(try parse_count(count))
     ["resume", key, count] => :resume(key, try parse_count(count))
@@ -125,7 +148,8 @@ pub fn encode(message: Message) -> List<u8> {
     :resumed(Progress { sent, delivered, is_done }) => {
       line("resumed {sent} {delivered}{if is_done { " done" } else { "" }}")
     }
-    :bye(ending) => line("bye {ending.label}")
+    :bye(:rejected(some(note))) => line("bye rejected {note}")
+    :bye(ending) => line("bye {label(ending)}")
   }
 }
 

@@ -31,6 +31,38 @@ test "a resume has a key and a count, and any word will do for the key" {
   expect next_command(each("resume\n", "resume 3\n", "resume key x\n")) fails :bad_command
 }
 
+fn command_in(line: Str) -> Command? { next_command("{line}\n")?.0 }
+
+test "a note is the rest of the line, less the white space at its ends" {
+  (before, after) = (each(" ", "   ", "\t", "\r "), each("", " \r", "\t\u{c}"))
+  note = each("x", "not  this one", "reject", "reject reject", "send 5", "\u{a0}x\u{3000}")
+  expect command_in("{each("", " ")}reject{before}{note}{after}") == :reject(Note(note))
+  expect command_in("reject{before}{after}") == :reject(none)
+  expect command_in("reject") == :reject(none)
+  expect command_in(each("rejected", "rejectx y")) fails :bad_command
+}
+
+test "a note has at most 200 bytes, once it's trimmed" {
+  note = each("x".repeat(200), "é".repeat(100), "🙂".repeat(50), "x{" ".repeat(198)}x")
+  expect command_in("reject   {note}   ") == :reject(Note(note))
+  expect command_in("reject {note}x") fails :bad_command
+}
+
+test "a note may have any character but a control" {
+  for code in 0..=0x10ffff {
+    char = Char.of(u32(code)) else continue
+    if char == '\n' { continue }  // That ends the line.
+    command = command_in("reject a{char}b") catch _ { none }
+    is_allowed = 32 <= code <= 126 or code >= 160
+    expect command == if is_allowed { :reject(Note("a{char}b")) } else { none }
+  }
+}
+
+test "a control that isn't ASCII white space isn't trimmed from a note" {
+  control = each("\u{0}", "\u{b}", "\u{1f}", "\u{85}")
+  expect command_in("reject {each("{control}", "{control}a", "a{control}")}") fails :bad_command
+}
+
 test "anything else is refused" {
   text = each("", "taps", "taps 1.5", "taps 9007199254740993", "tap 1", "confirm", "confirm yes")
   expect next_command("{text}\n") fails :bad_command

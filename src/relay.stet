@@ -249,18 +249,27 @@ pub fn Relay.dismiss(edit self, edit tx: Tx, id: DeviceId, ending: Ending) {
   claim if (old self).partner_of(id) is some(partner) { not @pipes.has(partner) }
 
   if @partner_of(id) is some(partner) {
+    partners_ending = @ending_for_partner(id, ending)
     @waiting.remove(partner)
     remove_end(edit @pipes, edit @places, partner)
-    @outboxes.post_if_connected(
-      edit tx,
-      partner,
-      :bye(if ending is :rejected | :finished | :shutting_down { ending } else { :partner_left }),
-    )
+    @outboxes.post_if_connected(edit tx, partner, :bye(partners_ending))
   }
 
   @waiting.remove(id)
   remove_end(edit @pipes, edit @places, id)
-  @outboxes.post_if_connected(edit tx, id, :bye(ending))
+  @outboxes.post_if_connected(edit tx, id, :bye(without_note(ending)))
+}
+
+fn Relay.ending_for_partner(self, id: DeviceId, ending: Ending) -> Ending {
+  if ending is not :rejected(_) | :finished | :shutting_down { return :partner_left }
+
+  // No data passes until both have confirmed, and that goes for a note too.
+  offer = @offer_to(id) else return ending
+  if @have_both_confirmed(offer) { ending } else { without_note(ending) }
+}
+
+fn without_note(ending: Ending) -> Ending {
+  if ending is :rejected(_) { :rejected(none) } else { ending }
 }
 
 fn remove_end(edit pipes: Pipes, edit places: Places, id: DeviceId) {

@@ -484,7 +484,7 @@ fn Relay.meddle(edit self, edit tx: Tx, id: DeviceId) {
   expect @forward(edit tx, id, chunk_from(id)) fails :not_open
   expect @finish(edit tx, id) fails :not_open
   expect @report(edit tx, id, 0) fails :bad_command
-  @dismiss(edit tx, id, :rejected)
+  @dismiss(edit tx, id, :rejected("not my pipe"))
   @drop_out(edit tx, id)
 }
 

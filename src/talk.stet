@@ -200,7 +200,7 @@ fn Session.run_command(edit self, command: Command) fails Ending {
   claim match command {
     :taps(_) => Relay.add_taps called
     :confirm(_, _) => Relay.confirm called
-    :reject => Session.dismiss called
+    :reject(_) => Session.dismiss called
     :send(_) => Relay.forward called
     :done => Relay.finish called
     :got(_) => Relay.report called
@@ -223,7 +223,7 @@ fn Session.run_command(edit self, command: Command) fails Ending {
     :confirm(word, kind) => {
       shared_state.change(Shared, (relay, tx) => relay.confirm(edit tx, @id, word, kind))
     }
-    :reject => @dismiss(:rejected)
+    :reject(note) => @dismiss(:rejected(note))
     :send(chunk) => {
       shared_state.change(Shared, (relay, tx) => relay.forward(edit tx, @id, chunk))
       @extend(pipe_timeout)

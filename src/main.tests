@@ -1248,7 +1248,7 @@ test "a device that's told `expired` partway through a command can resume" {
 }
 
 test "a resume replaces a connection that looks alive, and nothing more from that one counts" {
-  late = each("send 3\nold", "done\n", "reject\n", "got 7\n", "nonsense\n")
+  late = each("send 3\nold", "done\n", "reject\n", "reject why\n", "got 7\n", "nonsense\n")
   with_server(() => {
     (ann, _) = open_kept_pipe("ann", "bob")
     expect send("ann-again", "resume {ann} 0\n") == "resumed 0 0\n"
@@ -1548,5 +1548,73 @@ test "no note passes until both have confirmed" {
     if confirmer is some(device) { expect send(device, "confirm {word}\n") == "confirmed\n" }
     expect_goodbye("ann", "reject my number is 555 0100\n", "rejected")
     expect_goodbye("bob", "", "rejected")
+  })
+}
+
+test "a note can follow the second confirmation at once" {
+  with_server(() => {
+    word = tap_together("ann", "bob", tune)
+    expect send("bob", "confirm {word}\n") == "confirmed\n"
+    expect send("ann", "confirm {word}\nreject sorry\n") == "confirmed\nopen\nbye rejected\n"
+    expect receive("bob") == "open\nbye rejected sorry\n"
+  })
+}
+
+test "no note reaches a former partner, once their word is withdrawn" {
+  with_server(() => {
+    _ = tap_together("ann", "bob", tune)
+    tap("cat", tune)
+    settle()
+    expect receive("ann") == "withdrawn\nmore\n" and receive("bob") == "withdrawn\nmore\n"
+    expect_goodbye("ann", "reject too many of us\n", "rejected")
+    expect receive("bob") == "" and receive("cat") == "more\n"
+  })
+}
+
+test "a note goes to the connection that has resumed, and not to the one that it replaced" {
+  with_server(() => {
+    (_, bob) = open_kept_pipe("ann", "bob")
+    expect send("ann", "send 5\nhello") == "" and receive("bob") == "data 5\nhello"
+    expect send("bob-again", "resume {bob} 0\n") == "resumed 0 0\ndata 5\nhello"
+    expect send("ann", "reject wrong file\n") == "away\nback\nbye rejected\n"
+    expect_goodbye("bob", "", "replaced")
+    expect_goodbye("bob-again", "", "rejected wrong file")
+  })
+}
+
+test "a slow receiver gets the note after the whole document" {
+  chunk = "x".repeat(4000)
+  with_server(() => {
+    open_either_pipe(is_kept: each(false, true))
+    for _ in 0..30 { expect send("ann", "send 4000\n{chunk}") == "" }
+    expect send("ann", "reject wrong file\n") == ""
+    expect receive("bob") == "data 4000\n{chunk}".repeat(30) + "bye rejected wrong file\n"
+    expect_goodbye("ann", "", "rejected")
+  })
+}
+
+test "a note that looks like a command or a message is only a note" {
+  note = each("done", "data 5", "send 5", "bye finished", "a\u{2028}done", "a\\ndone")
+  with_server(() => {
+    open_pipe("ann", "bob")
+    expect_goodbye("ann", "reject {note}\nhello\nsend 2\nhi", "rejected")
+    expect_goodbye("bob", "", "rejected {note}")
+  })
+}
+
+test "if four devices reject at once, one of each pair gets its own partner's note" {
+  devices = ["ann", "bob", "cat", "dan"]
+  with_server(() => {
+    open_pipe("ann", "bob")
+    _ = open_kept_pipe("cat", "dan")
+    replies = simulate(only: [], () => tasks.map(devices, device => {
+      write_bytes_until(device, "reject from {device}\n", 2s, _ => false).bytes().utf8_lossy()
+    }))
+
+    for first in [0, 2] {
+      slower = if replies[first] == "bye rejected\n" { first + 1 } else { first }
+      expect replies[slower] == "bye rejected from {devices[slower ^ 1]}\n"
+      expect replies[slower ^ 1] == "bye rejected\n"
+    }
   })
 }

@@ -260,6 +260,17 @@ test "a device that has been shown every word isn't shown one again" {
   expect counter.screens.all(screen => screen.word is none)
 }
 
+test "a note passes once both have confirmed, though their pipe has yet to open" {
+  var counter = Counter(), tx = Tx.for_test()
+  for seat in 0..2 { counter.act(seat, :tap_tune) }
+  word = counter.screens[0].word else panic("they have a word")
+  for id in 0..2 { counter.relay.confirm(edit tx, id, word, :plain) }
+  counter.relay.dismiss(edit tx, 0, :rejected("sorry"))
+  counter.relay.judge_all(edit tx)
+  expect counter.relay.collect_messages(edit tx, 0) == [Message.confirmed, :bye(:rejected(none))]
+  expect counter.relay.collect_messages(edit tx, 1) == [Message.confirmed, :bye(:rejected("sorry"))]
+}
+
 test "a sender has room until four messages are waiting for its partner" {
   var counter = Counter(), tx = Tx.for_test()
   for (seat, action) in opening { counter.act(seat, action) }

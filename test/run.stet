@@ -1,5 +1,6 @@
 // Runs the built relay at its largest sizes: a full crowd with the longest rhythms, and then a
-// large document in each direction at once. Tests of behavior and races are in src/main.tests.
+// large document in each direction at once, and the longest notes. Tests of behavior and races are
+// in src/main.tests.
 import exec
 import net
 import random
@@ -48,6 +49,13 @@ fn main() {
     () => send_document(sockets[1], 1),
   )
 
+  reject_partway(sockets[2], edit devices[2..4])
+  for i in 4..devices.size by 2 { devices[i].send(reject_line(i)) }
+  for i in 4..devices.size by 2 {
+    expect_line(edit devices[i], "bye rejected")
+    expect_line(edit devices[i + 1], "bye rejected {note_from(i)}")
+  }
+
   if exec.stop(server, :term, 10s) is not :exited(0) { panic("the server didn't stop cleanly") }
 }
 
@@ -66,7 +74,7 @@ fn taps_line(device: Int) -> Text {
   "{line}\n"
 }
 
-fn read_line(edit device: Connection) -> Text { device.read_line(100).utf8_lossy() }
+fn read_line(edit device: Connection) -> Text { device.read_line(300).utf8_lossy() }
 
 fn expect_line(edit device: Connection, expected: Str) {
   line = read_line(edit device)
@@ -124,4 +132,37 @@ fn expect_document(edit device: Connection, seed: Int) {
 
   expect_line(edit device, "done")
   expect_line(edit device, "bye finished")
+}
+
+fn note_from(device: Int) -> Text { device.zero_pad(4) + "é".repeat(98) }
+
+// This is the longest note, on the longest line.
+fn reject_line(device: Int) -> Text { "reject{" ".repeat(1841)}{note_from(device)}\n" }
+
+// The sender still has chunks on their way when its connection is closed, and has to get the note.
+fn reject_partway(socket: net.Conn, edit pair: [Connection]) {
+  _ = tasks.cancel_when(
+    () => tasks.each(edit pair, (i, device) => {
+      if i == 0 {
+        expect_line(edit device, "bye rejected {note_from(3)}")
+      } else {
+        reject_after_first_chunk(edit device)
+      }
+    }),
+    () => {
+      send_document(socket, 2) catch _ {}  // The relay may close before this has been canceled.
+      _ = tasks.sleep(forever)
+    },
+  )
+}
+
+fn reject_after_first_chunk(edit device: Connection) {
+  expect_line(edit device, "data {chunk_size}")
+  device.send(reject_line(3))
+  loop {
+    _ = device.read_exact(chunk_size)
+    line = read_line(edit device)
+    if line == "bye rejected" { return }
+    if line != "data {chunk_size}" { panic("expected data or a goodbye, but got {line}") }
+  }
 }

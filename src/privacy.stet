@@ -1,6 +1,7 @@
 // A proof that what one pair sends through its pipe makes no difference to what anyone else is
 // sent. Nothing here runs. It follows two relays in which devices `a` and `b` send different
-// documents, and shows that those reach only their two outboxes, where nobody else can see them.
+// documents and notes, and shows that those reach only their two outboxes, where nobody else can
+// see them.
 //
 // It covers each function that looks in an outbox. Claims in main.stet keep the rest of the program
 // from looking, so that does the same in both relays.
@@ -43,6 +44,13 @@ pub fn Twins.send_secret(edit self, edit tx: Tx, is_from_a: Bool, is_in_one: Boo
   } else {
     @other.forward(edit tx, sender, chunk) catch _ {}
   }
+}
+
+// Either of the pair rejects, with a different note in each relay.
+pub fn Twins.reject(edit self, edit tx: Tx, is_from_a: Bool, note: Note?, other_note: Note?) {
+  sender = if is_from_a { @a } else { @b }
+  @one.dismiss(edit tx, sender, :rejected(note))
+  @other.dismiss(edit tx, sender, :rejected(other_note))
 }
 
 // ## What anyone else can see

@@ -12,9 +12,11 @@ pub type Chunk = Frozen<List<u8>>
 pub type PlaceKey = Text
 
 // Why a device rejected, in its own words. With no control characters, it can't end its line early.
-pub type Note = Text where 1 <= it.size <= 200 and not it.chars.any(is_control)
+pub type Note = Text where 1 <= it.size <= 200 and not has_control(it)
 
-fn is_control(char: Char) -> Bool { Int(char) is 0..=0x1f | 0x7f..=0x9f }
+fn has_control(text: Str) -> Bool {
+  text.bytes.any(byte => byte <= 0x1f) or text.chars.any(char => Int(char) is 0x7f..=0x9f)
+}
 
 // A kept pipe has receipts, and outlasts a dropped connection.
 pub type PipeKind = plain | kept
@@ -130,6 +132,12 @@ fn parse_count(text: Str) -> Int? {
 }
 
 pub fn encode(message: Message) -> List<u8> {
+  // Whatever a note says, it stays inside its goodbye, since only the last byte can end a line.
+  claim if message is :bye(:rejected(some(note))) {
+    result == "bye rejected ".bytes + note.bytes + "\n".bytes
+      and every byte in result[..result.size - 1] { byte >= 32 }
+  }
+
   match message {
     :heard => line("heard")
     :alone => line("alone")

@@ -9,7 +9,7 @@ import ./device { Device, DeviceId, Devices, Offer }
 import ./document { Document }
 import ./matching { are_partners }
 import ./outboxes { Outboxes }
-import ./protocol { Chunk, Ending, Message, PipeKind, PlaceKey, Progress }
+import ./protocol { Chunk, Ending, Message, Note, PipeKind, PlaceKey, Progress }
 import ./rhythm { TapTime }
 import ./screen
 import ./words { Word }
@@ -247,6 +247,25 @@ pub fn Relay.dismiss(edit self, edit tx: Tx, id: DeviceId, ending: Ending) {
   claim @true_screen(id) == :closed and @spares_others(old self, id)
   claim not @pipes.has(id) and not @waiting.has(id)
   claim if (old self).partner_of(id) is some(partner) { not @pipes.has(partner) }
+  claim every key: PlaceKey {
+    if (old @places).get(key) is some(had)
+        and had.holder != id
+        and (old self).partner_of(id) != had.holder {
+      identical(@places.get(key), had)
+    } else {
+      not @places.has(key)
+    }
+  }
+
+  // Both are told of a rejection, after all that they were due. Only the partner gets the note, and
+  // only if both have confirmed.
+  claim if ending is :rejected(note) {
+    @has_told(old self, id, :bye(:rejected(none)))
+      and if (old self).partner_of(id) is some(partner) {
+        may_pass = (old self).has_confirmed(id) and (old self).has_confirmed(partner)
+        @has_told(old self, partner, :bye(:rejected(if may_pass { note } else { none })))
+      }
+  }
 
   if @partner_of(id) is some(partner) {
     partners_ending = @ending_for_partner(id, ending)
@@ -737,6 +756,17 @@ spec fn Relay.is_free(self, word: Word, a: DeviceId, b: DeviceId) -> Bool {
 
 spec fn Relay.has_seen(self, id: DeviceId, word: Word) -> Bool {
   @waiting.get(id) is some(device) and device.shown_words.has(word)
+}
+
+// Whether the device has confirmed the word that it holds, or that opened its pipe.
+spec fn Relay.has_confirmed(self, id: DeviceId) -> Bool {
+  @pipes.has(id) or @offer_to(id)?.is_confirmed == true
+}
+
+// Whether just this message has joined the device's queue, or nothing if it has no connection.
+spec fn Relay.has_told(self, before: Relay, id: DeviceId, message: Message) -> Bool {
+  @outboxes.messages(id)
+    == before.outboxes.messages(id) + if before.outboxes.has(id) { [message] } else { [] }
 }
 
 // Whether the device stands as it should, if it had no match among those who were judged.

@@ -188,6 +188,7 @@ fn Session.run_command(edit self, command: Command) fails Ending {
 
   claim before Relay.forward(_, _, id, chunk) { id == old @id and command == :send(chunk) }
   claim before Relay.finish(_, _, id) { id == old @id and command is :done }
+  claim before Session.dismiss(_, ending) { command is :reject(note) and ending == :rejected(note) }
   claim before Relay.report(_, _, id, count) {
     id == old @id and command is :got(given) | :resume(_, given) and count == given
   }
@@ -254,7 +255,7 @@ fn Session.run_timers(edit self) {
 }
 
 fn Session.dismiss(self, ending: Ending) {
-  claim before Relay.dismiss(_, _, id, _) { id == @id }
+  claim before Relay.dismiss(_, _, id, given) { id == @id and given == ending }
   claim Relay.dismiss called
 
   shared_state.change(Shared, (relay, tx) => relay.dismiss(edit tx, @id, ending))

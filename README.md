@@ -37,6 +37,7 @@ close the connection, or the end of your document may be lost.
 | `confirm WORD` | Its owner sees this word on both screens. |
 | `confirm WORD keep` | The same, and it asks for a [kept pipe](#kept-pipes). |
 | `reject` | The words differ. This ends the attempt for both devices. |
+| `reject NOTE` | The same, and it [tells the partner why](#saying-why). |
 | `send N`, then N bytes | Sends up to 65,536 bytes to the partner. Wait for `open` first. |
 | `done` | It has nothing more to send, but still receives. |
 
@@ -52,6 +53,23 @@ close the connection, or the end of your document may be lost.
 | `data N`, then N bytes | The partner sent these. |
 | `done` | The partner has finished. Without this, its document may have been cut off. |
 | `bye REASON` | The connection is closing. The reason is `finished` (both sent `done`), `rejected`, `partner-left`, `expired`, `busy`, `shutting-down`, `bad-command`, `taps-out-of-order`, `too-many-taps` or `not-open`. Kept pipes add a few more. |
+| `bye rejected NOTE` | The partner rejected, and gave this reason. |
+
+## Saying why
+A device that gives up on a document can say why, as in `reject too big for this phone`. It gets a
+plain `bye rejected`. Its partner gets all that it was already due, and then
+`bye rejected too big for this phone`.
+
+- The note is the rest of the line, less the ASCII white space at its ends. If nothing is left, it's a
+  plain `reject`.
+- It's UTF-8 of at most 200 bytes, with no control characters (U+0000 to U+001F, and U+007F to
+  U+009F). Any other note is a `bad-command`.
+- It isn't part of the document, so it's allowed after `done`, and however far ahead the device is.
+- Like any data, it doesn't pass until both have confirmed. Before that, the partner gets a plain
+  `bye rejected`. A partner who's away never gets it.
+
+The words are the partner's and not the relay's, so show them as that. End a line only at a newline
+byte, since a note may hold Unicode's other line separators.
 
 ## Kept pipes
 A kept pipe has receipts, and can be picked up again after a dropped connection. It opens if both
@@ -185,6 +203,14 @@ your partner doesn't have, `reject` it and connect again.
   functions that look in a queue or at held bytes. This says nothing of timing, memory or the room for
   connections and for devices that are away, which all devices share.
 
+**Notes**
+- A `reject` queues a goodbye for the device and for any partner that's connected, after all that they
+  were due. Only the partner's has the note, unchanged, and it does just if both have confirmed.
+- Whatever its note says, a `reject` leaves every other device's queue and place as they were.
+- A note is spelled as `bye rejected `, the note and a newline, with no other byte below a space. So it
+  can't end its line early, and pass for data or another message. Picking the note out of its command,
+  and just which notes are refused, is only tested.
+
 **Kept pipes**
 - For as long as a connection holds a place, the data queued for it since it opened or resumed is
   exactly its partner's document, from the count that it gave on. That's so however often either has
@@ -211,14 +237,15 @@ aren't proved safe are checked at run time, and a change that panics leaves the 
   just alike.
 - That no free word is likelier to be picked than another.
 - That what a slow receiver sends isn't held up by the document that it's receiving.
-- When a device is told `bye` and why, including timeouts, a full relay and a shutdown.
+- When a device is told `bye` for any other reason than a `reject`, including timeouts, a full relay
+  and a shutdown.
 - That a place is held for two minutes, that a closed or stalled connection counts as a drop, and that
   at most 1,000 devices are away.
 - That half a `send` doesn't count, that a resume has to be a connection's first command, that its
   messages come in the order given above, and that its chunks are at most 65,536 bytes.
 - That each key is 32 hex digits and is sent to its own device. It's made from 16 of the system's
   random bytes.
-- Parsing commands, spelling messages and words, the `heard` and `wrong-word` replies, sockets and
+- Parsing commands, spelling other messages and words, the `heard` and `wrong-word` replies, sockets and
   TLS. The tests include devices that act at once, and slow ones.
 - That other devices are sent the very same bytes, whatever document a pair is passing.
 - That real partners' rhythms are alike enough, and strangers' aren't. With 200 simulated sloppy
@@ -228,7 +255,8 @@ aren't proved safe are checked at run time, and a change that panics leaves the 
   code with them gives the same scores, on rhythms of up to 64 taps.
 - The largest sizes: 1,000 devices with 64 taps each after a false start of 64, and 128 MB each way
   through a pipe. For kept pipes, 128 MB with 512 resumes, 262,144 chunks of one byte, and 1,000 devices
-  away beside 1,000 connected, each with 262,144 bytes held.
+  away beside 1,000 connected, each with 262,144 bytes held. For notes, 200 bytes on a line of 2,048,
+  in hundreds of pipes at once.
 
 If such a crowd all taps at once, the last verdict takes about 20 s, while open pipes keep moving.
 With every pipe full, the relay uses about 600 MB. With 262,144 bytes held for each of 2,000

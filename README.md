@@ -256,8 +256,9 @@ aren't proved safe are checked at run time, and a change that panics leaves the 
 - The largest sizes: 1,000 devices with 64 taps each after a false start of 64, and 128 MB each way
   through a pipe. For kept pipes, 128 MB with 512 resumes, 262,144 chunks of one byte, and 1,000 devices
   away beside 1,000 connected, each with 262,144 bytes held. For notes, 200 bytes on a line of 2,048,
-  in hundreds of pipes at once.
+  in hundreds of pipes at once. The crowd has 32 taps in `stet test --scripts`, and all 64 in
+  slow/crowd.sh.
 
-If such a crowd all taps at once, the last verdict takes about 20 s, while open pipes keep moving.
-With every pipe full, the relay uses about 600 MB. With 262,144 bytes held for each of 2,000
-devices in kept pipes, it uses about 570 MB.
+If such a crowd all taps at once, the last verdict takes 20 to 50 s, depending on the machine, while
+open pipes keep moving. With every pipe full, the relay uses about 600 MB. With 262,144 bytes held for
+each of 2,000 devices in kept pipes, it uses about 570 MB.

@@ -1,6 +1,6 @@
-// Runs the built relay at its largest sizes: a full crowd with the longest rhythms, and then a
-// large document in each direction at once, and the longest notes. Tests of behavior and races are
-// in src/main.tests.
+// Runs the built relay at its largest sizes: a full crowd, a large document in each direction at
+// once, and the longest notes. slow/crowd.sh runs this with the longest rhythms too. Tests of
+// behavior and races are in src/main.tests.
 import exec
 import net
 import random
@@ -9,13 +9,13 @@ import tasks
 import server/listener { Connection }
 
 const pair_count = 500
-const tap_count = 64
 const chunk_size = 64 << 10
 const chunk_count = 2048
 
 fn main() {
   program = Env.get("PROGRAM") else panic("PROGRAM isn't set")
   port = settings.port("PORT") else panic("PORT isn't set")
+  tap_count = (Env.get("TAP_COUNT") else "32").to_int() else panic("TAP_COUNT isn't a number")
   command = exec.any_program(program, ["--listen", "127.0.0.1:{port}"])
   :started(server) = exec.start(command, exec.Start { output: :pipe, error: :inherit })
     else panic("the server didn't start")
@@ -31,11 +31,11 @@ fn main() {
   extra.add("taps 0\n")
   if (extra.next() else []) != "bye busy\n" { panic("a full relay took another device") }
 
-  for i in 0..2 { devices[i].send(taps_line(i)) }
+  for i in 0..2 { devices[i].send(taps_line(i, tap_count)) }
   pair_everyone(edit devices[..2])
 
   // The first pipe has to stay lively while the rest of the crowd is being judged.
-  for i in 2..devices.size { devices[i].send(taps_line(i)) }
+  for i in 2..devices.size { devices[i].send(taps_line(i, tap_count)) }
   _ = tasks.sleep(1.5s)
   start = Clock.monotonic()
   exchange_greetings(edit devices[..2])
@@ -60,7 +60,7 @@ fn main() {
 }
 
 // Every device makes the same false start first, which would be a rival to all if it were kept.
-fn taps_line(device: Int) -> Text {
+fn taps_line(device: Int, tap_count: Int) -> Text {
   var time = device * 1_000_003, line = "taps"
   for seed in [pair_count, device / 2] {
     var rng = random.new(seed)

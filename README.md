@@ -148,6 +148,13 @@ While a device holds a word, a pause forgets nothing, then or later. So to get r
 your partner doesn't have, `reject` it and connect again.
 
 ## What's proved
+The relay keeps a queue of messages for each device, and a line of devices whose taps are to be judged.
+
+**The proofs stop where a message is handed to the connection. That it then arrives is only tested,**
+and without TLS it doesn't always. A slow device that sends anything, even a `got`, while its last
+messages are on their way can lose them: the end of a document, a note and the `bye`. REVIEWS.md has
+the cases.
+
 **Scores**
 - The score is that of the best alignment under the rules above, for any two rhythms, starting from
   their timestamps. Both devices get the same score. src/alignment.stet states the rules.
@@ -162,71 +169,68 @@ your partner doesn't have, `reject` it and connect again.
 - A device's rhythm is the taps that it has sent since it last started over, by the rule above, however
   they were split into lines. Taps are refused only if they're out of order or a rhythm has over 64.
 - Once it has started over, its score with anyone is what it would be had it sent only the new taps.
-- A device that holds a word forgets no taps. Taps that are accepted can cost it that word only when
-  they're judged.
+- A device that holds a word forgets no taps. Adding taps never takes its word away, though judging the
+  match again may.
 - The tap that starts a third device over never makes a pair's clear match doubtful.
 
 **Pairing**
 - Two devices are given a word only when their match is clear, and their pipe opens only if it still
   is. Each is judged on its own latest rhythm.
-- When a device is judged, a clear match gets a word if any is free, and a doubtful one loses its
-  word. A device that's left without a match is told `alone` if it has tapped enough and no other
-  rhythm resembles its own. Otherwise it's told `more`, unless that's already its verdict.
-- A pipe opens only after both devices have confirmed the word that they now share, and is kept just
-  if both of their latest confirmations asked for that. A confirmation never carries over to another
-  word or partner, no two pairs hold the same word at once, and no device is shown a word twice.
+- When a device is judged, a clear match gets a word if any is free, and a doubtful one loses its word.
+- A device that's judged to have no match is told `alone` if it has tapped enough and no other rhythm
+  resembles its own. Otherwise it's told `more`, unless it has been since it last tapped.
+- A pipe opens only after both devices have confirmed the word that they now share. It's a kept pipe if
+  both of their latest confirmations had `keep`, and a plain one otherwise.
+- A confirmation never carries over to another word or partner. No two pairs hold the same word at once,
+  and no connection is shown a word twice.
 - New taps take a device out of the line to be judged.
 - The second confirmation puts the pair in line to be judged. If their match is still clear when
   that happens, the pipe opens.
-- A device loses its place, its pipe or a word whose match is still clear only if it or its partner
-  is told goodbye, leaves or is away, or to a resume with its key.
+- A device goes on waiting, and keeps its pipe or a word whose match is still clear. That ends only if
+  it or its partner is told `bye`, leaves or is away, or if another connection resumes with its key.
 
 **Messages**
-- A device that follows its `alone`, `more`, `word`, `withdrawn`, `confirmed`, `open`, `done` and
-  `bye` messages, and those of a kept pipe, shows just what the relay holds for it, once it has had
-  them all. None comes out of turn, such as `open` before `confirmed`, or data before `open` or after
-  `done`. src/screen.stet is that device.
-- A connection sends the messages that it collects from its own device's queue, once each and in order,
-  up to the first `bye`. Nothing else writes to its socket but the code for a last goodbye, as
-  in a shutdown, which is only tested.
-- A connection taps, confirms, sends, reports and rejects only as its own device, and as its commands
-  say. Each command that it runs reaches the relay, but for a `resume` that isn't its first. That each
-  one which arrives is run just once is only tested.
+- Once a device has had all its messages, it knows just where it stands: its verdict, its word, whether
+  it has confirmed, and the state of its pipe. src/screen.stet is such a device.
+- No message comes out of turn, such as `open` before `confirmed`, or data before `open` or after `done`.
+- A connection is handed its own device's messages, once each and in order, up to the first `bye`.
+  Nothing else is written to it but a last goodbye, as in a shutdown.
+- A command to tap, confirm, send, report or reject acts only for the device that sent it, and with the
+  values that it gave. That each command is read correctly and run just once is only tested.
 
 **Data**
-- Data is accepted through an open pipe until `done`, unless it would be too far ahead in a kept one,
-  and never otherwise. It's then queued in order for the partner, or held if that's away, and for
-  nobody else.
-- What a pair sends changes nothing in the relay's state but their own two queues and places. It makes
-  no difference to what another device finds in its queue, to whether that device is told to wait, or
-  to whether a resume with any other key is accepted. The compiler checks that nothing else calls the
-  functions that look in a queue or at held bytes. This says nothing of timing, memory or the room for
-  connections and for devices that are away, which all devices share.
+- A `send` is accepted if the pipe is open, the device hasn't sent `done`, and it wouldn't get too far
+  ahead in a kept pipe. Any other is refused.
+- Its data is queued in order for the partner, or held while the partner is away, and for nobody else.
+- What a pair sends makes no difference to another device's messages, to whether that device has to wait
+  to send, or to whether its key is accepted. This says nothing of what all devices share: time, memory,
+  and the room for connections and for devices that are away.
 
 **Notes**
 - A `reject` queues a goodbye for the device and for any partner that's connected, after all that they
-  were due. Only the partner's has the note, unchanged, and it does just if both have confirmed.
+  were due. If both have confirmed, the partner's goodbye has the note, unchanged. No other goodbye does.
 - Whatever its note says, a `reject` leaves every other device's queue and place as they were.
 - A note is spelled as `bye rejected `, the note and a newline, with no other byte below a space. So it
   can't end its line early, and pass for data or another message. Picking the note out of its command,
   and just which notes are refused, is only tested.
 
 **Kept pipes**
-- For as long as a connection holds a place, the data queued for it since it opened or resumed is
-  exactly its partner's document, from the count that it gave on. That's so however often either has
-  dropped. `resumed` says just how many bytes were taken from the device, and whether `done` was.
+- However often either device drops, the data queued for a connection is exactly its partner's
+  document: from the start, or after `resume KEY N`, all but the first N bytes.
+- `resumed` says just how many bytes the relay has taken from the device, and whether it has its `done`.
 - Each place has a key of its own, and one connection at most. It passes to another only by a `resume`
   with that key, and the old connection is then left with no pipe. A resume that's refused changes
   nothing for the pair, and one that's accepted touches no other pair.
-- The relay accepts a new connection's resume if it has a key and a good count, unless the partner
-  has stalled with 10,000 messages waiting (see NOTES.md).
+- If the relay has room for a new connection, it accepts a resume with a key and a good count, unless
+  the partner has stalled with 10,000 messages waiting (see NOTES.md).
 - The count that a device is told was delivered is the one that its partner last gave in a `got` or a
   `resume`. It never goes down or past what was sent, and no device gets over 262,144 bytes ahead of it.
 - A `done` or a `got` finishes the pipe just when both devices are done, have reported every byte and
-  are connected.
+  are connected. A `resume` can finish it only if both are done, and the rest of that rule is only
+  tested for a `resume`.
 
-These proofs are about calls that return, so they don't rule out a panic. Indexes and sums that
-aren't proved safe are checked at run time, and a change that panics leaves the state as it was.
+The proofs don't rule out a panic, which is a failed check at run time, such as of an index or a sum. A
+step that panics leaves the relay's state as it was.
 
 ## What's only tested
 - That anything happens in time: that taps are judged once, a second after the last line, that each

@@ -64,3 +64,57 @@ I saw each of these. Most are named in README.md or NOTES.md, and I don't count 
   both ways for 700 s, and a shutdown in mid-document.
 - 500 pairs who tap at once and then confirm. All opened, the last after 7 s with 12 taps, and after 38 s
   with 64.
+
+## 2027-01-09, of b79cff8
+A second review of the same code, over loopback. I looked at TLS, senders that leave, shutdowns, and
+crowds that tap as people do. The three bugs above haven't been fixed, and I saw the same resets.
+
+### Bug
+**4. Over TLS, a sender that closes loses the end of its document and its note, though the receiver is
+fast and says nothing.**
+- Input: the relay has `--cert` and `--key`. Ann and Bob pair as above, with default buffers. In one
+  write, Ann sends ten chunks of 1,000 bytes and `done`. She then closes her connection, or just its
+  sending side, without TLS's `close_notify`. That's what `close()` and `shutdown(SHUT_WR)` do on
+  Python's `ssl` sockets. Nothing is sent to her after `open`.
+- Right answer: Bob gets 10,000 bytes, `done` and `bye partner-left`, as he does without TLS. NOTES.md
+  says that what a device had sent whole is still delivered, unless it closed both sides and is sent
+  something more. README.md does warn her to wait for `bye` before closing, but it also happens when
+  she only half-closes, and goes on waiting.
+- What happened: in 9 of 40 runs with Python's `ssl`, Bob got 4,000 bytes and `bye partner-left`. With
+  `reject wrong file` in place of `done`, he got the same in 9 of 20, with no note. In a kept pipe, the
+  `reject` itself can be lost: Bob gets 4,000 bytes and `away`.
+- To see it every time: Ann sets `TCP_CORK`, sends `hello` ten times and `done`, and half-closes the TCP
+  socket. In 20 of 20 runs Bob got four `hello`s and no `done`, and Ann was reset with no `bye`. Of 16
+  chunks of 65,536 bytes, he sometimes lost just the `done`. With `close_notify`, or without TLS, nothing
+  was ever lost.
+
+### For the owner to decide
+I saw each of these, and don't count them as bugs.
+- **In a plain pipe, `bye finished` doesn't mean that the document arrived.** Bob had sent `done`, and
+  Ann was told `finished` as soon as she'd sent seven chunks and hers. The relay was then shut down, and
+  Bob, who was reading at 30 KB/s, got two chunks (five over TLS). A Bob who paused for 130 s got one.
+- **Two people who confirm in time can still expire.** Both were told `confirmed` 50 s after their word,
+  just after 900 others had sent 64 taps each. At 60 s they got `bye expired` and `bye partner-left`.
+- **A device can be matched with its own old connection.** Ann sent her taps again on a new connection
+  while the old one still looked alive, as after a change of network. Her two connections got the word,
+  and Bob, who had missed a tap, got `more`.
+- **A long-short-long beat counts as irregular.** Twelve taps with gaps of 200 and 600 ms got a word with
+  a stranger's 240 and 560, sent 20 s later. Only comparing the screens protects them.
+- **A reader that slows down counts as stalled sooner than one that was always slow.** With default
+  buffers, one that read 32 MB at full speed and then a steady 5 KB/s was dropped within two minutes.
+  At 10 KB/s it got everything, and so did one that read at 4 KB/s from the start.
+- **A frozen receiver in a kept pipe needn't count as away.** Ann sent her 262,144 bytes to a Bob who never
+  read, and had heard nothing after 150 s. NOTES.md says that he's dropped after a minute, but the
+  sockets' buffers can hold all that she may send.
+
+### What else I tried, and found right
+- Senders that close cleanly after a document that takes its receiver up to ten minutes, TLS or not.
+  Over TLS, receivers at 3 to 20 KB/s that send receipts or answers got the whole document and the note.
+- A TLS record sent a byte at a time while data came the other way, handshakes that stall, and a command
+  that's split across minutes of slow delivery. Replies took under 10 ms against a nonstop sender.
+- 200 random runs of up to seven devices with similar rhythms. Whenever they were at rest, every word
+  and every `alone` agreed with a separate scorer.
+- 495 pairs who send each tap as it happens, or take 45 s to confirm, some over TLS. Every pipe opened to
+  the right partner, and another pair's resumes were answered within 0.3 s throughout.
+- 40,000 connections, half of them resumes of one pipe, after which the relay used 4 MB. A resume in a
+  pipe's tenth idle minute, a repeated `confirm` or `done`, and a shutdown with a command half sent.

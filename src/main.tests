@@ -1618,3 +1618,80 @@ test "if four devices reject at once, one of each pair gets its own partner's no
     }
   })
 }
+
+// ## The end of a connection
+
+// How a pipe can end, and what Bob is told after Ann's document.
+table PipeEnding | from_ann: Str         | from_bob: Str | to_bob: Str {
+  finished       | "done\n"              | "done\n"      | "done\nbye finished\n"
+  rejected       | "reject wrong file\n" | ""            | "bye rejected wrong file\n"
+  ann_is_refused | "done\ndone\n"        | ""            | "done\nbye partner-left\n"
+}
+
+// What a device can do while it reads. Part of a command is as likely as a whole one.
+type Noise = receipt | answer | stray_tap | bytes(List<u8>) | close_sending_side
+
+fn make_noise(socket: net.Conn, noise: Noise) {
+  _ = match noise {
+    :receipt => Net.write(socket, "got 1\n")
+    :answer => Net.write(socket, "send 2\nok")
+    :stray_tap => Net.write(socket, "taps 99999\n")
+    :bytes(bytes) => Net.write(socket, bytes)
+    :close_sending_side => return Net.shutdown(socket)
+  }
+}
+
+// Reads until the relay closes the connection, which it mustn't do by a reset.
+fn read_to_end(socket: net.Conn) -> Text {
+  var received = List<u8>()
+  while socket.next() is some(bytes) { received.extend(bytes) }
+  received.utf8_lossy()
+}
+
+type PauseMs = Int where 0 <= it <= 9000
+
+test "however a pipe ends, a device that keeps reading gets all that it's due, whatever it sends" (
+  ending: PipeEnding,
+  chunk_size: ChunkSize,
+  steps: [(PauseMs, Noise); 6],
+) {
+  chunk = "x".repeat(chunk_size)
+  with_server(() => {
+    sockets = open_pipe_of_sockets(is_kept: ending is not :finished and each(false, true))
+    (ann, bob) = (sockets[0], sockets[1])
+    bob.add(ending.from_bob)
+    wait(100ms)
+    for _ in steps { send_chunk(ann, chunk) }
+    ann.add(ending.from_ann)
+    wait(100ms)
+
+    for (pause, noise) in steps {
+      wait(Duration.from_ms(pause))
+      make_noise(bob, noise)
+      expect_chunk(bob, chunk)
+    }
+
+    expect read_to_end(bob) == ending.to_bob
+  })
+}
+
+test "a device that stops partway through a command gets all that it was due, and then `expired`" (
+  is_kept: Bool,
+  noise: Noise,
+) {
+  chunk = "x".repeat(16_000)
+  with_server(() => {
+    sockets = open_pipe_of_sockets(is_kept)
+    (ann, bob) = (sockets[0], sockets[1])
+    bob.add("send 5\nthe")
+    wait(50s)
+    for _ in 0..6 { send_chunk(ann, chunk) }
+    for count in 1..=6 {
+      wait(9s)
+      if count > 3 { make_noise(bob, noise) }
+      expect_chunk(bob, chunk)
+    }
+
+    expect read_to_end(bob) == "bye expired\n"
+  })
+}

@@ -34,6 +34,8 @@
 12. I'm never told that bytes were delivered unless my partner has reported them.
 13. Nobody but my partner ever sees my note.
 14. Whatever a note says, it can't pass for data or for another message from the relay.
+15. If I keep reading, I get everything that I'm due and then my `bye`, whatever I send meanwhile, unless
+    the relay shuts down. README.md says what counts as reading.
 
 ## Other rules that a user would notice
 - The thresholds and the margin of 50 were chosen against simulated tappers, and stay until there are
@@ -52,9 +54,11 @@
   that off, and the time runs on while one device or both are away.
 - When a pipe or a word runs out, one device is told `expired`, and its partner `partner-left`.
 - A device must keep reading while it sends. One that stops reading, or stops partway through a
-  command, is dropped after a minute.
+  command, is dropped after a minute. If it's still reading, it first gets all that it was due.
 - The relay holds 1,000 connections, counting those in pipes, or fewer if memory or files are short.
   Over TLS, one too many sees its handshake fail, and not `busy`.
+- A connection that has been sent its goodbye is counted until it closes or is dropped. If it was never
+  sent any data, it's counted only until its system has taken the goodbye.
 - There's no limit for each address on a private network, since a whole hall may share one. So one
   such address can take every connection.
 - A sender is slowed to its receiver's pace, unless the receiver is away. So a device whose partner
@@ -81,8 +85,7 @@
 - The relay takes a device's word for what it has, even for bytes that it hasn't been sent yet.
 - A device that's away isn't told why its pipe ended. Its key just gets `unknown-key`.
 - A resume that replaces a live connection needs no place among the 1,000 who are away.
-- A resume needs a free connection like any other, so a full relay answers it `busy`. A connection
-  that has been replaced is counted until it has been sent its goodbye, or dropped for stalling.
+- A resume needs a free connection like any other, so a full relay answers it `busy`.
 - A resume is also answered `busy`, and changes nothing, while 10,000 messages are waiting for a
   partner who has stalled. That takes over 3,000 resumes, and ends when the partner reads, resumes or
   is dropped.

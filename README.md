@@ -55,6 +55,16 @@ close the connection, or the end of your document may be lost.
 | `bye REASON` | The connection is closing. The reason is `finished` (both sent `done`), `rejected`, `partner-left`, `expired`, `busy`, `shutting-down`, `bad-command`, `taps-out-of-order`, `too-many-taps` or `not-open`. Kept pipes add a few more. |
 | `bye rejected NOTE` | The partner rejected, and gave this reason. |
 
+## The end of a connection
+When a pipe ends, a device that keeps reading gets all that it's due, and then its `bye`. Whatever it
+sends after the end is ignored. Only a shutdown, which takes at most 4 s, cuts that short.
+
+The relay can see only what a device's system takes in, and drops the device if that stops for a minute.
+Once the system has taken everything, a device that was sent data has a minute more to read it. If it
+keeps sending, it has as long as all that it was sent would take at 10 KB/s, if that's longer, up to
+ten minutes. Input that's later than that resets the connection, and some systems then discard what's
+unread.
+
 ## Saying why
 A device that gives up on a document can say why, as in `reject too big for this phone`. It gets a
 plain `bye rejected`. Its partner gets all that it was already due, and then
@@ -150,10 +160,7 @@ your partner doesn't have, `reject` it and connect again.
 ## What's proved
 The relay keeps a queue of messages for each device, and a line of devices whose taps are to be judged.
 
-**The proofs stop where a message is handed to the connection. That it then arrives is only tested,**
-and without TLS it doesn't always. A slow device that sends anything, even a `got`, while its last
-messages are on their way can lose them: the end of a document, a note and the `bye`. REVIEWS.md has
-the cases.
+**The proofs stop where a message is handed to the connection. That it then arrives is only tested.**
 
 **Scores**
 - The score is that of the best alignment under the rules above, for any two rhythms, starting from
@@ -241,6 +248,8 @@ step that panics leaves the relay's state as it was.
   just alike.
 - That no free word is likelier to be picked than another.
 - That what a slow receiver sends isn't held up by the document that it's receiving.
+- That a slow receiver gets all that it's due whatever it sends, and when it's dropped instead. The
+  cases that take minutes on real sockets are in slow/receivers.sh.
 - When a device is told `bye` for any other reason than a `reject`, including timeouts, a full relay
   and a shutdown.
 - That a place is held for two minutes, that a closed or stalled connection counts as a drop, and that

@@ -1695,3 +1695,52 @@ test "a device that stops partway through a command gets all that it was due, an
     expect read_to_end(bob) == "bye expired\n"
   })
 }
+
+// Ends a pipe once Bob has read this many chunks. He then sends a tap at each interval, and this
+// returns how long that goes on working.
+fn time_until_dropped(chunk_count: Size, interval: Duration) -> Duration {
+  chunk = "x".repeat(60_000)
+  sockets = open_pipe_of_sockets()
+  (ann, bob) = (sockets[0], sockets[1])
+  for _ in 0..chunk_count {
+    send_chunk(ann, chunk)
+    expect_chunk(bob, chunk)
+  }
+
+  ann.add("reject\n")
+  expect read_to_end(bob) == "bye rejected\n"
+  start = Clock.monotonic()
+  loop {
+    wait(interval)
+    for _ in 0..2 {  // The first to be refused only brings the reset.
+      if Net.write(bob, "taps 1\n") is :closed { return Clock.monotonic() - start }
+      wait(10ms)
+    }
+
+    expect Clock.monotonic() - start < 1h
+  }
+}
+
+// The listener waits up to 8 s more for a device that's sending.
+test "a device that only goes on sending is dropped, once it has had time to read everything" {
+  (chunk_count, time) = each((0, 0s), (1, 60s), (20, 120s), (110, 10m))
+  with_server(() => {
+    expect time <= time_until_dropped(chunk_count, 1s) <= time + 10s
+  })
+}
+
+test "a device that's silent after its goodbye is dropped after a minute, whatever it had to read" {
+  with_server(() => { expect time_until_dropped(20, 63s) < 64s })
+}
+
+test "a shutdown doesn't wait for a device that has been sent its goodbye" {
+  with_server(() => {
+    open_pipe("ann", "bob")
+    expect_goodbye("ann", "send 2\nhireject\n", "rejected")
+    wait(5s)
+    since = checkpoint()
+    send_sigterm()
+    expect since.exit_codes() == [0] and checkpoint().at - since.at < 1000
+    expect receive("bob") == "data 2\nhibye rejected\n"
+  })
+}

@@ -3,6 +3,7 @@ import net
 import shared_state
 import tasks
 import server/listener
+import ./closing
 import ./device { DeviceId }
 import ./outboxes
 import ./protocol { Command, Ending, Message, PlaceKey }
@@ -17,6 +18,7 @@ const catch_up_time = 1ms  // long enough for the partner's task to collect, unl
 
 pub const options: listener.Options = listener.Options {
   max_connections: 1000,  // Each verdict compares a device with all the others.
+  write_timeout: closing.stall_timeout,
   shutdown_timeout: 4s,
   limits: tasks.Limits { cpu: :per_slice(10s), memory: 2 << 20 },
   files_per_connection: 0,
@@ -30,6 +32,7 @@ unique type Session {
   expires_at: MonotonicTime,
   judge_at: MonotonicTime? = none,  // This is set while the device has taps that are settling.
   has_spoken: Bool = false,         // whether it has sent any command
+  has_had_data: Bool = false,
 } cleanup leave(id)
 
 fn arrive() -> DeviceId {
@@ -54,10 +57,12 @@ pub fn handle_connection(edit connection: listener.Connection) {
   claim before Session.run_command(runner, _) { last arrive returned own and runner.id == own }
   claim before Session.dismiss(leaver, _) { last arrive returned own and leaver.id == own }
 
-  // It delivers each batch of messages that it collects, once, before it collects another.
+  // It delivers each batch of messages that it collects, once, before it collects another. It adds
+  // nothing but a goodbye.
   claim before Session.deliver(_, _, messages) {
     last Session.collect_messages returned collected
-      and messages == collected
+      and (messages == collected
+        or messages.last() is some(:bye(ending)) and messages == collected + [Message.bye(ending)])
       and Session.collect_messages.calls.size == Session.deliver.calls.size + 1
   }
 
@@ -65,13 +70,28 @@ pub fn handle_connection(edit connection: listener.Connection) {
   loop {
     invariant Session.collect_messages.calls.size == Session.deliver.calls.size
 
-    if session.deliver(edit connection, session.collect_messages()) is :ended { return }
+    if session.deliver(edit connection, session.collect_messages()) is :ended { break }
     connection.mark_idle()
     if listener.is_draining() { fail listener.EndReason.draining }
     session.run_timers()  // This follows the delivery, since a message can put off the expiry.
-    session.wait(edit connection)
-    session.read_commands(edit connection)
+    {
+      session.wait(edit connection)
+      session.read_commands(edit connection)
+    } catch reason {
+      if reason is :draining | :aborted { fail reason }
+
+      // No more commands will come, but the device may still be reading.
+      var messages = session.collect_messages()
+      leave(session.id)
+      if ending_for(reason) is some(ending) { messages.push(:bye(ending)) }
+      _ = session.deliver(edit connection, messages)
+      break
+    }
   }
+
+  connection.flush()
+  connection.mark_idle()
+  closing.linger(connection.socket, session.has_had_data)
 }
 
 fn has_messages(id: DeviceId) -> Bool { shared_state.read(Shared, relay => relay.has_messages(id)) }
@@ -119,6 +139,7 @@ fn Session.collect_messages(self) -> List<Message> {
 fn Session.note_sent(edit self, message: Message) {
   if message is :heard | :word(_) { @extend(waiting_timeout) }
   if message is :open | :open_kept(_) | :data(_) | :resumed(_) | :back { @extend(pipe_timeout) }
+  if message is :data(_) { @has_had_data = true }
 }
 
 fn Session.extend(edit self, time: Duration) {
@@ -263,13 +284,15 @@ fn Session.dismiss(self, ending: Ending) {
 
 // The listener calls this whenever a connection ends, unless handle_connection returned normally.
 pub fn send_goodbye(socket: net.Conn, reason: listener.EndReason) {
-  ending: Ending = match reason {
+  if ending_for(reason) is some(ending) { _ = Net.write(socket, protocol.encode(:bye(ending))) }
+}
+
+fn ending_for(reason: listener.EndReason) -> Ending? {
+  match reason {
     :full => :busy
     :draining => :shutting_down
     :idle => :expired
     :too_long => :bad_command
-    :stopped(_) | :closed | :aborted => return
+    :stopped(_) | :closed | :aborted => none
   }
-
-  _ = Net.write(socket, protocol.encode(:bye(ending)))
 }

@@ -48,9 +48,9 @@ class Device:
         self.socket.close()
 
     def expect(self, chunks, lines, bytes_per_second=None, after_chunk=lambda count: None):
-        """Reads to the end, and checks that it got just these chunks and these other lines."""
+        """Reads to the end or to `away`, and checks that it got just these chunks and lines."""
         received, others = bytearray(), []
-        while line := self.line():
+        while "away" not in others and (line := self.line()):
             if not line.startswith("data "):
                 others.append(line)
                 continue

@@ -36,6 +36,7 @@
 14. Whatever a note says, it can't pass for data or for another message from the relay.
 15. If I keep reading, I get everything that I'm due and then my `bye`, whatever I send meanwhile, unless
     the relay shuts down. README.md says what counts as reading.
+16. TLS makes no difference to which of my commands count. README.md has the limits.
 
 ## Other rules that a user would notice
 - The thresholds and the margin of 50 were chosen against simulated tappers, and stay until there are
@@ -64,9 +65,8 @@
 - A sender is slowed to its receiver's pace, unless the receiver is away. So a device whose partner
   has stalled may not be heard until that partner reads, resumes or is dropped.
 - Closing a connection, even just its sending side, counts as leaving, and a partner who has a word
-  or a plain pipe is then disconnected too. In a kept pipe it counts as dropping out. What it had sent
-  whole is still delivered, unless it closed both sides and is sent something more, which resets the
-  connection.
+  or a plain pipe is then disconnected too. In a kept pipe it counts as dropping out. A device that
+  leaves like that is still sent what was queued for it, but no `bye` unless its pipe had already ended.
 - A rival's leaving or starting over doesn't pair those who remain. One of them has to tap again.
 - A missed or doubled tap can leave a rhythm of fewer than nine taps short of a match. Both devices
   are then asked for more.

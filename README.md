@@ -65,6 +65,12 @@ keeps sending, it has as long as all that it was sent would take at 10 KB/s, if 
 ten minutes. Input that's later than that resets the connection, and some systems then discard what's
 unread.
 
+When a device closes, or closes just its sending side, every command that it had sent whole counts, and
+half a command doesn't. That's the same over TLS, with or without `close_notify`. There are two limits:
+- A device that closes both sides is reset if it has left a message unread or is sent another, even a
+  receipt. The commands that the relay hadn't yet run may then be lost, with or without TLS.
+- Over TLS, a command has been sent only once the whole record that holds its last byte has been.
+
 ## Saying why
 A device that gives up on a document can say why, as in `reject too big for this phone`. It gets a
 plain `bye rejected`. Its partner gets all that it was already due, and then
@@ -250,6 +256,7 @@ step that panics leaves the relay's state as it was.
 - That what a slow receiver sends isn't held up by the document that it's receiving.
 - That a slow receiver gets all that it's due whatever it sends, and when it's dropped instead. The
   cases that take minutes on real sockets are in slow/receivers.sh.
+- That a device's last commands count when it closes, with TLS as without.
 - When a device is told `bye` for any other reason than a `reject`, including timeouts, a full relay
   and a shutdown.
 - That a place is held for two minutes, that a closed or stalled connection counts as a drop, and that

@@ -37,6 +37,9 @@ claim never uses Net.write except [
   listener.Connection.wait_for_more_input_or,
 ]
 
+// This wait can fail while whole commands are still to be run, which `pause` allows for.
+claim never uses listener.Connection.wait_for except [talk.pause]
+
 // Only a device's own commands tap, confirm, send, report or resume for it.
 claim never uses Relay.add_taps except [talk.Session.run_command]
 claim never uses Relay.confirm except [talk.Session.run_command]

@@ -2,6 +2,7 @@
 import net
 import shared_state
 import tasks
+import tls { Tls }
 import server/listener
 import ./closing
 import ./device { DeviceId }
@@ -78,7 +79,9 @@ pub fn handle_connection(edit connection: listener.Connection) {
       session.wait(edit connection)
       session.read_commands(edit connection)
     } catch reason {
-      if reason is :draining | :aborted { fail reason }
+      // The listener takes a close without TLS's close_notify for a reset.
+      has_closed = Tls.ending(connection.socket) == :closed_without_notify
+      if reason is :draining or reason is :aborted and not has_closed { fail reason }
 
       // No more commands will come, but the device may still be reading.
       var messages = session.collect_messages()
@@ -154,9 +157,24 @@ fn Session.wait(self, edit connection: listener.Connection) {
   if has_room(@id) {
     _ = connection.wait_for_more_input_or(key, timeout, () => has_messages(@id))
   } else {
-    // If the device closes meanwhile, what it sent is still delivered before a read sees that.
     connection.flush()
-    _ = connection.wait_for(key, timeout, () => has_messages(@id) or has_room(@id))
+    pause(edit connection, key, timeout, () => has_messages(@id) or has_room(@id))
+  }
+}
+
+// Waits without running any commands. The listener reads ahead meanwhile, and fails if the input
+// ends in a reset or without TLS's close_notify. The commands before that still count, so the end
+// is left for a later read to find.
+fn pause(
+  edit connection: listener.Connection,
+  key: tasks.Notify,
+  timeout: Duration,
+  test: concurrent nonblocking fn() -> Bool,
+) {
+  deadline = Clock.monotonic() + timeout
+  _ = connection.wait_for(key, timeout, test) catch :aborted {
+    _ = key.wait_until(deadline - Clock.monotonic(), test)
+    return
   }
 }
 
@@ -170,7 +188,7 @@ fn Session.read_commands(edit self, edit connection: listener.Connection) {
     match @read_command(edit connection) {
       :passed_on => {
         passed_count += 1
-        _ = connection.wait_for(key, catch_up_time, () => has_room(@id))
+        pause(edit connection, key, catch_up_time, () => has_room(@id))
       }
       :incomplete => {
         if connection.wait_for_more_input_or(key, 0s, () => false) is not :input { return }

@@ -29,6 +29,16 @@ def reject_and_close(relay):
     bob.expect(chunks, ["bye rejected wrong file"])
 
 
+def close_partway_through_a_record(relay):
+    ann, bob = relay.open_pipe()
+    chunks = document(10, 1000)
+    cork(ann)
+    ann.send(sends(chunks) + b"done\n")
+    socket.socket.sendall(ann.socket, b"\x17\x03\x03\x00\x40cut")
+    ann.close()
+    bob.expect(chunks, ["done", "bye partner-left"])
+
+
 def any_commands_and_close(relay, seed):
     """The seed draws the same case with TLS and without, and there's one right answer for both."""
     draw = random.Random(seed)
@@ -68,5 +78,6 @@ def any_commands_and_close(relay, seed):
 
 run(
     [(done_and_half_close,), (reject_and_close,)] * 5
+    + [(close_partway_through_a_record,)]
     + [(any_commands_and_close, seed) for seed in range(40)]
 )

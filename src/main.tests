@@ -5,7 +5,10 @@ import net
 import tasks
 import server/listener
 import server/scenarios { checkpoint, close, send_sigterm, wait, write_bytes, write_bytes_until }
+import ./judge
+import ./relay { Shared }
 import ./rhythm { TapTime }
+import ./talk
 import ./tappers { Slip, encore, other_tune, shifted, tune, with_slip }
 
 with scenarios
@@ -1742,5 +1745,55 @@ test "a shutdown doesn't wait for a device that has been sent its goodbye" {
     send_sigterm()
     expect since.exit_codes() == [0] and checkpoint().at - since.at < 1000
     expect receive("bob") == "data 2\nhibye rejected\n"
+  })
+}
+
+// ## A busy relay
+
+// Work takes no time here, so this stands in for a crowd. It's main, but after the first two
+// seconds nobody is judged until `free_at`.
+fn with_busy_server(free_at: Duration, scenario: fn()) {
+  scenarios.run(() => {
+    with Shared = relay.new() {
+      _ = listener.serve(
+        "127.0.0.1",
+        8090,
+        talk.options,
+        _ => {},
+        connection => talk.handle_connection(edit connection),
+        talk.send_goodbye,
+        background: () => {
+          tasks.cancel_when(judge.run, () => { _ = tasks.sleep(2s) })
+          _ = tasks.sleep(free_at - 2s)
+          judge.run()
+        },
+      )
+    }
+
+    0
+  }, scene: scenario)
+}
+
+test "two who confirm in time get their pipe, however late the relay judges them" {
+  with_busy_server(free_at: 90s, () => {
+    word = tap_together("ann", "bob", tune)
+    wait(50s)
+    for device in ["ann", "bob"] { expect send(device, "confirm {word}\n") == "confirmed\n" }
+    wait(40s)
+    for device in ["ann", "bob"] { expect receive(device) == "open\n" }
+  })
+}
+
+test "a word that's withdrawn leaves each device a fresh minute" {
+  with_server(() => {
+    _ = tap_together("ann", "bob", tune)
+    wait(50s)
+    tap("cy", tune)
+    settle()
+    for device in ["ann", "bob"] { expect receive(device) == "withdrawn\nmore\n" }
+    wait(59s)
+    for device in ["ann", "bob"] { expect receive(device) == "" }
+    wait(1s)
+    for device in ["ann", "bob"] { expect_goodbye(device, "", "expired") }
   })
 }

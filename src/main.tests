@@ -1797,3 +1797,49 @@ test "a word that's withdrawn leaves each device a fresh minute" {
     for device in ["ann", "bob"] { expect_goodbye(device, "", "expired") }
   })
 }
+
+type ConfirmMs = Int where 1000 <= it <= 59_000
+type LagMs = Int where 2000 <= it <= 900_000
+
+// The times are counted from the word, and the verdict comes `lag` after the second confirmation.
+test "whenever two confirm and are judged, they get an answer, and then its full time" (
+  times: [ConfirmMs; 2],
+  lag: LagMs,
+  has_rival: Bool,
+) {
+  (first, second) = (min(times[0], times[1]), max(times[0], times[1]))
+  free_at = 1500ms + Duration.from_ms(second + lag)
+  with_busy_server(free_at, () => {
+    start = Clock.monotonic()
+    word = tap_together("ann", "bob", tune)
+    for (device, delay) in [("ann", first), ("bob", second - first)] {
+      wait(Duration.from_ms(delay))
+      expect send(device, "confirm {word}\n") == "confirmed\n"
+    }
+
+    wait(start + free_at - 500ms - Clock.monotonic())
+    if has_rival { tap("cy", tune) }
+    wait(1s)
+    (answer, time) = if has_rival { ("withdrawn\nmore\n", 1m) } else { ("open\n", 10m) }
+    for device in ["ann", "bob"] { expect receive(device) == answer }
+
+    wait(time - 2s)
+    for device in ["ann", "bob"] { expect receive(device) == "" }
+    wait(2s)
+    expect [receive("ann"), receive("bob")].sorted()
+      == ["bye expired\n", if has_rival { "bye expired\n" } else { "bye partner-left\n" }]
+  })
+}
+
+test "if only one confirms, the word runs out a minute after it was shown" (time: ConfirmMs) {
+  confirmer = each("ann", "bob")
+  with_busy_server(free_at: 5m, () => {
+    word = tap_together("ann", "bob", tune)
+    wait(Duration.from_ms(time))
+    expect send(confirmer, "confirm {word}\n") == "confirmed\n"
+    wait(59_200ms - Duration.from_ms(time))
+    for device in ["ann", "bob"] { expect receive(device) == "" }
+    wait(500ms)
+    expect [receive("ann"), receive("bob")].sorted() == ["bye expired\n", "bye partner-left\n"]
+  })
+}

@@ -37,6 +37,8 @@
 15. If I keep reading, I get everything that I'm due and then my `bye`, whatever I send meanwhile, unless
     the relay shuts down. README.md says what counts as reading.
 16. TLS makes no difference to which of my commands count. README.md has the limits.
+17. If we both confirm in time and our match stays clear, a crowd can delay our pipe but can't make us
+    expire.
 
 ## Other rules that a user would notice
 - The thresholds and the margin of 50 were chosen against simulated tappers, and stay until there are
@@ -50,7 +52,8 @@
 - A rhythm has at most 64 taps, even if a pause later on the same line would forget it. A device that
   sends more is disconnected, and can connect again.
 - A pause is measured from the device's previous tap, even if that was a bounce.
-- A waiting device expires a minute after it connected, last tapped or was last shown a word.
+- A waiting device expires a minute after it connected, last tapped, was last shown a word or had one
+  withdrawn. Once both have confirmed, neither expires before it has been told `open` or `withdrawn`.
 - A pipe expires after ten minutes with no data in either direction, and no resume. Receipts don't put
   that off, and the time runs on while one device or both are away.
 - When a pipe or a word runs out, one device is told `expired`, and its partner `partner-left`.

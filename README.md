@@ -47,9 +47,9 @@ close the connection, or the end of your document may be lost.
 | `alone` | No other rhythm resembles this one yet. Wait, tap more, or start over. |
 | `more` | The rhythm is too short or steady, the match is weak, or a rival is close. Tap some more together. |
 | `word WORD` | A clear match. Show the word until `withdrawn`, `open` or `bye`. |
-| `withdrawn` | Later taps made the match doubtful. The word and any confirmation of it are void. |
+| `withdrawn` | Later taps made the match doubtful. The word and any confirmation of it are void, and the device has a fresh minute. |
 | `confirmed`, `wrong-word` | The answer to `confirm`. A wrong word changes nothing. |
-| `open` | Both have confirmed. |
+| `open` | Both have confirmed. On a busy relay this can take a while, and neither expires meanwhile. |
 | `data N`, then N bytes | The partner sent these. |
 | `done` | The partner has finished. Without this, its document may have been cut off. |
 | `bye REASON` | The connection is closing. The reason is `finished` (both sent `done`), `rejected`, `partner-left`, `expired`, `busy`, `shutting-down`, `bad-command`, `taps-out-of-order`, `too-many-taps` or `not-open`. Kept pipes add a few more. |
@@ -255,8 +255,9 @@ step that panics leaves the relay's state as it was.
 - That no free word is likelier to be picked than another.
 - That what a slow receiver sends isn't held up by the document that it's receiving.
 - That a slow receiver gets all that it's due whatever it sends, and when it's dropped instead. The
-  cases that take minutes on real sockets are in slow/receivers.sh.
+  cases that take minutes on real sockets are in slow/sockets.sh.
 - That a device's last commands count when it closes, with TLS as without.
+- That two who have both confirmed don't expire, however late they're judged.
 - When a device is told `bye` for any other reason than a `reject`, including timeouts, a full relay
   and a shutdown.
 - That a place is held for two minutes, that a closed or stalled connection counts as a drop, and that

@@ -601,6 +601,11 @@ pub fn Relay.confirm(edit self, edit tx: Tx, id: DeviceId, word: Word, kind: Pip
   if @have_both_confirmed(confirmed) { @request_judging(edit tx, id) }
 }
 
+// Whether the device and its partner have both confirmed, and have yet to be judged.
+pub fn Relay.is_owed_answer(self, id: DeviceId) -> Bool {
+  @offer_to(id) is some(offer) and @have_both_confirmed(offer)
+}
+
 fn Relay.have_both_confirmed(self, offer: Offer) -> Bool {
   offer.is_confirmed and @offer_to(offer.partner) is some(other) and other.is_confirmed
 }

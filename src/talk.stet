@@ -74,7 +74,7 @@ pub fn handle_connection(edit connection: listener.Connection) {
     if session.deliver(edit connection, session.collect_messages()) is :ended { break }
     connection.mark_idle()
     if listener.is_draining() { fail listener.EndReason.draining }
-    session.run_timers()  // This follows the delivery, since a message can put off the expiry.
+    session.run_timers()
     {
       session.wait(edit connection)
       session.read_commands(edit connection)
@@ -100,6 +100,10 @@ pub fn handle_connection(edit connection: listener.Connection) {
 fn has_messages(id: DeviceId) -> Bool { shared_state.read(Shared, relay => relay.has_messages(id)) }
 
 fn has_room(id: DeviceId) -> Bool { shared_state.read(Shared, relay => relay.has_room(id)) }
+
+fn is_owed_answer(id: DeviceId) -> Bool {
+  shared_state.read(Shared, relay => relay.is_owed_answer(id))
+}
 
 type Delivery = ongoing | ended
 
@@ -140,7 +144,7 @@ fn Session.collect_messages(self) -> List<Message> {
 }
 
 fn Session.note_sent(edit self, message: Message) {
-  if message is :heard | :word(_) { @extend(waiting_timeout) }
+  if message is :heard | :word(_) | :withdrawn { @extend(waiting_timeout) }
   if message is :open | :open_kept(_) | :data(_) | :resumed(_) | :back { @extend(pipe_timeout) }
   if message is :data(_) { @has_had_data = true }
 }
@@ -284,12 +288,18 @@ fn Session.resume(self, key: PlaceKey, count: Int) fails Ending {
 }
 
 fn Session.run_timers(edit self) {
+  // A device doesn't expire while the relay owes it an answer, or has yet to send one.
+  claim before Session.dismiss(_, _) {
+    last Relay.has_messages(_, old @id) returned false
+      and last Relay.is_owed_answer(_, old @id) returned false
+  }
+
   now = Clock.monotonic()
   if @judge_at is some(due) and now >= due {
     @judge_at = none
     shared_state.change(Shared, (relay, tx) => relay.request_judging(edit tx, @id))
-  } else if now >= @expires_at {
-    @dismiss(:expired)
+  } else if now >= @expires_at and not has_messages(@id) {
+    if is_owed_answer(@id) { @extend(waiting_timeout) } else { @dismiss(:expired) }
   }
 }
 

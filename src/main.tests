@@ -577,6 +577,21 @@ test "nobody can confirm another pair's word" {
   })
 }
 
+test "a misspelt word changes nothing, but a `confirm` with no word is refused" {
+  with_server(() => {
+    word = tap_together("ann", "bob", tune)
+    short = word.first_bytes(word.size - 1)
+    for wrong in [short, "{short} keep", word.upper_ascii()] {
+      expect send("ann", "confirm {wrong}\n") == "wrong-word\n" and receive("bob") == ""
+    }
+
+    expect send("ann", "confirm {word}\n") == "confirmed\n"
+    expect send("bob", "confirm {word}\n") == "confirmed\nopen\n"
+    expect receive("ann") == "open\n"
+    expect_goodbye("cy", "confirm\n", "bad-command")
+  })
+}
+
 test "a rival who arrives just before the last confirmation voids both" {
   with_server(() => {
     first_word = tap_together("ann", "bob", tune)

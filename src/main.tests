@@ -592,6 +592,28 @@ test "a misspelt word changes nothing, but a `confirm` with no word is refused" 
   })
 }
 
+// Any part of the word, or all of it, is replaced by any text.
+test "whatever else is confirmed, it's a wrong word, and each device stands as it did" (
+  start: u8,
+  length: u8,
+  typed: Text,
+  is_kept: Bool,
+  has_confirmed: Bool,
+) {
+  with_server(() => {
+    word = tap_together("ann", "bob", tune)
+    (before, rest) = (word.first_bytes(start % 16), word[min(Int(start % 16), word.size)..])
+    wrong =
+      before + typed.words().list().join("").first_bytes(1000) + rest[min(length, rest.size)..]
+    if wrong == word or wrong == "" { return }
+
+    if has_confirmed { expect send("ann", "confirm {word}\n") == "confirmed\n" }
+    expect send("ann", "confirm {wrong}{if is_kept { " keep" } else { "" }}\n") == "wrong-word\n"
+    expect send("bob", "confirm {word} keep\n")
+      == if has_confirmed { "confirmed\nopen\n" } else { "confirmed\n" }
+  })
+}
+
 test "a rival who arrives just before the last confirmation voids both" {
   with_server(() => {
     first_word = tap_together("ann", "bob", tune)

@@ -82,6 +82,8 @@
 - Taps that arrive after the pipe has opened are ignored.
 - A pipe is kept if each device's latest confirmation of its word asked for that. A `confirm` that's
   answered `wrong-word` changes nothing.
+- Any single word after `confirm` but the one shown is a `wrong-word`, even `keep`, or bytes that aren't
+  UTF-8. With no word, or with anything but `keep` after it, the line is a `bad-command`.
 - The count in `got` or `resume` may be any whole number, so one that's negative or huge is a
   `bad-count`. Anything else is a `bad-command`. A key is matched exactly as it was given, and is checked
   before the count.

@@ -48,7 +48,7 @@ close the connection, or the end of your document may be lost.
 | `more` | The rhythm is too short or steady, the match is weak, or a rival is close. Tap some more together. |
 | `word WORD` | A clear match. Show the word until `withdrawn`, `open` or `bye`. |
 | `withdrawn` | Later taps made the match doubtful. The word and any confirmation of it are void, and the device has a fresh minute. |
-| `confirmed`, `wrong-word` | The answer to `confirm`. A wrong word changes nothing. |
+| `confirmed`, `wrong-word` | The answer to `confirm`. A wrong or misspelt word changes nothing. |
 | `open` | Both have confirmed. On a busy relay this can take a while, and neither expires meanwhile. |
 | `data N`, then N bytes | The partner sent these. |
 | `done` | The partner has finished. Without this, its document may have been cut off. |

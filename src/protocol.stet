@@ -23,7 +23,7 @@ pub type PipeKind = plain | kept
 
 pub type Command =
   | taps(List<TapTime>)
-  | confirm(Word, PipeKind)
+  | confirm(Word?, PipeKind)  // This is none if it's not a word that the relay ever shows.
   | reject(Note?)
   | send(Chunk)
   | done
@@ -92,9 +92,14 @@ pub fn next_command(input: [u8]) -> (Command, Size)? fails Ending {
     return none
   }
 
-  text = input[..line_end].utf8() else fail :bad_command
-  parts = text.words().list()
   line_size = line_end + 1
+  text = input[..line_end].utf8() else {
+    // A word that isn't even UTF-8 is still just a wrong one.
+    garbled = input[..line_end].utf8_lossy()
+    return (parse_confirm(garbled.words().list()) else fail :bad_command, line_size)
+  }
+
+  parts = text.words().list()
   ["send", size_text] =
     parts else return (parse_line(text, parts) else fail :bad_command, line_size)
 
@@ -107,13 +112,20 @@ pub fn next_command(input: [u8]) -> (Command, Size)? fails Ending {
 fn parse_line(text: Str, parts: [Str]) -> Command? {
   match parts {
     ["taps", _, ..] => :taps(try parse_times(parts[1..]))
-    ["confirm", word] => :confirm(try words.parse(word), :plain)
-    ["confirm", word, "keep"] => :confirm(try words.parse(word), :kept)
+    ["confirm", ..] => parse_confirm(parts)
     ["reject"] => :reject(none)
     ["reject", _, ..] => :reject(try Note.of(text.trim().trim_prefix("reject").trim()))
     ["done"] => :done
     ["got", count] => :got(try parse_count(count))
     ["resume", key, count] => :resume(key, try parse_count(count))
+    else => none
+  }
+}
+
+fn parse_confirm(parts: [Str]) -> Command? {
+  match parts {
+    ["confirm", word] => :confirm(words.parse(word), :plain)
+    ["confirm", word, "keep"] => :confirm(words.parse(word), :kept)
     else => none
   }
 }

@@ -26,6 +26,13 @@ test "a count is any whole number" {
   expect next_command(each("got\n", "got x\n", "got 1.5\n", "got 1 2\n")) fails :bad_command
 }
 
+test "any word can be confirmed, though only one from the list can be right" {
+  word = each(concat(["yes"]), concat(["keep"]), concat(["Amber-otter"]), [0xff])
+  expect next_command(concat(["confirm ", word, "\n"]))?.0 == :confirm(none, :plain)
+  expect next_command(concat(["confirm ", word, " keep\n"]))?.0 == :confirm(none, :kept)
+  expect next_command(concat(["confirm ", word, " ", [0xff], "\n"])) fails :bad_command
+}
+
 test "a resume has a key and a count, and any word will do for the key" {
   expect next_command("resume nonsense 3\n") == (:resume("nonsense", 3), 18)
   expect next_command(each("resume\n", "resume 3\n", "resume key x\n")) fails :bad_command
@@ -64,9 +71,11 @@ test "a control that isn't ASCII white space isn't trimmed from a note" {
 }
 
 test "anything else is refused" {
-  text = each("", "taps", "taps 1.5", "taps 9007199254740993", "tap 1", "confirm", "confirm yes")
+  text = each("", "taps", "taps 1.5", "taps 9007199254740993", "tap 1", "confirm")
   expect next_command("{text}\n") fails :bad_command
-  expect next_command("confirm amber-otter {each("kept", "keep keep")}\n") fails :bad_command
+  expect next_command(
+    "confirm {each("amber-otter", "yes")} {each("kept", "keep keep")}\n"
+  ) fails :bad_command
   expect next_command([255, '\n']) fails :bad_command
   expect next_command("taps {"0".repeat(2043)}") fails :bad_command
 }

@@ -575,7 +575,7 @@ fn Relay.withdraw_if_doubtful(edit self, edit tx: Tx, id: DeviceId) {
 // ## Confirming
 
 // The device names the word, since the offer may have changed while its owner was looking.
-pub fn Relay.confirm(edit self, edit tx: Tx, id: DeviceId, word: Word, kind: PipeKind) {
+pub fn Relay.confirm(edit self, edit tx: Tx, id: DeviceId, word: Word?, kind: PipeKind) {
   claim every other: DeviceId {
     @offer_to(other)
       == if other == id and (old self).offer_to(id) is some(had) and had.word == word {

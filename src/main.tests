@@ -1035,6 +1035,26 @@ test "each device in a kept pipe gets a key of its own" {
   })
 }
 
+// Among 512 random keys, the chance that any place lacks any digit is under one in 10^11.
+test "no part of a key is fixed, or follows from another part" {
+  var keys = List<Text>()
+  with_server(() => {
+    for _ in 0..256 {
+      (ann, bob) = open_kept_pipe("ann", "bob")
+      keys += [ann, bob]
+      expect_goodbye("ann", "reject\n", "rejected")
+      for device in ["ann", "bob"] { close(device) }
+    }
+  })
+
+  for at in 0..32 {
+    expect Set.of(keys.map(key => key[at])).size == 16
+    for other in 0..at {
+      expect Set.of(keys.map(key => (key[at], key[other]))).size > 128
+    }
+  }
+}
+
 test "a pipe is kept only if each device's latest confirmation asks for that" {
   (first, latest, bobs) = (each("", " keep"), each("", " keep"), each("", " keep"))
   with_server(() => {

@@ -231,6 +231,7 @@ The relay keeps a queue of messages for each device, and a line of devices whose
 - However often either device drops, the data queued for a connection is exactly its partner's
   document: from the start, or after `resume KEY N`, all but the first N bytes.
 - `resumed` says just how many bytes the relay has taken from the device, and whether it has its `done`.
+- A key is made by spelling 16 fresh random bytes from the system, as 32 hex digits.
 - Each place has a key of its own, and one connection at most. It passes to another only by a `resume`
   with that key, and the old connection is then left with no pipe. A resume that's refused changes
   nothing for the pair, and one that's accepted touches no other pair.
@@ -264,8 +265,8 @@ step that panics leaves the relay's state as it was.
   at most 1,000 devices are away.
 - That half a `send` doesn't count, that a resume has to be a connection's first command, that its
   messages come in the order given above, and that its chunks are at most 65,536 bytes.
-- That each key is 32 hex digits and is sent to its own device. It's made from 16 of the system's
-  random bytes.
+- That each key is sent to its own device as it was made, with no part fixed, and that a relay that's
+  started again gives new ones.
 - Parsing commands, spelling other messages and words, the `heard` and `wrong-word` replies, sockets and
   TLS. The tests include devices that act at once, and slow ones.
 - That other devices are sent the very same bytes, whatever document a pair is passing.

@@ -23,6 +23,9 @@ data Place {
 type Places = Table<PlaceKey, Place>
 
 fn add_place(edit places: Places, holder: DeviceId) -> PlaceKey {
+  // A key spells 16 fresh random bytes, all of them and nothing else.
+  claim last Random.bytes(16) returned secret and result == codec.hex(secret)
+
   claim not (old places).has(result)
   claim places.get(result) is some(place)
     and place.holder == holder

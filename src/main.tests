@@ -1055,6 +1055,15 @@ test "no part of a key is fixed, or follows from another part" {
   }
 }
 
+test "a relay that's started again gives new keys" {
+  var keys = Set<Text>()
+  for _ in 0..2 {
+    with_server(() => { keys.add(open_kept_pipe("ann", "bob").0) })
+  }
+
+  expect keys.size == 2
+}
+
 test "a pipe is kept only if each device's latest confirmation asks for that" {
   (first, latest, bobs) = (each("", " keep"), each("", " keep"), each("", " keep"))
   with_server(() => {

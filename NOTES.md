@@ -1,10 +1,7 @@
 # Notes
 
 ## Open questions about the spec
-- **Should a note reach a partner before both have confirmed?** The ticket allows `reject NOTE` wherever
-  `reject` is, and has the partner get the note. But SPEC.md and rule 3 let no data pass until both
-  confirm, and until then the partner may be a stranger or a copycat. So the rule is kept: the `reject`
-  works, the note is dropped, and both get a plain `bye rejected`.
+None.
 
 ## Rules that must always hold
 1. I'm paired with someone only if we are each other's best match, by a clear margin, among everyone
@@ -15,8 +12,9 @@
 3. No data passes until both of us have confirmed the word that is on our screens, in a kept pipe too.
    That goes for the note on a `reject` as well.
 4. My partner sees the same word as I do, and nobody else is being shown it.
-5. What I send goes to my partner and to nobody else, whole and in order. The pipe is private from
-   other devices. The relay itself sees the bytes, so devices that don't trust it have to encrypt them.
+5. What I send goes to my partner and to nobody else, whole and in order, unless the connection is
+   cut off. The pipe is private from other devices. The relay itself sees the bytes, so devices that
+   don't trust it have to encrypt them.
 6. One missed or doubled tap doesn't keep me from my partner, if our rhythm has nine irregular taps
    and nobody else's is like it. There are two limits:
    - A flawless copycat may outscore a partner who missed a tap, since that costs up to 80 points and
@@ -57,8 +55,9 @@
 - A pipe expires after ten minutes with no data in either direction, and no resume. Receipts don't put
   that off, and the time runs on while one device or both are away.
 - When a pipe or a word runs out, one device is told `expired`, and its partner `partner-left`.
-- A device must keep reading while it sends. One that stops reading, or stops partway through a
-  command, is dropped after a minute. If it's still reading, it first gets all that it was due.
+- A device must keep reading while it sends. One that stops reading while the relay has more for it, or
+  stops partway through a command, is dropped after a minute. If it's still reading, it first gets all
+  that it was due.
 - The relay holds 1,000 connections, counting those in pipes, or fewer if memory or files are short.
   Over TLS, one too many sees its handshake fail, and not `busy`.
 - A connection that has been sent its goodbye is counted until it closes or is dropped. If it was never

@@ -118,7 +118,8 @@ A device is away once its connection closes, breaks or is dropped for stalling. 
 connections, and one more drop ends its own pipe.
 
 It's worth resuming after `bye expired`. A device that's dropped partway through a command is told
-that, though its place is held. If the pipe really has ended, the answer is `bye unknown-key`.
+that, though its place is held. If the pipe really has ended, well or badly, the answer is
+`bye unknown-key`.
 
 A `resume` that's refused closes only that connection. Any other refused command, `reject`, ten idle
 minutes or a shutdown ends the pipe for both.
@@ -162,6 +163,17 @@ device. The two then start over again.
 
 While a device holds a word, a pause forgets nothing, then or later. So to get rid of a word that
 your partner doesn't have, `reject` it and connect again.
+
+## Limits
+- In a plain pipe, `bye finished` doesn't mean that the document arrived. Only a kept pipe's receipts say
+  that.
+- A device that drops just as a kept pipe finishes gets `unknown-key`, and can't tell that it ended well.
+- A device that stops reading may lose its own `reject` and note. So read on until `bye`.
+- A reader of only a few KB/s may count as stalled. A frozen one in a kept pipe may not count as away,
+  since the sockets' buffers can hold all that its partner may send.
+- A device that taps again on a new connection can match its own old one.
+- A beat that just alternates long and short counts as irregular, though strangers may share it. Only
+  comparing the two screens protects against that.
 
 ## What's proved
 The relay keeps a queue of messages for each device, and a line of devices whose taps are to be judged.

@@ -60,10 +60,10 @@ When a pipe ends, a device that keeps reading gets all that it's due, and then i
 sends after the end is ignored. Only a shutdown, which takes at most 4 s, cuts that short.
 
 The relay can see only what a device's system takes in, and drops the device if that stops for a minute.
-Once the system has taken everything, a device that was sent data has a minute more to read it. If it
-keeps sending, it has as long as all that it was sent would take at 10 KB/s, if that's longer, up to
-ten minutes. Input that's later than that resets the connection, and some systems then discard what's
-unread.
+Once the system has taken everything, the device has a minute more to read it, or two seconds if it was
+never sent any data. While it keeps sending, a large document gets longer: the time that it would take
+at 10 KB/s, up to ten minutes. Input that's later than that resets the connection, and some systems then
+discard what's unread.
 
 When a device closes, or closes just its sending side, every command that it had sent whole counts, and
 half a command doesn't. That's the same over TLS, with or without `close_notify`. There are two limits:

@@ -51,9 +51,9 @@ fn open_pipe(a: Str, b: Str, times: [TapTime] = tune) {
   expect receive(a) == "open\n"
 }
 
-// Sends text, and expects the relay to give this reason and close the connection.
-fn expect_goodbye(device: Str, text: Str, reason: Str) {
-  reply = write_bytes(device, text, 100ms)
+// Sends the input, and expects the relay to give this reason and close the connection.
+fn expect_goodbye(device: Str, input: [u8], reason: Str) {
+  reply = write_bytes(device, input, 100ms)
   expect reply.bytes().utf8_lossy() == "bye {reason}\n"
   expect reply.is_closed()
 }
@@ -501,6 +501,15 @@ test "the limit of 64 taps is for each rhythm, and taps stay in order across a p
     expect_goodbye("bob", "taps 11299\n", "too-many-taps")
     tap("ann", [11_300])
     expect_goodbye("ann", "taps 6400\n", "taps-out-of-order")
+  })
+}
+
+test "a 65th tap disconnects a device that holds a word, even after a pause" {
+  times = List.filled_by(64, i => TapTime(i / 3 * 1300 + [0, 200, 900][i % 3]))
+  with_server(() => {
+    _ = tap_together("ann", "bob", times)
+    expect_goodbye("ann", "taps 40000\n", "too-many-taps")
+    expect_goodbye("bob", "", "partner-left")
   })
 }
 
@@ -1084,6 +1093,22 @@ test "a pipe is kept only if each device's latest confirmation asks for that" {
   })
 }
 
+test "a plain pipe stays plain, though both then confirm its word with `keep`" {
+  with_server(() => {
+    word = tap_together("ann", "bob", tune)
+    expect send("ann", "confirm {word}\n") == "confirmed\n"
+    expect send("bob", "confirm {word}\n") == "confirmed\nopen\n"
+    expect receive("ann") == "open\n"
+    for device in ["ann", "bob"] {
+      expect send(device, "confirm {word} keep\n") == "wrong-word\n"
+    }
+
+    expect send("ann", "send 5\nhello") == "" and receive("bob") == "data 5\nhello"
+    close("bob")
+    expect_goodbye("ann", "", "partner-left")
+  })
+}
+
 test "asking for a kept pipe passes no data until both have confirmed" {
   with_server(() => {
     word = tap_together("ann", "bob", tune)
@@ -1357,6 +1382,32 @@ test "a resume that's refused changes nothing for the pair" {
   })
 }
 
+test "a resume is checked for its spelling, then its key, and then its count" {
+  zeros = "0".repeat(32)
+  with_server(() => {
+    (_, bob) = open_kept_pipe("ann", "bob")
+    expect_goodbye("cat", "resume {zeros} -1\n", "unknown-key")
+    expect_goodbye("dan", "resume {zeros} x\n", "bad-command")
+    expect_goodbye("eve", concat(["resume ", [0xff], " 0\n"]), "bad-command")
+    expect_goodbye("fay", "resume {bob} -1\n", "bad-count")
+    expect receive("ann") == "" and receive("bob") == ""
+  })
+}
+
+test "an empty chunk reaches a partner who's connected, but isn't held for one who's away" {
+  with_server(() => {
+    (_, bob) = open_kept_pipe("ann", "bob")
+    expect send("ann", "send 0\n") == "" and receive("bob") == "data 0\n"
+    close("bob")
+    expect receive("ann") == "away\n"
+    expect send("ann", "send 0\ndone\n") == ""
+    expect send("bob", "resume {bob} 0\n") == "resumed 0 0\ndone\n"
+    expect receive("ann") == "back\n"
+    expect_goodbye("bob", "done\n", "finished")
+    expect receive("ann") == "done\nbye finished\n"
+  })
+}
+
 test "a device can get 262,144 bytes ahead of a partner who's away" {
   chunks = List.filled_by(4, i => "{i}".repeat(65_536))
   with_server(() => {
@@ -1620,6 +1671,14 @@ test "no note passes until both have confirmed" {
   })
 }
 
+test "a note that's too long is a bad command, even before anyone has confirmed" {
+  with_server(() => {
+    _ = tap_together("ann", "bob", tune)
+    expect_goodbye("ann", "reject {"x".repeat(201)}\n", "bad-command")
+    expect_goodbye("bob", "", "partner-left")
+  })
+}
+
 test "a note can follow the second confirmation at once" {
   with_server(() => {
     word = tap_together("ann", "bob", tune)
@@ -1762,6 +1821,22 @@ test "a device that stops partway through a command gets all that it was due, an
     }
 
     expect read_to_end(bob) == "bye expired\n"
+  })
+}
+
+test "a device that confirms and closes its sending side is answered, but gets no `bye`" {
+  with_server(() => {
+    ann = net.connect("127.0.0.1", 8090)
+    ann.add(taps_line(tune))
+    tap("bob", tune)
+    settle()
+    line = receive("bob")
+    expect ann.next() == "heard\n{line}".bytes
+
+    ann.add(line.replace("word", "confirm"))
+    Net.shutdown(ann)
+    expect read_to_end(ann) == "confirmed\n"
+    expect_goodbye("bob", "", "partner-left")
   })
 }
 

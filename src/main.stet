@@ -6,6 +6,7 @@ import tls { Identity, Tls }
 import server/config
 import server/listener
 import ./absences
+import ./closing
 import ./document { Document }
 import ./judge
 import ./outboxes { Outboxes }
@@ -29,7 +30,7 @@ claim never uses listener.Connection.send except [talk.Session.deliver]
 // back.
 claim never uses Net.write except [
   talk.Session.deliver,
-  talk.send_goodbye,
+  closing.send_goodbye,
   listener.serve,
   listener.Connection.start_tls,
   listener.Connection.flush,
@@ -37,8 +38,8 @@ claim never uses Net.write except [
   listener.Connection.wait_for_more_input_or,
 ]
 
-// This wait can fail while whole commands are still to be run, which `pause` allows for.
-claim never uses listener.Connection.wait_for except [talk.pause]
+// This wait can fail while whole commands are still to be run, which one function allows for.
+claim never uses listener.Connection.wait_for except [closing.wait_past_end]
 
 // Only a device's own commands tap, confirm, send, report or resume for it.
 claim never uses Relay.add_taps except [talk.Session.run_command]
@@ -76,7 +77,7 @@ fn main() {
 
         talk.handle_connection(edit connection)
       },
-      talk.send_goodbye,
+      closing.send_goodbye,
       background: () => { _ = tasks.all(judge.run, absences.run) },
     )
     if not has_listened { tasks.quit(1) }

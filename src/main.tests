@@ -1902,7 +1902,7 @@ fn with_busy_server(free_at: Duration, scenario: fn()) {
         talk.options,
         _ => {},
         connection => talk.handle_connection(edit connection),
-        talk.send_goodbye,
+        closing.send_goodbye,
         background: () => {
           tasks.cancel_when(judge.run, () => { _ = tasks.sleep(2s) })
           _ = tasks.sleep(free_at - 2s)

@@ -1,8 +1,6 @@
-// Handles one device's connection.
-import net
+// Handles one device's connection. closing.stet says how it ends.
 import shared_state
 import tasks
-import tls { Tls }
 import server/listener
 import ./closing
 import ./device { DeviceId }
@@ -26,28 +24,19 @@ pub const options: listener.Options = listener.Options {
   memory_per_connection: 12 * protocol.max_chunk_size,  // Its outbox, its input and its output.
 }
 
-// However the connection ends, even in a panic, its Session is dropped, and the device leaves or is
-// away.
+// Its cleanup tells the relay even if the connection is cut off, or its task panics.
 unique type Session {
   id: DeviceId,
   expires_at: MonotonicTime,
   judge_at: MonotonicTime? = none,  // This is set while the device has taps that are settling.
   has_spoken: Bool = false,         // whether it has sent any command
   has_had_data: Bool = false,
-} cleanup leave(id)
+} cleanup closing.disconnect(id)
 
 fn arrive() -> DeviceId {
   claim last Relay.arrive returned id and result == id
 
   shared_state.change(Shared, (relay, _) => relay.arrive())
-}
-
-fn leave(id: DeviceId) {
-  if listener.is_draining() {
-    shared_state.change(Shared, (relay, tx) => relay.leave(edit tx, id, :shutting_down))
-  } else {
-    shared_state.change(Shared, (relay, tx) => relay.drop_out(edit tx, id))
-  }
 }
 
 pub fn handle_connection(edit connection: listener.Connection) {
@@ -67,35 +56,43 @@ pub fn handle_connection(edit connection: listener.Connection) {
       and Session.collect_messages.calls.size == Session.deliver.calls.size + 1
   }
 
-  var session = Session { id: arrive(), expires_at: Clock.monotonic() + waiting_timeout }
-  loop {
-    invariant Session.collect_messages.calls.size == Session.deliver.calls.size
-
-    if session.deliver(edit connection, session.collect_messages()) is :ended { break }
-    connection.mark_idle()
-    if listener.is_draining() { fail listener.EndReason.draining }
-    session.run_timers()
-    {
-      session.wait(edit connection)
-      session.read_commands(edit connection)
-    } catch reason {
-      // The listener takes a close without TLS's close_notify for a reset.
-      has_closed = Tls.ending(connection.socket) == :closed_without_notify
-      if reason is :draining or reason is :aborted and not has_closed { fail reason }
-
-      // No more commands will come, but the device may still be reading.
-      var messages = session.collect_messages()
-      leave(session.id)
-      if ending_for(reason) is some(ending) { messages.push(:bye(ending)) }
-      _ = session.deliver(edit connection, messages)
-      break
+  // A batch that has a goodbye is the last.
+  claim before Session.deliver(_, _, _) {
+    every Session.deliver(_, _, earlier) returned _ {
+      every message in earlier { message is not :bye(_) }
     }
   }
 
-  connection.flush()
-  connection.mark_idle()
-  closing.linger(connection.socket, session.has_had_data)
+  var session = Session { id: arrive(), expires_at: Clock.monotonic() + waiting_timeout }
+  last_messages = session.converse(edit connection)
+
+  // The rest can take minutes, and the partner mustn't wait until then to hear of it.
+  closing.disconnect(session.id)
+  session.deliver(edit connection, last_messages)
+  closing.close(edit connection, session.has_had_data)
 }
+
+// Delivers messages and runs commands until the device is dismissed or its input ends. This returns
+// the messages that it's still due, with its goodbye if it gets one.
+fn Session.converse(edit self, edit connection: listener.Connection) -> List<Message> {
+  loop {
+    invariant Session.collect_messages.calls.size == Session.deliver.calls.size
+
+    messages = @collect_messages()
+    if has_goodbye(messages) { return messages }
+
+    @deliver(edit connection, messages)
+    connection.mark_idle()
+    if listener.is_draining() { fail listener.EndReason.draining }
+    @run_timers()
+    @take_input(edit connection) catch reason {
+      if closing.is_cut_off(connection.socket, reason) { fail reason }
+      return closing.with_goodbye(@collect_messages(), reason)
+    }
+  }
+}
+
+fn has_goodbye(messages: [Message]) -> Bool { messages.any(message => message is :bye(_)) }
 
 fn has_messages(id: DeviceId) -> Bool { shared_state.read(Shared, relay => relay.has_messages(id)) }
 
@@ -105,13 +102,8 @@ fn is_owed_answer(id: DeviceId) -> Bool {
   shared_state.read(Shared, relay => relay.is_owed_answer(id))
 }
 
-type Delivery = ongoing | ended
-
-fn Session.deliver(
-  edit self,
-  edit connection: listener.Connection,
-  messages: [Message],
-) -> Delivery {
+// This takes the messages so that their chunks aren't held through the wait that follows.
+fn Session.deliver(edit self, edit connection: listener.Connection, take messages: List<Message>) {
   // Each message is sent once and in order, up to the first goodbye.
   claim before listener.Connection.send(_, bytes) {
     sent = listener.Connection.send.calls.size
@@ -120,9 +112,7 @@ fn Session.deliver(
 
   claim if succeeds {
     goodbye = messages.find_where(message => message is :bye(_))
-    (result is :ended) == (goodbye is not none)
-      and listener.Connection.send.calls.size
-        == if goodbye is some(at) { at + 1 } else { messages.size }
+    listener.Connection.send.calls.size == if goodbye is some(at) { at + 1 } else { messages.size }
   }
 
   for at, message in messages {
@@ -130,11 +120,9 @@ fn Session.deliver(
       and every earlier in messages[..at] { earlier is not :bye(_) }
 
     connection.send(protocol.encode(message))
-    if message is :bye(_) { return :ended }
+    if message is :bye(_) { return }
     @note_sent(message)
   }
-
-  :ongoing
 }
 
 fn Session.collect_messages(self) -> List<Message> {
@@ -153,33 +141,19 @@ fn Session.extend(edit self, time: Duration) {
   @expires_at = max(@expires_at, Clock.monotonic() + time)
 }
 
-// Waits for input, a message or a timer. While the partner is behind, input is left unread, which
-// slows the device down.
-fn Session.wait(self, edit connection: listener.Connection) {
+// Waits for input, a message or a timer, and runs the commands that have come. While the partner is
+// behind, input is left unread, which slows the device down.
+fn Session.take_input(edit self, edit connection: listener.Connection) {
   timeout = (@judge_at else @expires_at) - Clock.monotonic()
   key = outboxes.wake_key(@id)
   if has_room(@id) {
     _ = connection.wait_for_more_input_or(key, timeout, () => has_messages(@id))
   } else {
     connection.flush()
-    pause(edit connection, key, timeout, () => has_messages(@id) or has_room(@id))
+    closing.wait_past_end(edit connection, key, timeout, () => has_messages(@id) or has_room(@id))
   }
-}
 
-// Waits without running any commands. The listener reads ahead meanwhile, and fails if the input
-// ends in a reset or without TLS's close_notify. The commands before that still count, so the end
-// is left for a later read to find.
-fn pause(
-  edit connection: listener.Connection,
-  key: tasks.Notify,
-  timeout: Duration,
-  test: concurrent nonblocking fn() -> Bool,
-) {
-  deadline = Clock.monotonic() + timeout
-  _ = connection.wait_for(key, timeout, test) catch :aborted {
-    _ = key.wait_until(deadline - Clock.monotonic(), test)
-    return
-  }
+  @read_commands(edit connection)
 }
 
 // Passes on the chunks and receipts that have arrived, for as long as the partner keeps up, and
@@ -192,7 +166,7 @@ fn Session.read_commands(edit self, edit connection: listener.Connection) {
     match @read_command(edit connection) {
       :passed_on => {
         passed_count += 1
-        pause(edit connection, key, catch_up_time, () => has_room(@id))
+        closing.wait_past_end(edit connection, key, catch_up_time, () => has_room(@id))
       }
       :incomplete => {
         if connection.wait_for_more_input_or(key, 0s, () => false) is not :input { return }
@@ -308,19 +282,4 @@ fn Session.dismiss(self, ending: Ending) {
   claim Relay.dismiss called
 
   shared_state.change(Shared, (relay, tx) => relay.dismiss(edit tx, @id, ending))
-}
-
-// The listener calls this whenever a connection ends, unless handle_connection returned normally.
-pub fn send_goodbye(socket: net.Conn, reason: listener.EndReason) {
-  if ending_for(reason) is some(ending) { _ = Net.write(socket, protocol.encode(:bye(ending))) }
-}
-
-fn ending_for(reason: listener.EndReason) -> Ending? {
-  match reason {
-    :full => :busy
-    :draining => :shutting_down
-    :idle => :expired
-    :too_long => :bad_command
-    :stopped(_) | :closed | :aborted => none
-  }
 }

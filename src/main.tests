@@ -6,6 +6,7 @@ import tasks
 import server/listener
 import server/scenarios { checkpoint, close, send_sigterm, wait, write_bytes, write_bytes_until }
 import ./judge
+import ./protocol { PipeKind }
 import ./relay { Shared }
 import ./rhythm { TapTime }
 import ./talk
@@ -44,18 +45,76 @@ fn tap_together(a: Str, b: Str, times: [TapTime]) -> Text {
   expect_word(a, b)
 }
 
-fn open_pipe(a: Str, b: Str, times: [TapTime] = tune) {
-  word = tap_together(a, b, times)
-  expect send(a, "confirm {word}\n") == "confirmed\n"
-  expect send(b, "confirm {word}\n") == "confirmed\nopen\n"
-  expect receive(a) == "open\n"
-}
-
 // Sends the input, and expects the relay to give this reason and close the connection.
 fn expect_goodbye(device: Str, input: [u8], reason: Str) {
   reply = write_bytes(device, input, 100ms)
   expect reply.bytes().utf8_lossy() == "bye {reason}\n"
   expect reply.is_closed()
+}
+
+// When a word or a pipe runs out, either device may be the first to notice.
+fn expect_one_to_expire(a: Str, b: Str) {
+  expect [receive(a), receive(b)].sorted() == ["bye expired\n", "bye partner-left\n"]
+}
+
+fn confirm_line(word: Str, kind: PipeKind) -> Text {
+  match kind {
+    :plain => "confirm {word}\n"
+    :kept => "confirm {word} keep\n"
+  }
+}
+
+// Expects the text to be an `open KEY`, and returns the key.
+fn expect_key(text: Str) -> Text {
+  key = text.trim_prefix("open ").trim_suffix("\n")
+  expect text == "open {key}\n"
+  expect key.size == 32 and key.bytes.all(digit => digit is '0'..='9' | 'a'..='f')
+  key
+}
+
+fn expect_open(text: Str, kind: PipeKind) {
+  match kind {
+    :plain => expect text == "open\n"
+    :kept => _ = expect_key(text)
+  }
+}
+
+// Has two devices tap together and confirm, and returns what each is told after `confirmed`.
+fn confirm_together(a: Str, b: Str, kind: PipeKind) -> (Text, Text) {
+  line = confirm_line(tap_together(a, b, tune), kind)
+  expect send(a, line) == "confirmed\n"
+  reply = send(b, line)
+  expect reply.starts_with("confirmed\n")
+  (receive(a), reply.trim_prefix("confirmed\n"))
+}
+
+fn open_pipe(a: Str, b: Str, kind: PipeKind) {
+  (to_a, to_b) = confirm_together(a, b, kind)
+  for text in [to_a, to_b] { expect_open(text, kind) }
+}
+
+// This is for a test that resumes, so the pipe is a kept one.
+fn open_pipe_with_keys(a: Str, b: Str) -> (Text, Text) {
+  (to_a, to_b) = confirm_together(a, b, :kept)
+  (expect_key(to_a), expect_key(to_b))
+}
+
+// Opens a pipe between two bare sockets, which a test can read at its own pace.
+fn open_pipe_of_sockets(kind: PipeKind) -> List<net.Conn> {
+  sockets = List.filled_by(2, _ => net.connect("127.0.0.1", 8090))
+  var devices = sockets.map(socket => listener.wrap_outgoing(socket.id(), 60s))
+  for edit device in devices { device.send(taps_line(tune)) }
+  for edit device in devices {
+    expect device.read_line(100) == "heard"
+    device.send(confirm_line(device.read_line(100).utf8_lossy().trim_prefix("word "), kind))
+  }
+
+  for edit device in devices {
+    expect device.read_exact(10) == "confirmed\n"
+    expect_open("{device.read_until('\n', 100).utf8_lossy()}\n", kind)
+  }
+
+  sockets
 }
 
 test "taps are acknowledged, and bad input closes the connection" {
@@ -606,7 +665,7 @@ test "whatever else is confirmed, it's a wrong word, and each device stands as i
   start: u8,
   length: u8,
   typed: Text,
-  is_kept: Bool,
+  kind: PipeKind,
   has_confirmed: Bool,
 ) {
   with_server(() => {
@@ -617,7 +676,7 @@ test "whatever else is confirmed, it's a wrong word, and each device stands as i
     if wrong == word or wrong == "" { return }
 
     if has_confirmed { expect send("ann", "confirm {word}\n") == "confirmed\n" }
-    expect send("ann", "confirm {wrong}{if is_kept { " keep" } else { "" }}\n") == "wrong-word\n"
+    expect send("ann", confirm_line(wrong, kind)) == "wrong-word\n"
     expect send("bob", "confirm {word} keep\n")
       == if has_confirmed { "confirmed\nopen\n" } else { "confirmed\n" }
   })
@@ -669,8 +728,8 @@ test "four devices that act at once end up in the right two pipes" {
 
 test "data goes both ways, and only to the partner" {
   with_server(() => {
-    open_pipe("ann", "bob")
-    open_pipe("cat", "dan")
+    open_pipe("ann", "bob", :plain)
+    open_pipe("cat", "dan", :plain)
     expect send("ann", "send 8\nreject\n!send 2\nh") == ""
     expect send("bob", "send 3\nyes") == "data 8\nreject\n!"
     expect send("ann", "idone\n") == "data 3\nyes"
@@ -684,7 +743,7 @@ test "data goes both ways, and only to the partner" {
 test "a burst of chunks gets through at once, wherever its sender's turn ends" {
   count = each(255, 256, 257, 600)
   with_server(() => {
-    open_pipe("ann", "bob")
+    open_pipe("ann", "bob", :plain)
     expect send("ann", "send 1\nx".repeat(count) + "done\n") == ""
     expect receive("bob") == "data 1\nx".repeat(count) + "done\n"
   })
@@ -703,7 +762,7 @@ test "no data passes until both have confirmed" {
 
 test "nothing can follow `done`" {
   with_server(() => {
-    open_pipe("ann", "bob")
+    open_pipe("ann", "bob", :plain)
     expect_goodbye("ann", "done\nsend 2\nhi", "not-open")
     expect receive("bob") == "done\nbye partner-left\n"
   })
@@ -711,7 +770,7 @@ test "nothing can follow `done`" {
 
 test "a document that's cut off doesn't end in `done`" {
   with_server(() => {
-    open_pipe("ann", "bob")
+    open_pipe("ann", "bob", :plain)
     expect send("ann", "send 2\nhisend 5\nthe") == ""
     close("ann")
     expect receive("bob") == "data 2\nhibye partner-left\n"
@@ -720,7 +779,7 @@ test "a document that's cut off doesn't end in `done`" {
 
 test "taps that cross with the pipe's opening are ignored" {
   with_server(() => {
-    open_pipe("ann", "bob")
+    open_pipe("ann", "bob", :plain)
     expect send("ann", taps_line(encore)) == ""
     wait(2m)
     expect send("ann", "send 2\nhi") == "" and receive("bob") == "data 2\nhi"
@@ -729,24 +788,24 @@ test "taps that cross with the pipe's opening are ignored" {
 
 test "a pipe expires after ten minutes with no data in either direction" {
   with_server(() => {
-    open_pipe("ann", "bob")
+    open_pipe("ann", "bob", :plain)
     for _ in 0..3 {
       wait(599s)
       expect send("ann", "send 2\nhi") == "" and receive("bob") == "data 2\nhi"
     }
 
     wait(600s)
-    expect [receive("ann"), receive("bob")].sorted() == ["bye expired\n", "bye partner-left\n"]
+    expect_one_to_expire("ann", "bob")
   })
 }
 
 test "taps don't keep a pipe from expiring" {
   with_server(() => {
-    open_pipe("ann", "bob")
+    open_pipe("ann", "bob", :plain)
     wait(590s)
     for device in ["ann", "bob"] { expect send(device, "taps 1\n") == "" }
     wait(11s)
-    expect [receive("ann"), receive("bob")].sorted() == ["bye expired\n", "bye partner-left\n"]
+    expect_one_to_expire("ann", "bob")
   })
 }
 
@@ -761,7 +820,7 @@ test "only data puts off a pipe's end, whatever else either device says in its l
   steps: [(Chatter, Chatter); 3],
 ) {
   with_server(() => {
-    open_pipe("ann", "bob")
+    open_pipe("ann", "bob", :plain)
     wait(540s)
     for (from_ann, from_bob) in steps {
       wait(15s)
@@ -770,16 +829,16 @@ test "only data puts off a pipe's end, whatever else either device says in its l
     }
 
     wait(16s)
-    expect [receive("ann"), receive("bob")].sorted() == ["bye expired\n", "bye partner-left\n"]
+    expect_one_to_expire("ann", "bob")
   })
 }
 
 test "a slow receiver gets everything in order, even after the sender has gone" {
   chunks = List.filled_by(40, i => "{i.zero_pad(4)}".repeat(1000))
   with_server(() => {
-    open_pipe("ann", "bob")
+    open_pipe("ann", "bob", :plain)
     for chunk in chunks[..30] { expect send("ann", "send 4000\n{chunk}") == "" }
-    open_pipe("cat", "dan")  // The others aren't held up.
+    open_pipe("cat", "dan", :plain)  // The others aren't held up.
     expect send("bob", "send 4\nwait").size == 30 * 4010
     expect receive("ann") == "data 4\nwait"
 
@@ -790,27 +849,6 @@ test "a slow receiver gets everything in order, even after the sender has gone" 
     delivered = chunks.map(chunk => "data 4000\n{chunk}").join("")
     expect receive("bob") == "{delivered}done\nbye partner-left\n"
   })
-}
-
-// Opens a pipe between two plain sockets, which a test can read at its own pace.
-fn open_pipe_of_sockets(is_kept: Bool = false) -> List<net.Conn> {
-  sockets = List.filled_by(2, _ => net.connect("127.0.0.1", 8090))
-  var devices = sockets.map(socket => listener.wrap_outgoing(socket.id(), 60s))
-  for edit device in devices { device.send(taps_line(tune)) }
-  for edit device in devices {
-    expect device.read_line(100) == "heard"
-    device.send(
-      device.read_line(100).replace("word", "confirm") + if is_kept { " keep\n" } else { "\n" }
-    )
-  }
-
-  for edit device in devices {
-    expect device.read_exact(10) == "confirmed\n"
-    line = device.read_until('\n', 100).utf8_lossy()
-    if is_kept { _ = expect_key("{line}\n") } else { expect line == "open" }
-  }
-
-  sockets
 }
 
 fn send_chunk(socket: net.Conn, chunk: Str) { socket.add("send {chunk.size}\n{chunk}") }
@@ -830,7 +868,7 @@ fn expect_chunk(socket: net.Conn, chunk: Str) {
 // This returns the longest that an answer took to reach Ann.
 fn slowest_answer(chunk_size: Size, answer_size: Size, answers_per_chunk: Size) -> Duration {
   chunk_count = 100
-  sockets = open_pipe_of_sockets()
+  sockets = open_pipe_of_sockets(:plain)
   (chunk, answer) = ("x".repeat(chunk_size), "y".repeat(answer_size))
   start = Clock.monotonic()
   (delays, _, _, _) = tasks.all(
@@ -866,7 +904,7 @@ test "a slow receiver's answers don't wait for the end of the document" {
 test "a receiver that answers each chunk before it reads the next isn't dropped" {
   chunks = List.filled_by(100, i => "{i.zero_pad(4)}".repeat(2500))
   with_server(() => {
-    sockets = open_pipe_of_sockets()
+    sockets = open_pipe_of_sockets(:plain)
     _ = tasks.all(
       () => {
         for chunk in chunks { send_chunk(sockets[0], chunk) }
@@ -901,7 +939,7 @@ test "a document never holds up what comes back for longer than a few of its chu
 
 test "a shutdown isn't blamed on the partner of a sender who's being slowed" {
   with_server(() => {
-    open_pipe("ann", "bob")
+    open_pipe("ann", "bob", :plain)
     for _ in 0..30 { expect send("ann", "send 4000\n{"x".repeat(4000)}") == "" }
     _ = tasks.all(send_sigterm, () => {
       wait(500ms)
@@ -922,7 +960,7 @@ test "a shutdown tells both partners why, however far they have got" (
 ) {
   with_server(() => {
     if is_open {
-      open_pipe("ann", "bob")
+      open_pipe("ann", "bob", :plain)
       for _ in 0..chunk_count { expect send("ann", "send 4000\n{"x".repeat(4000)}") == "" }
     } else {
       _ = tap_together("ann", "bob", tune)
@@ -941,7 +979,7 @@ test "a shutdown tells both partners why, however far they have got" (
 
 test "a receiver that stops reading is dropped, and the sender is told" {
   with_server(() => {
-    open_pipe("ann", "bob")
+    open_pipe("ann", "bob", :plain)
     for _ in 0..30 { expect send("ann", "send 4000\n{"x".repeat(4000)}") == "" }
     wait(2m)
     expect_goodbye("ann", "", "partner-left")
@@ -950,7 +988,7 @@ test "a receiver that stops reading is dropped, and the sender is told" {
 
 test "a sender that stops partway through a chunk is dropped after a minute" {
   with_server(() => {
-    open_pipe("ann", "bob")
+    open_pipe("ann", "bob", :plain)
     expect send("ann", "send 5\nthe") == ""
     wait(59s)
     expect receive("bob") == ""
@@ -962,10 +1000,10 @@ test "a sender that stops partway through a chunk is dropped after a minute" {
 
 // Ann sends Bob a document, which he doesn't read yet. Meanwhile others wait, pair, use a pipe and
 // are refused. This returns every byte that those others are sent, step by step.
-fn outsiders_transcript(document: [Text], is_kept: Bool) -> List<Text> {
+fn outsiders_transcript(document: [Text], kind: PipeKind) -> List<Text> {
   var transcript = List<Text>()
   with_server(() => {
-    if is_kept { _ = open_kept_pipe("ann", "bob") } else { open_pipe("ann", "bob") }
+    open_pipe("ann", "bob", kind)
     for chunk in document { expect send("ann", "send {chunk.size}\n{chunk}") == "" }
 
     for device in ["cat", "dan"] { transcript.push(send(device, taps_line(tune))) }
@@ -1010,36 +1048,19 @@ test "what other devices are sent doesn't depend on a pair's document" {
   ]
 
   // With the same random numbers, even their word has to be the same.
-  (document, is_kept) = (documents[each(0..documents.size)], each(false, true))
+  (document, kind) = (documents[each(0..documents.size)], each(PipeKind.all))
   with Random = FakeRandom {} {
-    transcript = outsiders_transcript(document, is_kept)
-    with Random = FakeRandom {} { expect transcript == outsiders_transcript([], is_kept) }
+    transcript = outsiders_transcript(document, kind)
+    with Random = FakeRandom {} { expect transcript == outsiders_transcript([], kind) }
   }
 }
 
 // ## Kept pipes
 
-// Expects the text to be an `open KEY`, and returns the key.
-fn expect_key(text: Str) -> Text {
-  key = text.trim_prefix("open ").trim_suffix("\n")
-  expect text == "open {key}\n"
-  expect key.size == 32 and key.bytes.all(digit => digit is '0'..='9' | 'a'..='f')
-  key
-}
-
-// Returns the two devices' keys.
-fn open_kept_pipe(a: Str, b: Str) -> (Text, Text) {
-  word = tap_together(a, b, tune)
-  expect send(a, "confirm {word} keep\n") == "confirmed\n"
-  reply = send(b, "confirm {word} keep\n")
-  expect reply.starts_with("confirmed\n")
-  (expect_key(receive(a)), expect_key(reply.trim_prefix("confirmed\n")))
-}
-
 test "each device in a kept pipe gets a key of its own" {
   with_server(() => {
-    (ann, bob) = open_kept_pipe("ann", "bob")
-    (cat, dan) = open_kept_pipe("cat", "dan")
+    (ann, bob) = open_pipe_with_keys("ann", "bob")
+    (cat, dan) = open_pipe_with_keys("cat", "dan")
     expect Set.of([ann, bob, cat, dan]).size == 4
   })
 }
@@ -1049,7 +1070,7 @@ test "no part of a key is fixed, or follows from another part" {
   var keys = List<Text>()
   with_server(() => {
     for _ in 0..256 {
-      (ann, bob) = open_kept_pipe("ann", "bob")
+      (ann, bob) = open_pipe_with_keys("ann", "bob")
       keys += [ann, bob]
       expect_goodbye("ann", "reject\n", "rejected")
       for device in ["ann", "bob"] { close(device) }
@@ -1067,7 +1088,7 @@ test "no part of a key is fixed, or follows from another part" {
 test "a relay that's started again gives new keys" {
   var keys = Set<Text>()
   for _ in 0..2 {
-    with_server(() => { keys.add(open_kept_pipe("ann", "bob").0) })
+    with_server(() => { keys.add(open_pipe_with_keys("ann", "bob").0) })
   }
 
   expect keys.size == 2
@@ -1132,7 +1153,7 @@ test "a receipt is refused outside a kept pipe" {
 
 test "a kept pipe finishes once every byte has been reported" {
   with_server(() => {
-    _ = open_kept_pipe("ann", "bob")
+    open_pipe("ann", "bob", :kept)
     expect send("ann", "send 5\nhellodone\n") == ""
     expect send("bob", "done\n") == "data 5\nhellodone\n"
     expect receive("ann") == "done\n"
@@ -1144,7 +1165,7 @@ test "a kept pipe finishes once every byte has been reported" {
 
 test "it finishes at the last `done`, if the receipts came first" {
   with_server(() => {
-    _ = open_kept_pipe("ann", "bob")
+    open_pipe("ann", "bob", :kept)
     expect send("ann", "send 2\nhidone\n") == ""
     expect send("bob", "got 2\nsend 3\nyes") == "data 2\nhidone\n"
     expect send("ann", "got 3\n") == "delivered 2\ndata 3\nyes"
@@ -1155,7 +1176,7 @@ test "it finishes at the last `done`, if the receipts came first" {
 
 test "a count that goes back, or past what was sent, ends the pipe" {
   with_server(() => {
-    _ = open_kept_pipe("ann", "bob")
+    open_pipe("ann", "bob", :kept)
     expect send("ann", "send 5\nhello") == ""
     expect send("bob", "got 0\ngot 3\n") == "data 5\nhello"
     expect_goodbye("bob", "got {each("2", "6", "-1", "9".repeat(30))}\n", "bad-count")
@@ -1166,7 +1187,7 @@ test "a count that goes back, or past what was sent, ends the pipe" {
 test "a device can be 262,144 bytes ahead of the reports, and no more" {
   chunk = "x".repeat(65_536)
   with_server(() => {
-    _ = open_kept_pipe("ann", "bob")
+    open_pipe("ann", "bob", :kept)
     for _ in 0..4 {
       expect send("ann", "send 65536\n{chunk}") == "" and receive("bob") == "data 65536\n{chunk}"
     }
@@ -1179,20 +1200,20 @@ test "a device can be 262,144 bytes ahead of the reports, and no more" {
 
 test "receipts don't keep a pipe from expiring" {
   with_server(() => {
-    _ = open_kept_pipe("ann", "bob")
+    open_pipe("ann", "bob", :kept)
     wait(599s)
     expect send("ann", "send 2\nhi") == ""
     wait(590s)
     expect send("bob", "got 2\n") == "data 2\nhi" and receive("ann") == "delivered 2\n"
     wait(10s)
-    expect [receive("ann"), receive("bob")].sorted() == ["bye expired\n", "bye partner-left\n"]
+    expect_one_to_expire("ann", "bob")
   })
 }
 
 test "a slow receiver's receipts don't fall behind, though it sends one for each chunk" {
   (chunk, chunk_count) = ("x".repeat(1000), 200)
   with_server(() => {
-    sockets = open_pipe_of_sockets(is_kept: true)
+    sockets = open_pipe_of_sockets(:kept)
     start = Clock.monotonic()
     _ = tasks.all(
       () => {
@@ -1218,7 +1239,7 @@ test "a slow receiver's receipts don't fall behind, though it sends one for each
 
 test "a place is held for two minutes after a drop" {
   with_server(() => {
-    _ = open_kept_pipe("ann", "bob")
+    open_pipe("ann", "bob", :kept)
     expect send("ann", "send 2\nhisend 5\nthe") == ""
     close("ann")
     expect receive("bob") == "data 2\nhiaway\n"
@@ -1231,8 +1252,8 @@ test "a place is held for two minutes after a drop" {
 
 test "each place is held from its own drop" {
   with_server(() => {
-    _ = open_kept_pipe("ann", "bob")
-    _ = open_kept_pipe("cat", "dan")
+    open_pipe("ann", "bob", :kept)
+    open_pipe("cat", "dan", :kept)
     close("cat")
     wait(30s)
     close("ann")
@@ -1247,7 +1268,7 @@ test "each place is held from its own drop" {
 
 test "a kept pipe doesn't finish while a device is away" {
   with_server(() => {
-    _ = open_kept_pipe("ann", "bob")
+    open_pipe("ann", "bob", :kept)
     expect send("ann", "done\n") == ""
     close("ann")
     expect receive("bob") == "done\naway\n"
@@ -1259,7 +1280,7 @@ test "a kept pipe doesn't finish while a device is away" {
 
 test "a receiver that stops reading is away, and no longer holds up the sender" {
   with_server(() => {
-    _ = open_kept_pipe("ann", "bob")
+    open_pipe("ann", "bob", :kept)
     for _ in 0..30 { expect send("ann", "send 4000\n{"x".repeat(4000)}") == "" }
     wait(65s)
     expect receive("ann") == "away\n"
@@ -1271,7 +1292,7 @@ test "a receiver that stops reading is away, and no longer holds up the sender" 
 
 test "a sender that stops partway through a chunk is away after a minute" {
   with_server(() => {
-    _ = open_kept_pipe("ann", "bob")
+    open_pipe("ann", "bob", :kept)
     expect send("ann", "send 5\nthe") == ""
     wait(61s)
     expect_goodbye("ann", "", "expired")
@@ -1281,7 +1302,7 @@ test "a sender that stops partway through a chunk is away after a minute" {
 
 test "the ten idle minutes run on while a device is away" {
   with_server(() => {
-    _ = open_kept_pipe("ann", "bob")
+    open_pipe("ann", "bob", :kept)
     wait(9m)
     close("ann")
     wait(59s)
@@ -1293,8 +1314,8 @@ test "the ten idle minutes run on while a device is away" {
 
 test "a shutdown ends a kept pipe, and doesn't wait for a device that's away" {
   with_server(() => {
-    _ = open_kept_pipe("ann", "bob")
-    _ = open_kept_pipe("cat", "dan")
+    open_pipe("ann", "bob", :kept)
+    open_pipe("cat", "dan", :kept)
     close("cat")
     expect receive("dan") == "away\n"
     since = checkpoint()
@@ -1306,7 +1327,7 @@ test "a shutdown ends a kept pipe, and doesn't wait for a device that's away" {
 
 test "a device that resumes is sent the rest of its partner's document" {
   with_server(() => {
-    (_, bob) = open_kept_pipe("ann", "bob")
+    (_, bob) = open_pipe_with_keys("ann", "bob")
     expect send("ann", "send 5\nhello") == ""
     close("bob")
     expect receive("ann") == "away\n"
@@ -1318,7 +1339,7 @@ test "a device that resumes is sent the rest of its partner's document" {
 
 test "it's told where to send on from, and half a chunk doesn't count" {
   with_server(() => {
-    (ann, _) = open_kept_pipe("ann", "bob")
+    (ann, _) = open_pipe_with_keys("ann", "bob")
     expect send("ann", "send 5\nhellosend 5\nwo") == ""
     close("ann")
     expect receive("bob") == "data 5\nhelloaway\n"
@@ -1332,7 +1353,7 @@ test "it's told where to send on from, and half a chunk doesn't count" {
 test "a device that's told `expired` partway through a command can resume" {
   partial = each("send 5\nthe", "got")
   with_server(() => {
-    (ann, _) = open_kept_pipe("ann", "bob")
+    (ann, _) = open_pipe_with_keys("ann", "bob")
     expect send("ann", partial) == ""
     wait(61s)
     expect_goodbye("ann", "", "expired")
@@ -1344,7 +1365,7 @@ test "a device that's told `expired` partway through a command can resume" {
 test "a resume replaces a connection that looks alive, and nothing more from that one counts" {
   late = each("send 3\nold", "done\n", "reject\n", "reject why\n", "got 7\n", "nonsense\n")
   with_server(() => {
-    (ann, _) = open_kept_pipe("ann", "bob")
+    (ann, _) = open_pipe_with_keys("ann", "bob")
     expect send("ann-again", "resume {ann} 0\n") == "resumed 0 0\n"
     expect receive("bob") == "away\nback\n"
     expect_goodbye("ann", late, "replaced")
@@ -1357,7 +1378,7 @@ test "a resume replaces a connection that looks alive, and nothing more from tha
 
 test "a resume that's refused changes nothing for the pair" {
   with_server(() => {
-    (ann, bob) = open_kept_pipe("ann", "bob")
+    (ann, bob) = open_pipe_with_keys("ann", "bob")
     expect send("ann", "send 5\nhello") == ""
     expect send("bob", "got 3\n") == "data 5\nhello"
     close("bob")
@@ -1385,7 +1406,7 @@ test "a resume that's refused changes nothing for the pair" {
 test "a resume is checked for its spelling, then its key, and then its count" {
   zeros = "0".repeat(32)
   with_server(() => {
-    (_, bob) = open_kept_pipe("ann", "bob")
+    (_, bob) = open_pipe_with_keys("ann", "bob")
     expect_goodbye("cat", "resume {zeros} -1\n", "unknown-key")
     expect_goodbye("dan", "resume {zeros} x\n", "bad-command")
     expect_goodbye("eve", concat(["resume ", [0xff], " 0\n"]), "bad-command")
@@ -1396,7 +1417,7 @@ test "a resume is checked for its spelling, then its key, and then its count" {
 
 test "an empty chunk reaches a partner who's connected, but isn't held for one who's away" {
   with_server(() => {
-    (_, bob) = open_kept_pipe("ann", "bob")
+    (_, bob) = open_pipe_with_keys("ann", "bob")
     expect send("ann", "send 0\n") == "" and receive("bob") == "data 0\n"
     close("bob")
     expect receive("ann") == "away\n"
@@ -1411,7 +1432,7 @@ test "an empty chunk reaches a partner who's connected, but isn't held for one w
 test "a device can get 262,144 bytes ahead of a partner who's away" {
   chunks = List.filled_by(4, i => "{i}".repeat(65_536))
   with_server(() => {
-    (_, bob) = open_kept_pipe("ann", "bob")
+    (_, bob) = open_pipe_with_keys("ann", "bob")
     close("bob")
     expect receive("ann") == "away\n"
     for chunk in chunks { expect send("ann", "send 65536\n{chunk}") == "" }
@@ -1428,7 +1449,7 @@ test "a device can get 262,144 bytes ahead of a partner who's away" {
 
 test "both devices can be away, and the pipe finishes when the second is back" {
   with_server(() => {
-    (ann, bob) = open_kept_pipe("ann", "bob")
+    (ann, bob) = open_pipe_with_keys("ann", "bob")
     expect send("ann", "send 2\nhidone\n") == ""
     close("ann")
     expect receive("bob") == "data 2\nhidone\naway\n"
@@ -1443,7 +1464,7 @@ test "both devices can be away, and the pipe finishes when the second is back" {
 
 test "a key works again after each drop, for two minutes" {
   with_server(() => {
-    (ann, bob) = open_kept_pipe("ann", "bob")
+    (ann, bob) = open_pipe_with_keys("ann", "bob")
     for _ in 0..3 {
       close("ann")
       wait(119s)
@@ -1462,21 +1483,20 @@ test "a key works again after each drop, for two minutes" {
 
 test "a resume starts the ten idle minutes again, for both devices" {
   with_server(() => {
-    (ann, _) = open_kept_pipe("ann", "bob")
+    (ann, _) = open_pipe_with_keys("ann", "bob")
     wait(590s)
     expect send("ann-again", "resume {ann} 0\n") == "resumed 0 0\n"
     wait(598s)
     expect receive("ann-again") == "" and receive("bob") == "away\nback\n"
     wait(2s)
-    expect [receive("ann-again"), receive("bob")].sorted()
-      == ["bye expired\n", "bye partner-left\n"]
+    expect_one_to_expire("ann-again", "bob")
   })
 }
 
 test "the idle minutes run out even if both are away, counting from either's data or resume" {
   (activity, is_late) = (each("none", "data", "resume"), each(false, true))
   with_server(() => {
-    (ann, bob) = open_kept_pipe("ann", "bob")
+    (ann, bob) = open_pipe_with_keys("ann", "bob")
     if activity != "none" { wait(5m) }
     if activity == "data" { expect send("bob", "send 2\nhi") == "" }
     if activity == "resume" {
@@ -1498,7 +1518,7 @@ test "the idle minutes run out even if both are away, counting from either's dat
 
 test "a refused command ends the pipe for a partner who's away too" {
   with_server(() => {
-    (ann, bob) = open_kept_pipe("ann", "bob")
+    (ann, bob) = open_pipe_with_keys("ann", "bob")
     close("bob")
     expect receive("ann") == "away\n"
     command = each("nonsense\n", "resume {ann} 0\n", "resume {bob} 0\n")
@@ -1510,7 +1530,7 @@ test "a refused command ends the pipe for a partner who's away too" {
 test "a connection that has stalled can be replaced, and its later drop doesn't count" {
   chunk = "x".repeat(5000)
   with_server(() => {
-    (_, bob) = open_kept_pipe("ann", "bob")
+    (_, bob) = open_pipe_with_keys("ann", "bob")
     for _ in 0..24 { expect send("ann", "send 5000\n{chunk}") == "" }
     expect send("bob-again", "resume {bob} 0\n")
       == "resumed 0 0\n" + "data 5000\n{chunk}".repeat(24)
@@ -1521,7 +1541,7 @@ test "a connection that has stalled can be replaced, and its later drop doesn't 
 
 test "of several connections that resume at once, just one is left with the place" {
   with_server(() => {
-    (ann, _) = open_kept_pipe("ann", "bob")
+    (ann, _) = open_pipe_with_keys("ann", "bob")
     replies = simulate(only: [], () => tasks.map_index(3, i => {
       write_bytes_until("ann-{i}", "resume {ann} 0\n", 2s, _ => false).bytes().utf8_lossy()
     }))
@@ -1570,7 +1590,7 @@ fn exchange_despite_drops(key: Str, document: Str, chunk_size: Size) -> List<u8>
 test "two devices that keep dropping out at the same time still exchange their documents" {
   documents = ["a", "b"].map(name => List.filled_by(1000, i => "{name}{i} ").join(""))
   with_server(() => {
-    (ann, bob) = open_kept_pipe("ann", "bob")
+    (ann, bob) = open_pipe_with_keys("ann", "bob")
     (to_ann, to_bob) = simulate(
       only: [],
       () => tasks.all(
@@ -1585,13 +1605,9 @@ test "two devices that keep dropping out at the same time still exchange their d
 
 // ## Notes
 
-fn open_either_pipe(is_kept: Bool) {
-  if is_kept { _ = open_kept_pipe("ann", "bob") } else { open_pipe("ann", "bob") }
-}
-
 test "only the partner is told why a device rejected" {
   with_server(() => {
-    open_either_pipe(is_kept: each(false, true))
+    open_pipe("ann", "bob", each(PipeKind.all))
     expect send("ann", "send 5\nhello") == "" and receive("bob") == "data 5\nhello"
     expect_goodbye("bob", "reject too big for this phone\n", "rejected")
     expect_goodbye("ann", "", "rejected too big for this phone")
@@ -1600,7 +1616,7 @@ test "only the partner is told why a device rejected" {
 
 test "a note follows all that the partner was due, even `done`" {
   with_server(() => {
-    open_either_pipe(is_kept: each(false, true))
+    open_pipe("ann", "bob", each(PipeKind.all))
     expect_goodbye("ann", "send 5\nhellodone\nreject wrong file\n", "rejected")
     expect receive("bob") == "data 5\nhellodone\nbye rejected wrong file\n"
   })
@@ -1614,7 +1630,7 @@ test "a note arrives whole, less the white space at its ends" {
   )
 
   with_server(() => {
-    open_pipe("ann", "bob")
+    open_pipe("ann", "bob", :plain)
     expect_goodbye("ann", line, "rejected")
     expect_goodbye("bob", "", reason)
   })
@@ -1623,7 +1639,7 @@ test "a note arrives whole, less the white space at its ends" {
 test "a note that's too long, has a control or isn't UTF-8 is a bad command" {
   note = each(concat(["é".repeat(100), "x"]), concat(["a\tb"]), concat(["a\rdone"]), [0xff])
   with_server(() => {
-    open_pipe("ann", "bob")
+    open_pipe("ann", "bob", :plain)
     expect write_bytes("ann", concat(["reject ", note, "\n"]), 100ms).bytes() == "bye bad-command\n"
     expect_goodbye("bob", "", "partner-left")
   })
@@ -1632,7 +1648,7 @@ test "a note that's too long, has a control or isn't UTF-8 is a bad command" {
 test "a device that's 262,144 bytes ahead can still send a note" {
   chunk = "x".repeat(65_536)
   with_server(() => {
-    _ = open_kept_pipe("ann", "bob")
+    open_pipe("ann", "bob", :kept)
     for _ in 0..4 {
       expect send("ann", "send 65536\n{chunk}") == "" and receive("bob") == "data 65536\n{chunk}"
     }
@@ -1644,7 +1660,7 @@ test "a device that's 262,144 bytes ahead can still send a note" {
 
 test "a partner who's away never gets the note" {
   with_server(() => {
-    (_, bob) = open_kept_pipe("ann", "bob")
+    (_, bob) = open_pipe_with_keys("ann", "bob")
     close("bob")
     expect receive("ann") == "away\n"
     expect_goodbye("ann", "reject gave up\n", "rejected")
@@ -1654,7 +1670,7 @@ test "a partner who's away never gets the note" {
 
 test "a note from a device with no partner goes nowhere" {
   with_server(() => {
-    open_pipe("ann", "bob")
+    open_pipe("ann", "bob", :plain)
     expect_goodbye("cy", "reject nobody here\n", "rejected")
     expect receive("ann") == "" and receive("bob") == ""
     expect send("ann", "send 5\nhello") == "" and receive("bob") == "data 5\nhello"
@@ -1701,7 +1717,7 @@ test "no note reaches a former partner, once their word is withdrawn" {
 
 test "a note goes to the connection that has resumed, and not to the one that it replaced" {
   with_server(() => {
-    (_, bob) = open_kept_pipe("ann", "bob")
+    (_, bob) = open_pipe_with_keys("ann", "bob")
     expect send("ann", "send 5\nhello") == "" and receive("bob") == "data 5\nhello"
     expect send("bob-again", "resume {bob} 0\n") == "resumed 0 0\ndata 5\nhello"
     expect send("ann", "reject wrong file\n") == "away\nback\nbye rejected\n"
@@ -1713,7 +1729,7 @@ test "a note goes to the connection that has resumed, and not to the one that it
 test "a slow receiver gets the note after the whole document" {
   chunk = "x".repeat(4000)
   with_server(() => {
-    open_either_pipe(is_kept: each(false, true))
+    open_pipe("ann", "bob", each(PipeKind.all))
     for _ in 0..30 { expect send("ann", "send 4000\n{chunk}") == "" }
     expect send("ann", "reject wrong file\n") == ""
     expect receive("bob") == "data 4000\n{chunk}".repeat(30) + "bye rejected wrong file\n"
@@ -1724,7 +1740,7 @@ test "a slow receiver gets the note after the whole document" {
 test "a note that looks like a command or a message is only a note" {
   note = each("done", "data 5", "send 5", "bye finished", "a\u{2028}done", "a\\ndone")
   with_server(() => {
-    open_pipe("ann", "bob")
+    open_pipe("ann", "bob", :plain)
     expect_goodbye("ann", "reject {note}\nhello\nsend 2\nhi", "rejected")
     expect_goodbye("bob", "", "rejected {note}")
   })
@@ -1733,8 +1749,8 @@ test "a note that looks like a command or a message is only a note" {
 test "if four devices reject at once, one of each pair gets its own partner's note" {
   devices = ["ann", "bob", "cat", "dan"]
   with_server(() => {
-    open_pipe("ann", "bob")
-    _ = open_kept_pipe("cat", "dan")
+    open_pipe("ann", "bob", :plain)
+    open_pipe("cat", "dan", :kept)
     replies = simulate(only: [], () => tasks.map(devices, device => {
       write_bytes_until(device, "reject from {device}\n", 2s, _ => false).bytes().utf8_lossy()
     }))
@@ -1785,7 +1801,7 @@ test "however a pipe ends, a device that keeps reading gets all that it's due, w
 ) {
   chunk = "x".repeat(chunk_size)
   with_server(() => {
-    sockets = open_pipe_of_sockets(is_kept: ending is not :finished and each(false, true))
+    sockets = open_pipe_of_sockets(if ending is :finished { :plain } else { each(PipeKind.all) })
     (ann, bob) = (sockets[0], sockets[1])
     bob.add(ending.from_bob)
     wait(100ms)
@@ -1804,12 +1820,12 @@ test "however a pipe ends, a device that keeps reading gets all that it's due, w
 }
 
 test "a device that stops partway through a command gets all that it was due, and then `expired`" (
-  is_kept: Bool,
+  kind: PipeKind,
   noise: Noise,
 ) {
   chunk = "x".repeat(16_000)
   with_server(() => {
-    sockets = open_pipe_of_sockets(is_kept)
+    sockets = open_pipe_of_sockets(kind)
     (ann, bob) = (sockets[0], sockets[1])
     bob.add("send 5\nthe")
     wait(50s)
@@ -1844,7 +1860,7 @@ test "a device that confirms and closes its sending side is answered, but gets n
 // returns how long that goes on working.
 fn time_until_dropped(chunk_count: Size, interval: Duration) -> Duration {
   chunk = "x".repeat(60_000)
-  sockets = open_pipe_of_sockets()
+  sockets = open_pipe_of_sockets(:plain)
   (ann, bob) = (sockets[0], sockets[1])
   for _ in 0..chunk_count {
     send_chunk(ann, chunk)
@@ -1879,7 +1895,7 @@ test "a device that's silent after its goodbye is dropped after a minute, whatev
 
 test "a shutdown doesn't wait for a device that has been sent its goodbye" {
   with_server(() => {
-    open_pipe("ann", "bob")
+    open_pipe("ann", "bob", :plain)
     expect_goodbye("ann", "send 2\nhireject\n", "rejected")
     wait(5s)
     since = checkpoint()
@@ -1967,8 +1983,11 @@ test "whenever two confirm and are judged, they get an answer, and then its full
     wait(time - 2s)
     for device in ["ann", "bob"] { expect receive(device) == "" }
     wait(2s)
-    expect [receive("ann"), receive("bob")].sorted()
-      == ["bye expired\n", if has_rival { "bye expired\n" } else { "bye partner-left\n" }]
+    if has_rival {
+      for device in ["ann", "bob"] { expect receive(device) == "bye expired\n" }
+    } else {
+      expect_one_to_expire("ann", "bob")
+    }
   })
 }
 
@@ -1981,6 +2000,6 @@ test "if only one confirms, the word runs out a minute after it was shown" (time
     wait(59_200ms - Duration.from_ms(time))
     for device in ["ann", "bob"] { expect receive(device) == "" }
     wait(500ms)
-    expect [receive("ann"), receive("bob")].sorted() == ["bye expired\n", "bye partner-left\n"]
+    expect_one_to_expire("ann", "bob")
   })
 }

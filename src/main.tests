@@ -169,7 +169,9 @@ test "a device that sends each tap as it happens is judged once, a second after 
 
 type DelayMs = Int where 100 <= it <= 990
 
-test "that holds at any pace that leaves under a second between the lines" (delays: [DelayMs; 4]) {
+test "a device is judged once, at any pace that leaves under a second between its lines" (
+  delays: [DelayMs; 4],
+) {
   count = each(0..=4)
   with_server(() => expect_one_verdict_at_the_end(delays[..count].map(ms => Duration.from_ms(ms))))
 }
@@ -348,7 +350,7 @@ test "a rival who turns up late gets the word withdrawn" {
   })
 }
 
-test "a rival whose own best match is someone else gets the word withdrawn too" {
+test "a rival whose own best match is someone else still gets the word withdrawn" {
   with_server(() => {
     _ = tap_together("ann", "eve", tune)
     _ = tap_together("bob", "fay", tune + encore)
@@ -356,7 +358,7 @@ test "a rival whose own best match is someone else gets the word withdrawn too" 
   })
 }
 
-test "so does a rival who has too few taps for a match of its own" {
+test "a rival who has too few taps for a match of its own still gets the word withdrawn" {
   with_server(() => {
     _ = tap_together("ann", "eve", tune[..6])
     tap("bob", tune[..5])
@@ -403,7 +405,7 @@ test "a device that tapped by itself can start over with its partner" {
   })
 }
 
-test "the false start may be on the same line as the new rhythm" {
+test "a false start may be on the same line as the new rhythm" {
   with_server(() => {
     tap("ann", other_tune[..8] + shifted(tune, 10_000))
     tap("bob", tune)
@@ -661,7 +663,7 @@ test "a misspelt word changes nothing, but a `confirm` with no word is refused" 
 }
 
 // Any part of the word, or all of it, is replaced by any text.
-test "whatever else is confirmed, it's a wrong word, and each device stands as it did" (
+test "any word but the one shown is a wrong word, and each device stands as it did" (
   start: u8,
   length: u8,
   typed: Text,
@@ -682,7 +684,7 @@ test "whatever else is confirmed, it's a wrong word, and each device stands as i
   })
 }
 
-test "a rival who arrives just before the last confirmation voids both" {
+test "a rival who arrives just before the last confirmation voids both confirmations" {
   with_server(() => {
     first_word = tap_together("ann", "bob", tune)
     expect send("ann", "confirm {first_word}\n") == "confirmed\n"
@@ -760,7 +762,7 @@ test "no data passes until both have confirmed" {
   })
 }
 
-test "nothing can follow `done`" {
+test "no data can follow a device's `done`" {
   with_server(() => {
     open_pipe("ann", "bob", :plain)
     expect_goodbye("ann", "done\nsend 2\nhi", "not-open")
@@ -1163,7 +1165,7 @@ test "a kept pipe finishes once every byte has been reported" {
   })
 }
 
-test "it finishes at the last `done`, if the receipts came first" {
+test "a kept pipe finishes at the last `done`, if the receipts came first" {
   with_server(() => {
     open_pipe("ann", "bob", :kept)
     expect send("ann", "send 2\nhidone\n") == ""
@@ -1278,7 +1280,7 @@ test "a kept pipe doesn't finish while a device is away" {
   })
 }
 
-test "a receiver that stops reading is away, and no longer holds up the sender" {
+test "in a kept pipe, a receiver that stops reading is away, and no longer holds up the sender" {
   with_server(() => {
     open_pipe("ann", "bob", :kept)
     for _ in 0..30 { expect send("ann", "send 4000\n{"x".repeat(4000)}") == "" }
@@ -1290,7 +1292,7 @@ test "a receiver that stops reading is away, and no longer holds up the sender" 
   })
 }
 
-test "a sender that stops partway through a chunk is away after a minute" {
+test "in a kept pipe, a sender that stops partway through a chunk is away after a minute" {
   with_server(() => {
     open_pipe("ann", "bob", :kept)
     expect send("ann", "send 5\nthe") == ""
@@ -1337,7 +1339,7 @@ test "a device that resumes is sent the rest of its partner's document" {
   })
 }
 
-test "it's told where to send on from, and half a chunk doesn't count" {
+test "a device that resumes is told where to send on from, and half a chunk doesn't count" {
   with_server(() => {
     (ann, _) = open_pipe_with_keys("ann", "bob")
     expect send("ann", "send 5\nhellosend 5\nwo") == ""

@@ -70,7 +70,7 @@ test "a control that isn't ASCII white space isn't trimmed from a note" {
   expect command_in("reject {each("{control}", "{control}a", "a{control}")}") fails :bad_command
 }
 
-test "anything else is refused" {
+test "a line that's malformed, too long or no command at all is refused" {
   text = each("", "taps", "taps 1.5", "taps 9007199254740993", "tap 1", "confirm")
   expect next_command("{text}\n") fails :bad_command
   expect next_command(

@@ -332,7 +332,7 @@ fn Relay.use_pipe(edit self, edit tx: Tx, secret: Secret) {
   }
 }
 
-test "whatever the others do, they can't tell whether a pair is passing documents" (
+test "whatever other devices do, they can't tell whether a pair is passing documents" (
   steps: List<(List<Secret>, Outsider, Action)>,
 ) {
   start = each(0, 1, 2, 3, 4)

@@ -145,7 +145,7 @@ fn fumble(edit rng: Rng, times: [TapTime], error_ms: Int, missed: Missed) -> Lis
   recorded.sorted()
 }
 
-test "that holds for the longest rhythms too, with bounces, steady beats and many missed taps" (
+test "the longest rhythms get the best score, despite bounces, steady beats and missed taps" (
   seed: Int,
   a_missed: Missed,
   b_missed: Missed,

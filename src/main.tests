@@ -1,36 +1,55 @@
-// These tests run the real main on a simulated network and clock, so a wait takes no time and a
-// race can be repeated.
+// The helpers for the tests in scenes/. Those run the real main on a simulated network and clock,
+// so a wait takes no time and a race can be repeated.
 import clock { FakeRandom }
 import net
 import tasks
 import server/listener
 import server/scenarios { checkpoint, close, send_sigterm, wait, write_bytes, write_bytes_until }
+import ./closing
 import ./judge
 import ./protocol { PipeKind }
 import ./relay { Shared }
 import ./rhythm { TapTime }
 import ./talk
-import ./tappers { Slip, encore, other_tune, shifted, tune, with_slip }
+import ./tappers { encore, other_tune, shifted, tune }
 
 with scenarios
 
-fn with_server(scenario: fn()) {
+pub fn with_server(scenario: fn()) {
   scenarios.run(main, settings: ["--listen", "127.0.0.1:8090"], scenario)
 }
 
+// ## Talking to the relay
+
 // Sends text on the named connection, which stays open, and returns the immediate reply.
-fn send(device: Str, text: Str) -> Text { write_bytes(device, text, 100ms).bytes().utf8_lossy() }
+pub fn send(device: Str, text: Str) -> Text {
+  write_bytes(device, text, 100ms).bytes().utf8_lossy()
+}
 
-fn receive(device: Str) -> Text { send(device, "") }
+pub fn receive(device: Str) -> Text { send(device, "") }
 
-fn taps_line(times: [TapTime]) -> Text { "taps {times.map(time => "{time}").join(" ")}\n" }
+// Sends the input, and expects the relay to give this reason and close the connection.
+pub fn expect_goodbye(device: Str, input: [u8], reason: Str) {
+  reply = write_bytes(device, input, 100ms)
+  expect reply.bytes().utf8_lossy() == "bye {reason}\n"
+  expect reply.is_closed()
+}
 
-fn tap(device: Str, times: [TapTime]) { expect send(device, taps_line(times)) == "heard\n" }
+// When a word or a pipe runs out, either device may be the first to notice.
+pub fn expect_one_to_expire(a: Str, b: Str) {
+  expect [receive(a), receive(b)].sorted() == ["bye expired\n", "bye partner-left\n"]
+}
 
-fn settle() { wait(1s) }
+// ## Pairing
+
+pub fn taps_line(times: [TapTime]) -> Text { "taps {times.map(time => "{time}").join(" ")}\n" }
+
+pub fn tap(device: Str, times: [TapTime]) { expect send(device, taps_line(times)) == "heard\n" }
+
+pub fn settle() { wait(1s) }
 
 // Expects both devices to have just been shown the same word, and returns it.
-fn expect_word(a: Str, b: Str) -> Text {
+pub fn expect_word(a: Str, b: Str) -> Text {
   line = receive(a)
   expect receive(b) == line
   ["word", word] = line.words().list() else panic("{a} got no word, but {line}")
@@ -38,34 +57,24 @@ fn expect_word(a: Str, b: Str) -> Text {
 }
 
 // Has two devices tap together on different clocks, and returns their word.
-fn tap_together(a: Str, b: Str, times: [TapTime]) -> Text {
+pub fn tap_together(a: Str, b: Str, times: [TapTime]) -> Text {
   tap(a, times)
   tap(b, shifted(times, 1_799_000_000_000))
   settle()
   expect_word(a, b)
 }
 
-// Sends the input, and expects the relay to give this reason and close the connection.
-fn expect_goodbye(device: Str, input: [u8], reason: Str) {
-  reply = write_bytes(device, input, 100ms)
-  expect reply.bytes().utf8_lossy() == "bye {reason}\n"
-  expect reply.is_closed()
-}
-
-// When a word or a pipe runs out, either device may be the first to notice.
-fn expect_one_to_expire(a: Str, b: Str) {
-  expect [receive(a), receive(b)].sorted() == ["bye expired\n", "bye partner-left\n"]
-}
-
-fn confirm_line(word: Str, kind: PipeKind) -> Text {
+pub fn confirm_line(word: Str, kind: PipeKind) -> Text {
   match kind {
     :plain => "confirm {word}\n"
     :kept => "confirm {word} keep\n"
   }
 }
 
+// ## Opening a pipe
+
 // Expects the text to be an `open KEY`, and returns the key.
-fn expect_key(text: Str) -> Text {
+pub fn expect_key(text: Str) -> Text {
   key = text.trim_prefix("open ").trim_suffix("\n")
   expect text == "open {key}\n"
   expect key.size == 32 and key.bytes.all(digit => digit is '0'..='9' | 'a'..='f')
@@ -88,19 +97,19 @@ fn confirm_together(a: Str, b: Str, kind: PipeKind) -> (Text, Text) {
   (receive(a), reply.trim_prefix("confirmed\n"))
 }
 
-fn open_pipe(a: Str, b: Str, kind: PipeKind) {
+pub fn open_pipe(a: Str, b: Str, kind: PipeKind) {
   (to_a, to_b) = confirm_together(a, b, kind)
   for text in [to_a, to_b] { expect_open(text, kind) }
 }
 
 // This is for a test that resumes, so the pipe is a kept one.
-fn open_pipe_with_keys(a: Str, b: Str) -> (Text, Text) {
+pub fn open_pipe_with_keys(a: Str, b: Str) -> (Text, Text) {
   (to_a, to_b) = confirm_together(a, b, :kept)
   (expect_key(to_a), expect_key(to_b))
 }
 
 // Opens a pipe between two bare sockets, which a test can read at its own pace.
-fn open_pipe_of_sockets(kind: PipeKind) -> List<net.Conn> {
+pub fn open_pipe_of_sockets(kind: PipeKind) -> List<net.Conn> {
   sockets = List.filled_by(2, _ => net.connect("127.0.0.1", 8090))
   var devices = sockets.map(socket => listener.wrap_outgoing(socket.id(), 60s))
   for edit device in devices { device.send(taps_line(tune)) }
@@ -117,15 +126,24 @@ fn open_pipe_of_sockets(kind: PipeKind) -> List<net.Conn> {
   sockets
 }
 
-test "taps are acknowledged, and bad input closes the connection" {
-  with_server(() => {
-    expect send("ann", "taps 0 300\r\ntaps 900\n") == "heard\nheard\n"
-    expect_goodbye("ann", "taps 899\n", "taps-out-of-order")
-    expect_goodbye("bob", "taps{" 1".repeat(65)}\n", "too-many-taps")
-    expect_goodbye("cat", "hello\ntaps 1\n", "bad-command")
-    expect_goodbye("dan", "taps {"0".repeat(3000)}\n", "bad-command")
-  })
+// ## Chunks on bare sockets
+
+pub type ChunkSize = Int where 1 <= it <= 16_000
+
+pub fn send_chunk(socket: net.Conn, chunk: Str) { socket.add("send {chunk.size}\n{chunk}") }
+
+// This doesn't read ahead, so the relay sees the device's true pace.
+pub fn expect_chunk(socket: net.Conn, chunk: Str) {
+  expected = "data {chunk.size}\n{chunk}"
+  var received = List<u8>()
+  while received.size < expected.size {
+    expect Net.read(socket, edit received, expected.size - received.size) is :ok(_)
+  }
+
+  expect received == expected
 }
+
+// ## Scenes
 
 test "a shutdown says goodbye to a waiting device, and doesn't wait for it" {
   with_server(() => {
@@ -135,83 +153,6 @@ test "a shutdown says goodbye to a waiting device, and doesn't wait for it" {
     expect since.exit_codes() == [0]
     expect checkpoint().at - since.at < 1000
     expect receive("ann") == "bye shutting-down\n"
-  })
-}
-
-test "a device is told that it's alone, once its taps have settled" {
-  with_server(() => {
-    tap("ann", tune)
-    tap("bob", other_tune)
-    expect receive("ann") == ""
-    settle()
-    expect receive("ann") == "alone\n" and receive("bob") == "alone\n"
-  })
-}
-
-// Ann sends each tap as it happens, this long after the one before. A `tap` takes 100 ms itself.
-fn expect_one_verdict_at_the_end(delays: [Duration]) {
-  tap("ann", [tune[0]])
-  for at, delay in delays {
-    wait(delay - 100ms)
-    tap("ann", [tune[at + 1]])
-  }
-
-  wait(790ms)
-  expect receive("ann") == ""
-  expect write_bytes("ann", "", 20ms).bytes() == "more\n"
-  wait(5s)
-  expect receive("ann") == ""
-}
-
-test "a device that sends each tap as it happens is judged once, a second after the last" {
-  with_server(() => expect_one_verdict_at_the_end([600ms, 600ms, 600ms]))
-}
-
-type DelayMs = Int where 100 <= it <= 990
-
-test "a device is judged once, at any pace that leaves under a second between its lines" (
-  delays: [DelayMs; 4],
-) {
-  count = each(0..=4)
-  with_server(() => expect_one_verdict_at_the_end(delays[..count].map(ms => Duration.from_ms(ms))))
-}
-
-test "a short rhythm or a steady beat needs more taps, even if both devices agree" {
-  times = each(copy tune[..4], List.filled_by(30, i => TapTime(i * 400)))
-  with_server(() => {
-    for device in ["ann", "bob"] { tap(device, times) }
-    settle()
-    expect receive("ann") == "more\n" and receive("bob") == "more\n"
-  })
-}
-
-test "a device that was alone is asked for more when a doubtful match turns up" {
-  with_server(() => {
-    tap("ann", tune)
-    settle()
-    expect receive("ann") == "alone\n"
-    tap("bob", shifted(tune[..4], 999) + [TapTime(2999), TapTime(3500), TapTime(3800)])
-    settle()
-    expect receive("ann") == "more\n" and receive("bob") == "more\n"
-  })
-}
-
-test "a device that has left is no longer compared" {
-  with_server(() => {
-    tap("ann", tune)
-    tap("bob", tune)
-    close("bob")
-    settle()
-    expect receive("ann") == "alone\n"
-  })
-}
-
-test "half a line doesn't hold up a verdict" {
-  with_server(() => {
-    expect send("ann", taps_line(tune) + "taps 90") == "heard\n"
-    settle()
-    expect receive("ann") == "alone\n"
-    expect send("ann", "00\n") == "heard\n"
   })
 }
 
@@ -226,391 +167,6 @@ test "a device expires a minute after its last taps" {
     expect receive("ann") == "more\n"
     wait(2s)
     expect_goodbye("ann", "", "expired")
-  })
-}
-
-test "each pair gets its own word" {
-  with_server(() => {
-    expect tap_together("ann", "bob", tune) != tap_together("cat", "dan", other_tune)
-    expect receive("ann") == ""
-  })
-}
-
-test "a device that was alone gets a word when its partner turns up" {
-  with_server(() => {
-    tap("ann", tune)
-    wait(59s)
-    expect receive("ann") == "alone\n"
-    tap("bob", tune)
-    wait(1s)
-    expect_goodbye("ann", "", "expired")
-
-    expect receive("bob") == "alone\n"
-    wait(55s)
-    tap("cat", tune)
-    settle()
-    _ = expect_word("bob", "cat")
-    wait(55s)  // The word has given them another minute.
-    expect receive("bob") == ""
-  })
-}
-
-test "a missed or doubled tap doesn't keep two devices from their word" {
-  times = with_slip(tune, each(0..tune.size), each(Slip.missed, :doubled(120)))
-  with_server(() => {
-    tap("ann", tune)
-    tap("cat", other_tune)
-    tap("bob", shifted(times, -50_000))
-    settle()
-    _ = expect_word("ann", "bob")
-    expect receive("cat") == "alone\n"
-  })
-}
-
-test "a missed tap in a short rhythm is made up for by more taps" {
-  with_server(() => {
-    tap("ann", tune[..7])
-    tap("bob", with_slip(tune[..7], 3, :missed))
-    settle()
-    expect receive("ann") == "more\n" and receive("bob") == "more\n"
-
-    for device in ["ann", "bob"] { tap(device, tune[7..9]) }
-    settle()
-    _ = expect_word("ann", "bob")
-  })
-}
-
-// The relay can't tell which of Bob and Eve is the copycat. Ann can, since Bob has no word.
-test "a flawless copycat can outscore a partner who missed a tap, but only until they tap again" {
-  with_server(() => {
-    for device in ["ann", "eve"] { tap(device, tune) }
-    tap("bob", with_slip(tune, 4, :missed))
-    settle()
-    _ = expect_word("ann", "eve")
-    expect receive("bob") == "more\n"
-
-    for device in ["ann", "bob"] { tap(device, encore) }
-    settle()
-    expect receive("eve") == "withdrawn\nmore\n"
-    line = receive("bob")
-    expect line.starts_with("word ") and receive("ann") == "withdrawn\nmore\n{line}"
-  })
-}
-
-test "starting over doesn't shake off a copycat's word, so it has to be rejected" {
-  with_server(() => {
-    for device in ["ann", "eve"] { tap(device, tune) }
-    settle()
-    _ = expect_word("ann", "eve")
-
-    for device in ["ann", "bob"] { tap(device, shifted(other_tune, 20_000)) }
-    settle()
-    expect receive("ann") == "" and receive("bob") == "alone\n"
-
-    expect_goodbye("ann", "reject\n", "rejected")
-    tap("ann-again", other_tune)
-    settle()
-    _ = expect_word("ann-again", "bob")
-  })
-}
-
-test "a copycat makes the match doubtful, and more taps shake it off" {
-  with_server(() => {
-    for device in ["ann", "eve", "bob"] { tap(device, tune) }
-    settle()
-    for device in ["ann", "eve", "bob"] { expect receive(device) == "more\n" }
-
-    for device in ["ann", "bob"] { tap(device, encore) }
-    settle()
-    _ = expect_word("ann", "bob")
-    expect receive("eve") == ""
-  })
-}
-
-test "a partner whose extra taps are late isn't handed to the copycat" {
-  with_server(() => {
-    for device in ["eve", "bob"] { tap(device, tune) }
-    tap("ann", tune + encore)
-    settle()
-    for device in ["ann", "eve", "bob"] { expect receive(device) == "more\n" }
-  })
-}
-
-test "a rival who turns up late gets the word withdrawn" {
-  with_server(() => {
-    first_word = tap_together("ann", "eve", tune)
-    tap("bob", tune)
-    settle()
-    for device in ["ann", "eve"] { expect receive(device) == "withdrawn\nmore\n" }
-    expect receive("bob") == "more\n"
-
-    for device in ["ann", "bob"] { tap(device, encore) }
-    settle()
-    expect expect_word("ann", "bob") != first_word
-  })
-}
-
-test "a rival whose own best match is someone else still gets the word withdrawn" {
-  with_server(() => {
-    _ = tap_together("ann", "eve", tune)
-    _ = tap_together("bob", "fay", tune + encore)
-    for device in ["ann", "eve"] { expect receive(device) == "withdrawn\nmore\n" }
-  })
-}
-
-test "a rival who has too few taps for a match of its own still gets the word withdrawn" {
-  with_server(() => {
-    _ = tap_together("ann", "eve", tune[..6])
-    tap("bob", tune[..5])
-    settle()
-    for device in ["ann", "eve"] { expect receive(device) == "withdrawn\nmore\n" }
-    expect receive("bob") == "more\n"
-  })
-}
-
-test "every device that was alone is asked for more when a newcomer resembles it" {
-  with_server(() => {
-    tap("ann", tune)
-    settle()
-    expect receive("ann") == "alone\n"
-    for device in ["bob", "eve", "fay"] { tap(device, tune + encore) }
-    settle()
-    for device in ["ann", "bob", "eve", "fay"] { expect receive(device) == "more\n" }
-  })
-}
-
-test "a word stands through more taps that agree, and not through ones that don't" {
-  with_server(() => {
-    _ = tap_together("ann", "bob", tune[..7])
-    tap("ann", tune[7..])
-    settle()
-    expect receive("ann") == ""
-
-    tap("bob", shifted([3100, 3200, 4900, 5000, 7000, 7100], 1_799_000_000_000))
-    settle()
-    expect receive("ann") == "withdrawn\nmore\n"
-  })
-}
-
-test "a device that tapped by itself can start over with its partner" {
-  with_server(() => {
-    tap("ann", other_tune[..8])
-    settle()
-    expect receive("ann") == "alone\n"
-
-    tap("ann", shifted(tune, 10_000))
-    tap("bob", tune)
-    settle()
-    _ = expect_word("ann", "bob")
-  })
-}
-
-test "a false start may be on the same line as the new rhythm" {
-  with_server(() => {
-    tap("ann", other_tune[..8] + shifted(tune, 10_000))
-    tap("bob", tune)
-    settle()
-    _ = expect_word("ann", "bob")
-  })
-}
-
-test "two devices can start over after a round that went badly" {
-  with_server(() => {
-    tap("ann", tune)
-    tap("bob", other_tune)
-    settle()
-    expect receive("ann") == "alone\n" and receive("bob") == "alone\n"
-
-    for device in ["ann", "bob"] { tap(device, shifted(tune, 12_000)) }
-    settle()
-    _ = expect_word("ann", "bob")
-  })
-}
-
-type TapCount = Int where 0 <= it <= 12
-type Pause = Int where 5000 <= it <= 1_000_000_000
-
-// Has the device tap the start of a song and then pause, once for each try. This returns what its
-// clock reads at the end.
-fn make_false_starts(device: Str, song: [TapTime], tries: [(TapCount, Pause)]) -> Int {
-  var now = 0
-  for (count, pause) in tries {
-    times = shifted(song[..count], now)
-    last = times.last() else continue
-    tap(device, times)
-    settle()
-    expect ["alone\n", "more\n"].has(receive(device))
-    now = last + pause
-  }
-
-  now
-}
-
-test "whatever two people tapped before they both paused, they can then pair" (
-  anns_tries: [(TapCount, Pause); 7],
-  bobs_tries: [(TapCount, Pause); 2],
-) {
-  with_server(() => {
-    anns_clock = make_false_starts("ann", tune, anns_tries)
-    bobs_clock = make_false_starts("bob", other_tune, bobs_tries)
-    tap("ann", shifted(encore, anns_clock - encore[0]))
-    tap("bob", shifted(encore, bobs_clock - encore[0]))
-    settle()
-    _ = expect_word("ann", "bob")
-  })
-}
-
-test "a pause of 4,999 ms forgets nothing, and one of 5,000 ms starts over" {
-  pause = each(4999, 5000)
-  with_server(() => {
-    for device in ["ann", "bob"] { tap(device, tune[..5]) }
-    settle()
-    expect receive("ann") == "more\n" and receive("bob") == "more\n"
-
-    for device in ["ann", "bob"] { tap(device, shifted([2100, 2400, 3100], pause)) }
-    settle()
-    if pause == 4999 {
-      _ = expect_word("ann", "bob")
-    } else {
-      expect receive("ann") == "more\n" and receive("bob") == "more\n"
-    }
-  })
-}
-
-test "taps that are slow to arrive don't start over" {
-  with_server(() => {
-    for device in ["ann", "bob"] { tap(device, tune[..5]) }
-    wait(30s)
-    expect receive("ann") == "more\n" and receive("bob") == "more\n"
-
-    for device in ["ann", "bob"] { tap(device, tune[5..7]) }
-    settle()
-    _ = expect_word("ann", "bob")
-  })
-}
-
-test "a stray touch while reading the word costs nothing" {
-  with_server(() => {
-    word = tap_together("ann", "bob", tune)
-    tap("ann", [15_000])
-    settle()
-    expect receive("ann") == "" and receive("bob") == ""
-    expect send("ann", "confirm {word}\n") == "confirmed\n"
-    expect send("bob", "confirm {word}\n") == "confirmed\nopen\n"
-    expect receive("ann") == "open\n"
-  })
-}
-
-type EnoughTaps = Int where 6 <= it <= 12
-
-test "no pause takes away a word, whether it's mine, my partner's or someone else's" (
-  count: EnoughTaps,
-  pauses: [Pause; 3],
-) {
-  toucher = each("ann", "bob", "cat")
-  with_server(() => {
-    for device in ["ann", "bob"] { tap(device, tune[..count]) }
-    tap("cat", tune[..3])
-    settle()
-    _ = expect_word("ann", "bob")
-    expect receive("cat") == "more\n"
-
-    var now = tune[count - 1]
-    for pause in pauses {
-      now += pause
-      tap(toucher, [now])
-      settle()
-      if toucher == "cat" { expect receive("cat") == "more\n" }
-      expect receive("ann") == "" and receive("bob") == ""
-    }
-  })
-}
-
-test "stray touches that disagree do count against a weak match, with or without a pause" {
-  delay = each(1000, 10_000)
-  with_server(() => {
-    for device in ["ann", "bob"] { tap(device, tune[..6]) }
-    settle()
-    _ = expect_word("ann", "bob")
-    tap("ann", [tune[5] + delay])
-    tap("bob", [tune[5] + 2 * delay])
-    settle()
-    for device in ["ann", "bob"] { expect receive(device) == "withdrawn\nmore\n" }
-  })
-}
-
-test "a pause that came while a device held a word forgets nothing once the word is gone" {
-  with_server(() => {
-    for device in ["ann", "bob"] { tap(device, tune) }
-    settle()
-    _ = expect_word("ann", "bob")
-    for device in ["ann", "bob"] { tap(device, [15_000]) }
-    tap("eve", tune)
-    settle()
-    for device in ["ann", "bob"] { expect receive(device) == "withdrawn\nmore\n" }
-
-    // These would be too few for a match without the taps before the pause.
-    for device in ["ann", "bob"] { tap(device, [15_300, 16_000]) }
-    settle()
-    _ = expect_word("ann", "bob")
-  })
-}
-
-test "the limit of 64 taps is for each rhythm, and taps stay in order across a pause" {
-  with_server(() => {
-    for device in ["ann", "bob"] { tap(device, List.filled_by(64, i => TapTime(i * 100))) }
-    expect_goodbye("bob", "taps 11299\n", "too-many-taps")
-    tap("ann", [11_300])
-    expect_goodbye("ann", "taps 6400\n", "taps-out-of-order")
-  })
-}
-
-test "a 65th tap disconnects a device that holds a word, even after a pause" {
-  times = List.filled_by(64, i => TapTime(i / 3 * 1300 + [0, 200, 900][i % 3]))
-  with_server(() => {
-    _ = tap_together("ann", "bob", times)
-    expect_goodbye("ann", "taps 40000\n", "too-many-taps")
-    expect_goodbye("bob", "", "partner-left")
-  })
-}
-
-test "a forgotten rhythm is nobody's rival, but that doesn't by itself pair the others" {
-  with_server(() => {
-    for device in ["ann", "bob", "cat"] { tap(device, tune) }
-    settle()
-    for device in ["ann", "bob", "cat"] { expect receive(device) == "more\n" }
-
-    tap("cat", shifted(other_tune, 20_000))
-    settle()
-    expect receive("cat") == "alone\n" and receive("ann") == "" and receive("bob") == ""
-
-    tap("ann", [5500])
-    settle()
-    _ = expect_word("ann", "bob")
-    expect receive("cat") == ""
-  })
-}
-
-test "a forgotten rhythm is nobody's match" {
-  with_server(() => {
-    tap("ann", tune + shifted(other_tune, 20_000))
-    tap("bob", tune)
-    settle()
-    expect receive("ann") == "alone\n" and receive("bob") == "alone\n"
-  })
-}
-
-test "a missed tap can restart just one device, and the two can then start over again" {
-  times = tune + shifted(other_tune, 9500)
-  with_server(() => {
-    tap("ann", times)
-    tap("bob", with_slip(times, tune.size, :missed))
-    settle()
-    expect receive("ann") == "alone\n" and receive("bob") == "alone\n"
-
-    for device in ["ann", "bob"] { tap(device, shifted(tune, 21_000)) }
-    settle()
-    _ = expect_word("ann", "bob")
   })
 }
 
@@ -853,19 +409,6 @@ test "a slow receiver gets everything in order, even after the sender has gone" 
   })
 }
 
-fn send_chunk(socket: net.Conn, chunk: Str) { socket.add("send {chunk.size}\n{chunk}") }
-
-// This doesn't read ahead, so the relay sees the device's true pace.
-fn expect_chunk(socket: net.Conn, chunk: Str) {
-  expected = "data {chunk.size}\n{chunk}"
-  var received = List<u8>()
-  while received.size < expected.size {
-    expect Net.read(socket, edit received, expected.size - received.size) is :ok(_)
-  }
-
-  expect received == expected
-}
-
 // Ann sends a document as fast as she can. Every 100 ms, Bob reads a chunk and sends some answers.
 // This returns the longest that an answer took to reach Ann.
 fn slowest_answer(chunk_size: Size, answer_size: Size, answers_per_chunk: Size) -> Duration {
@@ -925,7 +468,6 @@ test "a receiver that answers each chunk before it reads the next isn't dropped"
   })
 }
 
-type ChunkSize = Int where 1 <= it <= 16_000
 type AnswerSize = Int where 0 <= it <= 1500
 type AnswerCount = Int where 1 <= it <= 10
 
@@ -1056,8 +598,6 @@ test "what other devices are sent doesn't depend on a pair's document" {
     with Random = FakeRandom {} { expect transcript == outsiders_transcript([], kind) }
   }
 }
-
-// ## Kept pipes
 
 test "each device in a kept pipe gets a key of its own" {
   with_server(() => {
@@ -1605,8 +1145,6 @@ test "two devices that keep dropping out at the same time still exchange their d
   })
 }
 
-// ## Notes
-
 test "only the partner is told why a device rejected" {
   with_server(() => {
     open_pipe("ann", "bob", each(PipeKind.all))
@@ -1765,8 +1303,6 @@ test "if four devices reject at once, one of each pair gets its own partner's no
   })
 }
 
-// ## The end of a connection
-
 // How a pipe can end, and what Bob is told after Ann's document.
 table PipeEnding | from_ann: Str         | from_bob: Str | to_bob: Str {
   finished       | "done\n"              | "done\n"      | "done\nbye finished\n"
@@ -1906,8 +1442,6 @@ test "a shutdown doesn't wait for a device that has been sent its goodbye" {
     expect receive("bob") == "data 2\nhibye rejected\n"
   })
 }
-
-// ## A busy relay
 
 // Work takes no time here, so this stands in for a crowd. It's main, but after the first two
 // seconds nobody is judged until `free_at`.

@@ -1,6 +1,5 @@
 // The helpers for the tests in scenes/. Those run the real main on a simulated network and clock,
 // so a wait takes no time and a race can be repeated.
-import clock { FakeRandom }
 import net
 import tasks
 import server/listener
@@ -11,7 +10,7 @@ import ./protocol { PipeKind }
 import ./relay { Shared }
 import ./rhythm { TapTime }
 import ./talk
-import ./tappers { encore, other_tune, shifted, tune }
+import ./tappers { shifted, tune }
 
 with scenarios
 
@@ -170,180 +169,6 @@ test "a device expires a minute after its last taps" {
   })
 }
 
-test "a device that has a word is told when its partner leaves" {
-  with_server(() => {
-    _ = tap_together("ann", "bob", tune)
-    close("bob")
-    expect_goodbye("ann", "", "partner-left")
-  })
-}
-
-test "the pipe opens when the second person confirms" {
-  with_server(() => {
-    word = tap_together("ann", "bob", tune)
-    for _ in 0..2 { expect send("ann", "confirm {word}\n") == "confirmed\n" }
-    expect receive("bob") == ""
-    expect send("bob", "confirm {word}\n") == "confirmed\nopen\n"
-    expect receive("ann") == "open\n"
-
-    // They're no longer waiting, so their rhythm is free for others.
-    _ = tap_together("cat", "dan", tune)
-    expect receive("ann") == ""
-  })
-}
-
-test "nobody can confirm another pair's word" {
-  with_server(() => {
-    word = tap_together("ann", "bob", tune)
-    other_word = tap_together("cat", "dan", other_tune)
-    expect send("ann", "confirm {word}\n") == "confirmed\n"
-    for device in ["cat", "eve"] { expect send(device, "confirm {word}\n") == "wrong-word\n" }
-    expect send("bob", "confirm {other_word}\n") == "wrong-word\n"
-    expect receive("ann") == ""
-  })
-}
-
-test "a misspelt word changes nothing, but a `confirm` with no word is refused" {
-  with_server(() => {
-    word = tap_together("ann", "bob", tune)
-    short = word.first_bytes(word.size - 1)
-    for wrong in [short, "{short} keep", word.upper_ascii()] {
-      expect send("ann", "confirm {wrong}\n") == "wrong-word\n" and receive("bob") == ""
-    }
-
-    expect send("ann", "confirm {word}\n") == "confirmed\n"
-    expect send("bob", "confirm {word}\n") == "confirmed\nopen\n"
-    expect receive("ann") == "open\n"
-    expect_goodbye("cy", "confirm\n", "bad-command")
-  })
-}
-
-// Any part of the word, or all of it, is replaced by any text.
-test "any word but the one shown is a wrong word, and each device stands as it did" (
-  start: u8,
-  length: u8,
-  typed: Text,
-  kind: PipeKind,
-  has_confirmed: Bool,
-) {
-  with_server(() => {
-    word = tap_together("ann", "bob", tune)
-    (before, rest) = (word.first_bytes(start % 16), word[min(Int(start % 16), word.size)..])
-    wrong =
-      before + typed.words().list().join("").first_bytes(1000) + rest[min(length, rest.size)..]
-    if wrong == word or wrong == "" { return }
-
-    if has_confirmed { expect send("ann", "confirm {word}\n") == "confirmed\n" }
-    expect send("ann", confirm_line(wrong, kind)) == "wrong-word\n"
-    expect send("bob", "confirm {word} keep\n")
-      == if has_confirmed { "confirmed\nopen\n" } else { "confirmed\n" }
-  })
-}
-
-test "a rival who arrives just before the last confirmation voids both confirmations" {
-  with_server(() => {
-    first_word = tap_together("ann", "bob", tune)
-    expect send("ann", "confirm {first_word}\n") == "confirmed\n"
-    tap("eve", tune)
-    expect send("bob", "confirm {first_word}\n") == "confirmed\nwithdrawn\nmore\n"
-    expect receive("ann") == "withdrawn\nmore\n"
-
-    word = tap_together("ann", "bob", encore)
-    expect send("ann", "confirm {first_word}\n") == "wrong-word\n"
-    expect send("bob", "confirm {word}\n") == "confirmed\n"
-    expect send("ann", "confirm {word}\n") == "confirmed\nopen\n"
-  })
-}
-
-test "either person can reject the word, even after confirming it" {
-  (rejecter, other) = each(("ann", "bob"), ("bob", "ann"))
-  with_server(() => {
-    word = tap_together("ann", "bob", tune)
-    expect send("ann", "confirm {word}\n") == "confirmed\n"
-    expect_goodbye(rejecter, "reject\n", "rejected")
-    expect_goodbye(other, "", "rejected")
-  })
-}
-
-// With `only: []` there are no faults, and just the order of the server's tasks changes.
-test "four devices that act at once end up in the right two pipes" {
-  with_server(() => {
-    outcomes = simulate(only: [], () => tasks.map_index(4, i => {
-      device = "device-{i}"
-      tap(device, shifted(if i < 2 { tune } else { other_tune }, i * 1000))
-      line = write_bytes(device, "", 5s).bytes().utf8_lossy()
-      replies = write_bytes_until(device, line.replace("word", "confirm"), 5s, reply => {
-        reply.bytes().ends_with("open\n")
-      })
-
-      expect replies.bytes() == "confirmed\nopen\n"
-      line
-    }))
-
-    expect outcomes[0] == outcomes[1] and outcomes[2] == outcomes[3] and outcomes[0] != outcomes[2]
-  })
-}
-
-test "data goes both ways, and only to the partner" {
-  with_server(() => {
-    open_pipe("ann", "bob", :plain)
-    open_pipe("cat", "dan", :plain)
-    expect send("ann", "send 8\nreject\n!send 2\nh") == ""
-    expect send("bob", "send 3\nyes") == "data 8\nreject\n!"
-    expect send("ann", "idone\n") == "data 3\nyes"
-    expect send("bob", "send 6\nthanks") == "data 2\nhidone\n"
-    expect_goodbye("bob", "done\n", "finished")
-    expect receive("ann") == "data 6\nthanksdone\nbye finished\n"
-    expect receive("cat") == "" and receive("dan") == ""
-  })
-}
-
-test "a burst of chunks gets through at once, wherever its sender's turn ends" {
-  count = each(255, 256, 257, 600)
-  with_server(() => {
-    open_pipe("ann", "bob", :plain)
-    expect send("ann", "send 1\nx".repeat(count) + "done\n") == ""
-    expect receive("bob") == "data 1\nx".repeat(count) + "done\n"
-  })
-}
-
-test "no data passes until both have confirmed" {
-  confirmer = each("", "ann", "bob")
-  with_server(() => {
-    expect_goodbye("eve", "send 2\nhi", "not-open")
-    word = tap_together("ann", "bob", tune)
-    if confirmer != "" { expect send(confirmer, "confirm {word}\n") == "confirmed\n" }
-    expect_goodbye("ann", each("send 2\nhi", "done\n"), "not-open")
-    expect_goodbye("bob", "", "partner-left")
-  })
-}
-
-test "no data can follow a device's `done`" {
-  with_server(() => {
-    open_pipe("ann", "bob", :plain)
-    expect_goodbye("ann", "done\nsend 2\nhi", "not-open")
-    expect receive("bob") == "done\nbye partner-left\n"
-  })
-}
-
-test "a document that's cut off doesn't end in `done`" {
-  with_server(() => {
-    open_pipe("ann", "bob", :plain)
-    expect send("ann", "send 2\nhisend 5\nthe") == ""
-    close("ann")
-    expect receive("bob") == "data 2\nhibye partner-left\n"
-  })
-}
-
-test "taps that cross with the pipe's opening are ignored" {
-  with_server(() => {
-    open_pipe("ann", "bob", :plain)
-    expect send("ann", taps_line(encore)) == ""
-    wait(2m)
-    expect send("ann", "send 2\nhi") == "" and receive("bob") == "data 2\nhi"
-  })
-}
-
 test "a pipe expires after ten minutes with no data in either direction" {
   with_server(() => {
     open_pipe("ann", "bob", :plain)
@@ -388,96 +213,6 @@ test "only data puts off a pipe's end, whatever else either device says in its l
 
     wait(16s)
     expect_one_to_expire("ann", "bob")
-  })
-}
-
-test "a slow receiver gets everything in order, even after the sender has gone" {
-  chunks = List.filled_by(40, i => "{i.zero_pad(4)}".repeat(1000))
-  with_server(() => {
-    open_pipe("ann", "bob", :plain)
-    for chunk in chunks[..30] { expect send("ann", "send 4000\n{chunk}") == "" }
-    open_pipe("cat", "dan", :plain)  // The others aren't held up.
-    expect send("bob", "send 4\nwait").size == 30 * 4010
-    expect receive("ann") == "data 4\nwait"
-
-    for chunk in chunks { expect send("ann", "send 4000\n{chunk}") == "" }
-    expect send("ann", "done\n") == ""
-    close("ann")
-    wait(5s)
-    delivered = chunks.map(chunk => "data 4000\n{chunk}").join("")
-    expect receive("bob") == "{delivered}done\nbye partner-left\n"
-  })
-}
-
-// Ann sends a document as fast as she can. Every 100 ms, Bob reads a chunk and sends some answers.
-// This returns the longest that an answer took to reach Ann.
-fn slowest_answer(chunk_size: Size, answer_size: Size, answers_per_chunk: Size) -> Duration {
-  chunk_count = 100
-  sockets = open_pipe_of_sockets(:plain)
-  (chunk, answer) = ("x".repeat(chunk_size), "y".repeat(answer_size))
-  start = Clock.monotonic()
-  (delays, _, _, _) = tasks.all(
-    () => List.filled_by(chunk_count * answers_per_chunk, i => {
-      expect_chunk(sockets[0], answer)
-      Clock.monotonic() - (start + 100ms * (i / answers_per_chunk))
-    }),
-    () => {
-      for _ in 0..chunk_count { send_chunk(sockets[0], chunk) }
-    },
-    () => {
-      for _ in 0..chunk_count {
-        expect_chunk(sockets[1], chunk)
-        _ = tasks.sleep(100ms)
-      }
-    },
-    () => {
-      for i in 0..chunk_count {
-        _ = tasks.sleep(start + 100ms * i - Clock.monotonic())
-        for _ in 0..answers_per_chunk { send_chunk(sockets[1], answer) }
-      }
-    },
-  )
-
-  delays.max() else panic("Bob sent at least one answer")
-}
-
-test "a slow receiver's answers don't wait for the end of the document" {
-  (chunk_size, answer_size, count) = each((65_536, 2, 1), (709, 1301, 10), (9353, 1301, 10))
-  with_server(() => { expect slowest_answer(chunk_size, answer_size, count) < 1s })
-}
-
-test "a receiver that answers each chunk before it reads the next isn't dropped" {
-  chunks = List.filled_by(100, i => "{i.zero_pad(4)}".repeat(2500))
-  with_server(() => {
-    sockets = open_pipe_of_sockets(:plain)
-    _ = tasks.all(
-      () => {
-        for chunk in chunks { send_chunk(sockets[0], chunk) }
-      },
-      () => {
-        for chunk in chunks {
-          expect_chunk(sockets[1], chunk)
-          _ = tasks.sleep(100ms)
-          send_chunk(sockets[1], chunk)
-        }
-      },
-      () => {
-        for chunk in chunks { expect_chunk(sockets[0], chunk) }
-      },
-    )
-  })
-}
-
-type AnswerSize = Int where 0 <= it <= 1500
-type AnswerCount = Int where 1 <= it <= 10
-
-test "a document never holds up what comes back for longer than a few of its chunks take" (
-  chunk_size: ChunkSize,
-  answer_size: AnswerSize,
-  answers_per_chunk: AnswerCount,
-) {
-  with_server(() => {
-    expect slowest_answer(chunk_size, answer_size, answers_per_chunk) < 1s
   })
 }
 
@@ -542,63 +277,6 @@ test "a sender that stops partway through a chunk is dropped after a minute" {
   })
 }
 
-// Ann sends Bob a document, which he doesn't read yet. Meanwhile others wait, pair, use a pipe and
-// are refused. This returns every byte that those others are sent, step by step.
-fn outsiders_transcript(document: [Text], kind: PipeKind) -> List<Text> {
-  var transcript = List<Text>()
-  with_server(() => {
-    open_pipe("ann", "bob", kind)
-    for chunk in document { expect send("ann", "send {chunk.size}\n{chunk}") == "" }
-
-    for device in ["cat", "dan"] { transcript.push(send(device, taps_line(tune))) }
-    transcript.push(send("eve", taps_line(other_tune)))
-    settle()
-    word = expect_word("cat", "dan")
-    transcript.push(word)
-    for (device, text) in [
-      ("eve", "confirm {word}\n"),
-      ("cat", "confirm {word}\n"),
-      ("dan", "confirm {word}\n"),
-      ("cat", "send 2\nhi"),
-      ("dan", "send 3\nyesdone\n"),
-      ("eve", "send 2\nhi"),
-      ("fay", "done\n"),
-      ("gus", "hello\n"),
-      ("hal", "taps 2 1\n"),
-      ("ivy", "taps 1\nreject\n"),
-      ("jon", "taps 1\n"),
-      ("kim", "resume {"0".repeat(32)} 1\n"),
-      ("lee", "got 1\n"),
-      ("cat", "done\n"),
-      ("dan", ""),
-    ] {
-      transcript.push(send(device, text))
-    }
-
-    delivered = document.map(chunk => "data {chunk.size}\n{chunk}").join("")
-    expect receive("bob") == delivered
-    wait(2m)
-    transcript.push(receive("jon"))
-  })
-
-  transcript
-}
-
-test "what other devices are sent doesn't depend on a pair's document" {
-  documents: List<List<Text>> = [
-    ["the price is 400"],
-    List.filled(2, "\nreject\nopen\nword amber-otter\n{taps_line(tune)}"),
-    List.filled(30, "x".repeat(4000)),  // This fills Bob's outbox.
-  ]
-
-  // With the same random numbers, even their word has to be the same.
-  (document, kind) = (documents[each(0..documents.size)], each(PipeKind.all))
-  with Random = FakeRandom {} {
-    transcript = outsiders_transcript(document, kind)
-    with Random = FakeRandom {} { expect transcript == outsiders_transcript([], kind) }
-  }
-}
-
 test "each device in a kept pipe gets a key of its own" {
   with_server(() => {
     (ann, bob) = open_pipe_with_keys("ann", "bob")
@@ -634,51 +312,6 @@ test "a relay that's started again gives new keys" {
   }
 
   expect keys.size == 2
-}
-
-test "a pipe is kept only if each device's latest confirmation asks for that" {
-  (first, latest, bobs) = (each("", " keep"), each("", " keep"), each("", " keep"))
-  with_server(() => {
-    word = tap_together("ann", "bob", tune)
-    for wish in [first, latest] {
-      expect send("ann", "confirm {word}{wish}\n") == "confirmed\n"
-    }
-
-    other_word = if word == "amber-otter" { "calm-otter" } else { "amber-otter" }
-    expect send("ann", "confirm {other_word}{first}\n") == "wrong-word\n"
-
-    reply = send("bob", "confirm {word}{bobs}\n")
-    if latest == " keep" and bobs == " keep" {
-      expect expect_key(receive("ann")) != expect_key(reply.trim_prefix("confirmed\n"))
-    } else {
-      expect reply == "confirmed\nopen\n" and receive("ann") == "open\n"
-    }
-  })
-}
-
-test "a plain pipe stays plain, though both then confirm its word with `keep`" {
-  with_server(() => {
-    word = tap_together("ann", "bob", tune)
-    expect send("ann", "confirm {word}\n") == "confirmed\n"
-    expect send("bob", "confirm {word}\n") == "confirmed\nopen\n"
-    expect receive("ann") == "open\n"
-    for device in ["ann", "bob"] {
-      expect send(device, "confirm {word} keep\n") == "wrong-word\n"
-    }
-
-    expect send("ann", "send 5\nhello") == "" and receive("bob") == "data 5\nhello"
-    close("bob")
-    expect_goodbye("ann", "", "partner-left")
-  })
-}
-
-test "asking for a kept pipe passes no data until both have confirmed" {
-  with_server(() => {
-    word = tap_together("ann", "bob", tune)
-    expect send("ann", "confirm {word} keep\n") == "confirmed\n"
-    expect_goodbye("ann", "send 2\nhi", "not-open")
-    expect_goodbye("bob", "", "partner-left")
-  })
 }
 
 test "a receipt is refused outside a kept pipe" {

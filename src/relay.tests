@@ -19,7 +19,7 @@ type Action =
   | reconnect
 
 // What one person has seen and done.
-data Screen {
+data Person {
   id: DeviceId,
   word: Word? = none,
   old_word: Word = 0,
@@ -29,61 +29,70 @@ data Screen {
   is_closed: Bool = false,
 }
 
-type Counter { relay: Relay = Relay {}, screens: List<Screen> = [] }
+// A device has just arrived at each seat, and its id is the seat's number.
+fn relay_with_five_devices() -> Relay {
+  var relay = Relay {}
+  for seat in 0..seat_count { expect relay.arrive() == seat }
+  relay
+}
+
+// A trade counter, with a person at each seat.
+type Counter { relay: Relay, people: List<Person> }
 
 fn Counter.new() -> Counter {
-  var counter = Counter {}
-  for _ in 0..seat_count { counter.screens.push(Screen { id: counter.relay.arrive() }) }
-  counter
+  Counter {
+    relay: relay_with_five_devices(),
+    people: List.filled_by(seat_count, id => Person { id }),
+  }
 }
 
 fn Counter.act(edit self, seat: Seat, action: Action) {
   var tx = Tx.for_test()
-  id = @screens[seat].id
+  id = @people[seat].id
   @send_command(edit tx, seat, action) catch ending { @relay.dismiss(edit tx, id, ending) }
   @relay.judge_all(edit tx)
 
   var delivered = List<(DeviceId, Chunk)>()
   for each_seat in 0..seat_count {
-    receiver = @screens[each_seat].id
+    receiver = @people[each_seat].id
     for message in @relay.collect_messages(edit tx, receiver) {
       if message is :data(chunk) { delivered.push((receiver, chunk)) }
-      @screens[each_seat].show(message)
+      @people[each_seat].see(message)
     }
   }
 
-  sender = @screens[seat]
+  sender = @people[seat]
   if action is :send and sender.is_open and not sender.is_closed {
     expect delivered == [(sender.partner else panic("a pipe has two ends"), chunk_from(id))]
   } else {
     expect delivered.is_empty()
   }
 
-  @check_screens()
+  @check_people()
 }
 
 fn chunk_from(id: DeviceId) -> Chunk { Frozen.of(copy "from {id}".bytes) }
 
 fn Counter.send_command(edit self, edit tx: Tx, seat: Seat, action: Action) fails Ending {
-  edit screen = @screens[seat]
-  id = screen.id
+  edit person = @people[seat]
+  id = person.id
   match action {
     :tap_tune => @relay.tap(edit tx, id, tune)
     :tap_other_tune => @relay.tap(edit tx, id, other_tune)
     :tap_encore => @relay.tap(edit tx, id, encore)
     :confirm => {
-      word = screen.word else return
-      screen.has_confirmed = true
+      word = person.word else return
+      person.has_confirmed = true
       @relay.confirm(edit tx, id, word, :plain)
     }
-    :confirm_old => if screen.word != screen.old_word {
-      @relay.confirm(edit tx, id, screen.old_word, :plain)
+    :confirm_old => if person.word != person.old_word {
+      @relay.confirm(edit tx, id, person.old_word, :plain)
     }
     :send => @relay.forward(edit tx, id, chunk_from(id))
     :done => @relay.finish(edit tx, id)
     :reconnect => {
       @relay.leave(edit tx, id, :partner_left)
-      screen = Screen { id: @relay.arrive() }
+      person = Person { id: @relay.arrive() }
     }
   }
 }
@@ -97,7 +106,7 @@ fn Relay.judge_all(edit self, edit tx: Tx) {
   while @next_to_judge() is some(due) { @judge(edit tx, due) }
 }
 
-fn Screen.show(edit self, message: Message) {
+fn Person.see(edit self, message: Message) {
   if @is_closed { return }
   match message {
     :word(word) => {
@@ -105,7 +114,7 @@ fn Screen.show(edit self, message: Message) {
       @word = word
     }
     :withdrawn => {
-      self = Screen { id: @id, old_word: @word else panic("there was no word to withdraw") }
+      self = Person { id: @id, old_word: @word else panic("there was no word to withdraw") }
     }
     :open | :open_kept(_) => {
       expect @has_confirmed
@@ -122,17 +131,17 @@ fn Screen.show(edit self, message: Message) {
   }
 }
 
-fn Counter.check_screens(edit self) {
-  screens = copy @screens
-  for edit screen in @screens {
-    if screen.word is some(word) {
-      others = screens.filter(other => other.id != screen.id and other.word == word)
+fn Counter.check_people(edit self) {
+  people = copy @people
+  for edit person in @people {
+    if person.word is some(word) {
+      others = people.filter(other => other.id != person.id and other.word == word)
       expect others.size == 1
-      expect not (screen.has_confirmed and others[0].has_confirmed)  // The pipe would be open.
-      screen.partner = others[0].id
-    } else if screen.is_open and not screen.is_closed {
-      expect screens.any(
-        other => other.id == screen.partner and other.is_open and not other.is_closed
+      expect not (person.has_confirmed and others[0].has_confirmed)  // The pipe would be open.
+      person.partner = others[0].id
+    } else if person.is_open and not person.is_closed {
+      expect people.any(
+        other => other.id == person.partner and other.is_open and not other.is_closed
       )
     }
   }
@@ -158,7 +167,7 @@ test "a word is on exactly two screens, and data passes only between two that co
 
   // Once everyone has gone, nothing is left behind.
   var tx = Tx.for_test()
-  for screen in counter.screens { counter.relay.leave(edit tx, screen.id, :partner_left) }
+  for person in counter.people { counter.relay.leave(edit tx, person.id, :partner_left) }
   expect counter.relay.waiting.is_empty() and counter.relay.pipes.is_empty()
   expect counter.relay.to_judge.is_empty()
 }
@@ -171,7 +180,7 @@ test "once all taps are judged, each word is a clear match and each `alone` is t
   rounds: List<List<(Seat, TapCount)>>,
 ) {
   song = tune + encore + shifted(tune + encore, 20_000)
-  var relay = Counter().relay, tx = Tx.for_test(), tapped = [0; seat_count]
+  var relay = relay_with_five_devices(), tx = Tx.for_test(), tapped = [0; seat_count]
   for round in rounds {
     for (id, count) in round {
       times = song[tapped[id]..].first_items(count)
@@ -204,7 +213,7 @@ test "a rival spoils a word even if its partner's verdict saves it from being ju
 
 test "devices are judged in the order that they joined the line, and new taps settle first" {
   (ann, bob, cat) = (0, 1, 2)
-  var relay = Counter().relay, tx = Tx.for_test(), rng = random.new(1)
+  var relay = relay_with_five_devices(), tx = Tx.for_test(), rng = random.new(1)
   relay.tap(edit tx, ann, tune)
   relay.tap(edit tx, bob, other_tune)
   relay.tap(edit tx, cat, improvise(edit rng, 12))
@@ -228,7 +237,10 @@ type LineStep = join(Seat) | tap(Seat) | reconnect(Seat) | judge
 
 // Each tap starts over, so no rhythm is like another, and no verdict puts anyone back in line.
 test "the line to be judged agrees with a plain list" (steps: List<LineStep>) {
-  var relay = Counter().relay, tx = Tx.for_test(), ids = [0, 1, 2, 3, 4], line = List<DeviceId>()
+  var relay = relay_with_five_devices()
+  var tx = Tx.for_test()
+  var ids = [0, 1, 2, 3, 4]
+  var line = List<DeviceId>()
   for at, step in steps + List.filled(seat_count + 1, LineStep.judge) {
     match step {
       :join(seat) => {
@@ -257,13 +269,13 @@ test "a device that has been shown every word isn't shown one again" {
   counter.act(0, :tap_tune)
   counter.relay.waiting.at_to_edit(0).shown_words = List.filled_by(words.count, i => Word(i))
   counter.act(1, :tap_tune)
-  expect counter.screens.all(screen => screen.word is none)
+  expect counter.people.all(person => person.word is none)
 }
 
 test "a note passes once both have confirmed, though their pipe has yet to open" {
   var counter = Counter(), tx = Tx.for_test()
   for seat in 0..2 { counter.act(seat, :tap_tune) }
-  word = counter.screens[0].word else panic("they have a word")
+  word = counter.people[0].word else panic("they have a word")
   for id in 0..2 { counter.relay.confirm(edit tx, id, word, :plain) }
   counter.relay.dismiss(edit tx, 0, :rejected("sorry"))
   counter.relay.judge_all(edit tx)
@@ -306,17 +318,17 @@ fn outsiders_view(
         for secret in secrets { counter.relay.use_pipe(edit tx, secret) }
       }
 
-      sender = counter.screens[seat].id
+      sender = counter.people[seat].id
       counter.send_command(edit tx, seat, action) catch ending {
         counter.relay.dismiss(edit tx, sender, ending)
       }
 
       counter.relay.judge_all(edit tx)
-      for edit screen in counter.screens[2..] {
+      for edit person in counter.people[2..] {
         (has_room, has_messages) =
-          (counter.relay.has_room(screen.id), counter.relay.has_messages(screen.id))
-        messages = counter.relay.collect_messages(edit tx, screen.id)
-        for message in messages { screen.show(message) }
+          (counter.relay.has_room(person.id), counter.relay.has_messages(person.id))
+        messages = counter.relay.collect_messages(edit tx, person.id)
+        for message in messages { person.see(message) }
         view.push((messages, has_room, has_messages))
       }
     }

@@ -1,4 +1,4 @@
-"""Receivers that take minutes over the end of a pipe."""
+"""How long the relay lingers after a goodbye, for devices that take minutes over it."""
 import time
 
 from devices import document, run, sends

@@ -1,6 +1,6 @@
 // Runs the built relay at its largest sizes: a full crowd, a large document in each direction at
 // once, and the longest notes. slow/crowd.sh runs this with the longest rhythms too. Tests of
-// behavior and races are in src/main.tests.
+// behavior and races are in src/scenes.
 import exec
 import net
 import random

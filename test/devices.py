@@ -32,12 +32,14 @@ class Device:
             context = ssl.create_default_context(cafile="cert.pem")
             self.socket = context.wrap_socket(self.socket, server_hostname="127.0.0.1")
         self.input = self.socket.makefile("rb")
+        self.lines_read = []
 
     def send(self, data):
         self.socket.sendall(data)
 
     def line(self):
-        return self.input.readline().decode().removesuffix("\n")
+        self.lines_read.append(self.input.readline().decode().removesuffix("\n"))
+        return self.lines_read[-1]
 
     def close_sending_side(self):
         """Like `close`, this sends no close_notify."""
@@ -74,7 +76,7 @@ class Relay(contextlib.AbstractContextManager):
         if has_tls:
             command += ["--cert", "cert.pem", "--key", "key.pem"]
         self.process = subprocess.Popen(command, stdout=subprocess.PIPE, stderr=subprocess.DEVNULL)
-        self.port = int(self.process.stdout.readline().rsplit(b":")[-1])
+        self.port = int(self.process.stdout.readline().removeprefix(b"listening on 127.0.0.1:"))
 
     def __exit__(self, *_):
         self.stop()
@@ -103,8 +105,8 @@ class Relay(contextlib.AbstractContextManager):
         return ann, bob
 
 
-def run(cases):
-    """Runs each (function, arguments…) on a fresh relay, with TLS and without, side by side."""
+def run(cases, tls_choices=(False, True)):
+    """Runs each (function, arguments…) on a fresh relay for each choice, all side by side."""
     if not shutil.which("openssl"):
         with open(os.environ["SKIP_FILE"], "w") as skip:
             skip.write("openssl is needed to make a certificate")
@@ -127,6 +129,6 @@ def run(cases):
             return False
 
     with ThreadPoolExecutor(32) as pool:
-        results = [pool.submit(passes, tls, *case) for case in cases for tls in (False, True)]
+        results = [pool.submit(passes, tls, *case) for case in cases for tls in tls_choices]
     if failures := sum(not result.result() for result in results):
         sys.exit(f"{failures} of {len(results)} runs failed")

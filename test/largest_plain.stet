@@ -1,41 +1,31 @@
 // Runs the built relay at its largest sizes: a full crowd, a large document in each direction at
 // once, and the longest notes. slow/crowd.sh runs this with the longest rhythms too. Tests of
 // behavior and races are in src/scenes.
-import exec
 import net
 import random
-import settings
 import tasks
-import server/listener { Connection }
+import ./devices { Device, chunk_size, connect_all, send_command, start_relay, taps_line }
 
 const pair_count = 500
-const chunk_size = 64 << 10
 const chunk_count = 2048
 
 fn main() {
-  program = Env.get("PROGRAM") else panic("PROGRAM isn't set")
-  port = settings.port("PORT") else panic("PORT isn't set")
   tap_count = (Env.get("TAP_COUNT") else "32").to_int() else panic("TAP_COUNT isn't a number")
-  command = exec.any_program(program, ["--listen", "127.0.0.1:{port}"])
-  :started(server) = exec.start(command, exec.Start { output: :pipe, error: :inherit })
-    else panic("the server didn't start")
-  if Exec.stream(server, :output)?.next() is none { panic("the server didn't start") }
+  relay = start_relay()
 
   // Devices 0 and 1 tap together, as do 2 and 3, and so on.
-  var sockets = List<net.Conn>()
-  for _ in 0..2 * pair_count { sockets.push(net.connect("127.0.0.1", port)) }
-  var devices = sockets.map(socket => listener.wrap_outgoing(socket.id(), 60s))
-  wait_until_accepted(edit devices)
+  var devices = connect_all(relay.port, 2 * pair_count)
+  sockets = devices.map(device => device.socket.id())  // One task writes while another reads.
 
-  extra = net.connect("127.0.0.1", port)
+  extra = net.connect("127.0.0.1", relay.port)
   extra.add("taps 0\n")
   if (extra.next() else []) != "bye busy\n" { panic("a full relay took another device") }
 
-  for i in 0..2 { devices[i].send(taps_line(i, tap_count)) }
+  for i in 0..2 { devices[i].send(taps_from(i, tap_count)) }
   pair_everyone(edit devices[..2])
 
   // The first pipe has to stay lively while the rest of the crowd is being judged.
-  for i in 2..devices.size { devices[i].send(taps_line(i, tap_count)) }
+  for i in 2..devices.size { devices[i].send(taps_from(i, tap_count)) }
   _ = tasks.sleep(1.5s)
   start = Clock.monotonic()
   exchange_greetings(edit devices[..2])
@@ -52,86 +42,52 @@ fn main() {
   reject_partway(sockets[2], edit devices[2..4])
   for i in 4..devices.size by 2 { devices[i].send(reject_line(i)) }
   for i in 4..devices.size by 2 {
-    expect_line(edit devices[i], "bye rejected")
-    expect_line(edit devices[i + 1], "bye rejected {note_from(i)}")
+    devices[i].expect_lines(["bye rejected"])
+    devices[i + 1].expect_lines(["bye rejected {note_from(i)}"])
   }
 
-  if exec.stop(server, :term, 10s) is not :exited(0) { panic("the server didn't stop cleanly") }
+  relay.stop()
 }
 
 // Every device makes the same false start first, which would be a rival to all if it were kept.
-fn taps_line(device: Int, tap_count: Int) -> Text {
-  var time = device * 1_000_003, line = "taps"
-  for seed in [pair_count, device / 2] {
-    var rng = random.new(seed)
-    time += 5000
-    for _ in 0..tap_count {
-      time += rng.between(150, 900)
-      line.add(" {time}")
-    }
-  }
-
-  "{line}\n"
+fn taps_from(device: Int, tap_count: Int) -> Text {
+  taps_line([pair_count, device / 2], tap_count, clock: device * 1_000_003)
 }
 
-fn read_line(edit device: Connection) -> Text { device.read_line(300).utf8_lossy() }
-
-fn expect_line(edit device: Connection, expected: Str) {
-  line = read_line(edit device)
-  if line != expected { panic("expected {expected}, but got {line}") }
-}
-
-// The listener takes in about one connection a millisecond, so without this a device's taps could
-// settle before its partner's had been read.
-fn wait_until_accepted(edit devices: [Connection]) {
-  for edit device in devices { device.send("confirm amber-otter\n") }
-  for edit device in devices { expect_line(edit device, "wrong-word") }
-}
-
-fn pair_everyone(edit devices: [Connection]) {
+fn pair_everyone(edit devices: [Device]) {
   var words = List<Text>()
   for edit device in devices {
-    expect_line(edit device, "heard")
-    line = read_line(edit device)
-    words.push(line.strip_prefix("word ") else panic("expected a word, but got {line}"))
+    device.expect_lines(["heard"])
+    words.push(device.read_after("word "))
   }
 
   if words.chunks(2).any(pair => pair[0] != pair[1]) { panic("partners have different words") }
   if Set.of(words).size != words.size / 2 { panic("two pairs have the same word") }
 
   for i, word in words { devices[i].send("confirm {word}\n") }
-  for edit device in devices {
-    expect_line(edit device, "confirmed")
-    expect_line(edit device, "open")
-  }
+  for edit device in devices { device.expect_lines(["confirmed", "open"]) }
 }
 
-fn exchange_greetings(edit devices: [Connection]) {
+fn exchange_greetings(edit devices: [Device]) {
   for i in 0..devices.size { devices[i].send("send 4\n{i.zero_pad(3)}\n") }
-  for i in 0..devices.size {
-    expect_line(edit devices[i], "data 4")
-    expect_line(edit devices[i], (i ^ 1).zero_pad(3))
-  }
+  for i in 0..devices.size { devices[i].expect_lines(["data 4", (i ^ 1).zero_pad(3)]) }
 }
 
-fn send_document(socket: net.Conn, seed: Int) {
+fn send_document(socket: net.ConnId, seed: Int) {
   var rng = random.new(seed)
-  for _ in 0..chunk_count {
-    socket.add(concat(["send {chunk_size}\n", rng.bytes(chunk_size)]))
-  }
-
+  for _ in 0..chunk_count { socket.add(send_command(rng.bytes(chunk_size))) }
   socket.add("done\n")
 }
 
-fn expect_document(edit device: Connection, seed: Int) {
+fn expect_document(edit device: Device, seed: Int) {
   var rng = random.new(seed)
   for _ in 0..chunk_count {
-    expect_line(edit device, "data {chunk_size}")
-    if device.read_exact(chunk_size) != rng.bytes(chunk_size) { panic("a chunk was changed") }
+    device.expect_lines(["data {chunk_size}"])
+    chunk = device.connection.read_exact(chunk_size)
+    if chunk != rng.bytes(chunk_size) { panic("a chunk was changed") }
   }
 
-  expect_line(edit device, "done")
-  expect_line(edit device, "bye finished")
+  device.expect_lines(["done", "bye finished"])
 }
 
 fn note_from(device: Int) -> Text { device.zero_pad(4) + "é".repeat(98) }
@@ -140,11 +96,11 @@ fn note_from(device: Int) -> Text { device.zero_pad(4) + "é".repeat(98) }
 fn reject_line(device: Int) -> Text { "reject{" ".repeat(1841)}{note_from(device)}\n" }
 
 // The sender still has chunks on their way when its connection is closed, and has to get the note.
-fn reject_partway(socket: net.Conn, edit pair: [Connection]) {
+fn reject_partway(socket: net.ConnId, edit pair: [Device]) {
   _ = tasks.cancel_when(
     () => tasks.each(edit pair, (i, device) => {
       if i == 0 {
-        expect_line(edit device, "bye rejected {note_from(3)}")
+        device.expect_lines(["bye rejected {note_from(3)}"])
       } else {
         reject_after_first_chunk(edit device)
       }
@@ -156,12 +112,12 @@ fn reject_partway(socket: net.Conn, edit pair: [Connection]) {
   )
 }
 
-fn reject_after_first_chunk(edit device: Connection) {
-  expect_line(edit device, "data {chunk_size}")
+fn reject_after_first_chunk(edit device: Device) {
+  device.expect_lines(["data {chunk_size}"])
   device.send(reject_line(3))
   loop {
-    _ = device.read_exact(chunk_size)
-    line = read_line(edit device)
+    _ = device.connection.read_exact(chunk_size)
+    line = device.read_line()
     if line == "bye rejected" { return }
     if line != "data {chunk_size}" { panic("expected data or a goodbye, but got {line}") }
   }

@@ -34,4 +34,7 @@ def certificate_needs_its_key(_relay):
     assert subprocess.run(command, capture_output=True, timeout=20).returncode == 2
 
 
-run([(document_passes,), (plain_text_is_refused,), (certificate_needs_its_key,)], tls_choices=[True])
+run(
+    [(document_passes,), (plain_text_is_refused,), (certificate_needs_its_key,)],
+    tls_choices=[True],
+)

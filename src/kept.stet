@@ -82,7 +82,7 @@ pub fn Relay.report(edit self, edit tx: Tx, id: DeviceId, count: Int) fails Endi
     @outboxes.post_if_connected(edit tx, end.partner, :delivered(count))
   }
 
-  @close_if_finished(edit tx, id)
+  @finish_if_ready(edit tx, id)
 }
 
 // ## Dropping out
@@ -264,8 +264,8 @@ fn Relay.take_over(
 
   is_partner_away =
     @places.at(@key_of(end.partner) else panic("both ends have keys")).dropped_at is not none
-  is_complete = @pipes.at(end.partner).is_done
-  catch_up(edit @outboxes, edit tx, id, progress, is_partner_away, missed, is_complete)
+  is_partner_done = @pipes.at(end.partner).is_done
+  catch_up(edit @outboxes, edit tx, id, progress, is_partner_away, missed, is_partner_done)
   @outboxes.post_if_connected(edit tx, end.partner, :back)
 
   @waiting.remove(id)
@@ -345,14 +345,14 @@ fn catch_up(
   progress: Progress,
   is_partner_away: Bool,
   missed: [Chunk],
-  is_complete: Bool,
+  is_partner_done: Bool,
 ) {
   proved require boxes.screen(id) == :blank
   claim boxes.differs_only_at(old boxes, id)
   claim boxes.messages(id).get((old boxes).messages(id).size) == :resumed(progress)
   claim boxes.screen(id) == :kept(screen.KeptView {
     received: document.joined(missed),
-    is_complete,
+    is_partner_done,
     delivered: progress.delivered,
     is_partner_away,
   })
@@ -371,7 +371,7 @@ fn catch_up(
     boxes.post(edit tx, id, :data(piece))
   }
 
-  if is_complete { boxes.post(edit tx, id, :done) }
+  if is_partner_done { boxes.post(edit tx, id, :done) }
 }
 
 // ## Terms for claims
@@ -475,13 +475,13 @@ spec fn Relay.has_handed_over(self, before: Relay, from: DeviceId, to: DeviceId)
 // document from just where it said that it had got to, and knows of just what has been reported.
 spec fn pipe_screen(pipes: Pipes, places: Places, id: DeviceId) -> screen.Screen? {
   end = try pipes.get(id)
-  is_complete = pipes.get(end.partner)?.is_done == true
-  mine = place_in(pipes, places, id) else return if is_complete { :complete } else { :open }
+  is_partner_done = pipes.get(end.partner)?.is_done == true
+  mine = place_in(pipes, places, id) else return if is_partner_done { :partner_done } else { :open }
   if mine.dropped_at is not none { return :closed }
   theirs = place_in(pipes, places, end.partner) else return :garbled
   :kept(screen.KeptView {
     received: theirs.document.whole[min(mine.resumed_from, theirs.document.sent)..],
-    is_complete,
+    is_partner_done,
     delivered: mine.document.reported,
     is_partner_away: theirs.dropped_at is not none,
   })

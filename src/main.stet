@@ -45,7 +45,7 @@ claim never uses listener.Connection.wait_for except [closing.wait_past_end]
 claim never uses Relay.add_taps except [talk.Session.run_command]
 claim never uses Relay.confirm except [talk.Session.run_command]
 claim never uses Relay.forward except [talk.Session.run_command]
-claim never uses Relay.finish except [talk.Session.run_command]
+claim never uses Relay.mark_done except [talk.Session.run_command]
 claim never uses Relay.report except [talk.Session.run_command]
 claim never uses Relay.resume except [talk.Session.run_command]
 

@@ -45,13 +45,13 @@ pub fn Relay.forward(edit self, edit tx: Tx, id: DeviceId, chunk: Chunk) fails E
   @outboxes.post_if_connected(edit tx, partner, :data(chunk))
 }
 
-// The device has nothing more to send, though it can still receive.
-pub fn Relay.finish(edit self, edit tx: Tx, id: DeviceId) fails Ending {
-  // The pipe stays open until both have finished.
+// The device has sent `done`, so it has nothing more to send, though it can still receive.
+pub fn Relay.mark_done(edit self, edit tx: Tx, id: DeviceId) fails Ending {
+  // The pipe stays open until both are ready for it to finish.
   claim if (old @pipes).get(id) is some(end) and not end.is_done {
     succeeds
       and @spares_others(old self, id)
-      and if (old self).is_settled(id) and (old self).has_finished(end.partner) {
+      and if (old self).is_settled(id) and (old self).is_ready_to_finish(end.partner) {
         @true_screen(id) == :closed
           and @outboxes.messages(end.partner)
             == (old @outboxes).messages(end.partner) + [Message.done, :bye(:finished)]
@@ -66,14 +66,14 @@ pub fn Relay.finish(edit self, edit tx: Tx, id: DeviceId) fails Ending {
   partner = @receiver(id)
   @pipes.at_to_edit(id).is_done = true
   @outboxes.post_if_connected(edit tx, partner, :done)
-  @close_if_finished(edit tx, id)
+  @finish_if_ready(edit tx, id)
 }
 
-fn Relay.close_if_finished(edit self, edit tx: Tx, id: DeviceId) {
+fn Relay.finish_if_ready(edit self, edit tx: Tx, id: DeviceId) {
   proved require @pipes.has(id)
   claim if (old @pipes).get(id) is some(end)
-      and (old self).has_finished(id)
-      and (old self).has_finished(end.partner) {
+      and (old self).is_ready_to_finish(id)
+      and (old self).is_ready_to_finish(end.partner) {
     not @pipes.has(id)
       and not @waiting.has(id)
       and @spares_others(old self, id)
@@ -83,11 +83,13 @@ fn Relay.close_if_finished(edit self, edit tx: Tx, id: DeviceId) {
     identical(self, old self)
   }
 
-  if @has_finished(id) and @has_finished(@pipes.at(id).partner) { @dismiss(edit tx, id, :finished) }
+  if @is_ready_to_finish(id) and @is_ready_to_finish(@pipes.at(id).partner) {
+    @dismiss(edit tx, id, :finished)
+  }
 }
 
 // Whether the device has sent its whole document, has any receipts that it's due, and isn't away.
-fn Relay.has_finished(self, id: DeviceId) -> Bool {
+fn Relay.is_ready_to_finish(self, id: DeviceId) -> Bool {
   claim result == (@pipes.get(id)?.is_done == true and @is_settled(id))
 
   end = @pipes.at(id)

@@ -20,7 +20,8 @@ pub const pipe_timeout = 10m
 
 pub shared port Shared = SharedState<Relay>
 
-// One device's end of an open pipe. It's done once that device has finished sending.
+// One device's end of an open pipe. A device is done once it has sent `done`, and only the pipe as
+// a whole is said to finish.
 data PipeEnd {
   partner: DeviceId,
   is_done: Bool = false,
@@ -154,8 +155,8 @@ pub type Relay {
   claim every method except [
     dismiss,
     leave,
-    finish,
-    close_if_finished,
+    mark_done,
+    finish_if_ready,
     report,
     resume,
     take_over,

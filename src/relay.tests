@@ -89,7 +89,7 @@ fn Counter.send_command(edit self, edit tx: Tx, seat: Seat, action: Action) fail
       @relay.confirm(edit tx, id, person.old_word, :plain)
     }
     :send => @relay.forward(edit tx, id, chunk_from(id))
-    :done => @relay.finish(edit tx, id)
+    :done => @relay.mark_done(edit tx, id)
     :reconnect => {
       @relay.leave(edit tx, id, :partner_left)
       person = Person { id: @relay.arrive() }
@@ -464,7 +464,7 @@ fn Call.make_move(edit self, side: Side, move: Move) {
       phone.sent += size
     }
     :done => if is_ready and not phone.is_done {
-      @relay.finish(edit tx, phone.id)
+      @relay.mark_done(edit tx, phone.id)
       phone.is_done = true
     }
     :read(count) => if phone.is_connected {
@@ -505,7 +505,7 @@ fn Call.make_move(edit self, side: Side, move: Move) {
 fn Relay.meddle(edit self, edit tx: Tx, id: DeviceId) {
   expect @resume(edit tx, id, "0".repeat(32), 0) fails _
   expect @forward(edit tx, id, chunk_from(id)) fails :not_open
-  expect @finish(edit tx, id) fails :not_open
+  expect @mark_done(edit tx, id) fails :not_open
   expect @report(edit tx, id, 0) fails :bad_command
   @dismiss(edit tx, id, :rejected("not my pipe"))
   @drop_out(edit tx, id)

@@ -6,7 +6,7 @@ import ./words { Word }
 // What a device knows of its kept pipe from its present connection.
 pub spec data KeptView {
   received: List<u8> = [],  // all the data, joined
-  is_complete: Bool = false,
+  is_partner_done: Bool = false,
   delivered: Int = 0,
   is_partner_away: Bool = false,
 }
@@ -18,7 +18,7 @@ pub spec type Screen =
   | showing(Word)
   | confirmed(Word)
   | open
-  | complete  // The pipe is open, and the partner's whole document has arrived.
+  | partner_done  // The pipe is open, and the partner's whole document has arrived.
   | kept(KeptView)
   | closed
   | garbled  // A message came that made no sense at that point.
@@ -41,7 +41,7 @@ pub spec fn next(screen: Screen, message: Message) -> Screen {
     (:showing(word) | :confirmed(word), :confirmed) => :confirmed(word)
     (:confirmed(_), :open) => :open
     (:open, :data(_)) => :open
-    (:open, :done) => :complete
+    (:open, :done) => :partner_done
     (:confirmed(_), :open_kept(_)) => :kept(KeptView {})
     (:blank, :resumed(progress)) => :kept(KeptView { delivered: progress.delivered })
     (:kept(view), _) => next_in_kept_pipe(view, message)
@@ -51,10 +51,10 @@ pub spec fn next(screen: Screen, message: Message) -> Screen {
 
 spec fn next_in_kept_pipe(view: KeptView, message: Message) -> Screen {
   match message {
-    :data(chunk) if not view.is_complete => {
+    :data(chunk) if not view.is_partner_done => {
       :kept(KeptView { ..view, received: view.received + chunk.value })
     }
-    :done if not view.is_complete => :kept(KeptView { ..view, is_complete: true })
+    :done if not view.is_partner_done => :kept(KeptView { ..view, is_partner_done: true })
     :delivered(count) if count > view.delivered => :kept(KeptView { ..view, delivered: count })
     :away if not view.is_partner_away => :kept(KeptView { ..view, is_partner_away: true })
     :back if view.is_partner_away => :kept(KeptView { ..view, is_partner_away: false })

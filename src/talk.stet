@@ -204,7 +204,7 @@ fn Session.run_command(edit self, command: Command) fails Ending {
   }
 
   claim before Relay.forward(_, _, id, chunk) { id == old @id and command == :send(chunk) }
-  claim before Relay.finish(_, _, id) { id == old @id and command is :done }
+  claim before Relay.mark_done(_, _, id) { id == old @id and command is :done }
   claim before Session.dismiss(_, ending) { command is :reject(note) and ending == :rejected(note) }
   claim before Relay.report(_, _, id, count) {
     id == old @id and command is :got(given) | :resume(_, given) and count == given
@@ -220,7 +220,7 @@ fn Session.run_command(edit self, command: Command) fails Ending {
     :confirm(_, _) => Relay.confirm called
     :reject(_) => Session.dismiss called
     :send(_) => Relay.forward called
-    :done => Relay.finish called
+    :done => Relay.mark_done called
     :got(_) => Relay.report called
     :resume(_, _) => if old @has_spoken { fails :bad_command } else { Session.resume called }
   }
@@ -246,7 +246,7 @@ fn Session.run_command(edit self, command: Command) fails Ending {
       shared_state.change(Shared, (relay, tx) => relay.forward(edit tx, @id, chunk))
       @extend(pipe_timeout)
     }
-    :done => shared_state.change(Shared, (relay, tx) => relay.finish(edit tx, @id))
+    :done => shared_state.change(Shared, (relay, tx) => relay.mark_done(edit tx, @id))
     :got(count) => shared_state.change(Shared, (relay, tx) => relay.report(edit tx, @id, count))
     :resume(key, count) => {
       if not is_first { fail :bad_command }

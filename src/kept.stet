@@ -46,6 +46,14 @@ fn add_place(edit places: Places, holder: DeviceId) -> PlaceKey {
 
 fn Relay.key_of(self, id: DeviceId) -> PlaceKey? { (try @pipes.get(id)).key }
 
+// The key at the other end of the device's pipe, if that's a kept one.
+fn Relay.opposite_key(self, id: DeviceId) -> PlaceKey? { @key_of((try @pipes.get(id)).partner) }
+
+// The partner's place, for a device that has one of its own.
+fn Relay.opposite_place(self, id: DeviceId) -> read Place {
+  @places.at(@opposite_key(id) else panic("both ends of a kept pipe have keys"))
+}
+
 // ## Receipts
 
 // The device has the first `count` bytes of its partner's document.
@@ -76,10 +84,9 @@ pub fn Relay.report(edit self, edit tx: Tx, id: DeviceId, count: Int) fails Endi
         and (old self).is_settled(id))
   }
 
-  end = @pipes.get(id) else fail :bad_command
-  partners_key = @key_of(end.partner) else fail :bad_command
-  if @places.at_to_edit(partners_key).document.report(count) {
-    @outboxes.post_if_connected(edit tx, end.partner, :delivered(count))
+  edit partners = @places.at_to_edit(@opposite_key(id) else fail :bad_command)
+  if partners.document.report(count) {
+    @outboxes.post_if_connected(edit tx, partners.holder, :delivered(count))
   }
 
   @finish_if_ready(edit tx, id)
@@ -164,7 +171,7 @@ fn Relay.away_count(self) -> Int { @places.count((_, place) => place.dropped_at 
 // When the pipe ends, if this device is away and neither comes back.
 fn Relay.deadline(self, place: Place) -> MonotonicTime? {
   held_until = (try place.dropped_at) + hold_time
-  partners = @places.at(try @key_of(@pipes.at(place.holder).partner))
+  partners = @opposite_place(place.holder)
 
   // A partner that's still connected counts the idle time itself, as in any pipe.
   if partners.dropped_at is none { return held_until }
@@ -218,9 +225,9 @@ pub fn Relay.resume(edit self, edit tx: Tx, id: DeviceId, key: PlaceKey, count: 
 
   if @waiting.get(id)?.stage != :tapping { fail :bad_command }
   holder = @places.get(key)?.holder else fail :unknown_key
-  partner = @pipes.at(holder).partner
-  missed = @places.at(@key_of(partner) else panic("both ends have keys")).document.after(count)
-  if @outboxes.backlog(partner) >= max_backlog_to_resume { fail :busy }
+  partners = @opposite_place(holder)
+  missed = partners.document.after(count)
+  if @outboxes.backlog(partners.holder) >= max_backlog_to_resume { fail :busy }
 
   @step_away(edit tx, key, :replaced)
   @take_over(edit tx, id, key, count, missed)
@@ -262,8 +269,7 @@ fn Relay.take_over(
     is_done: end.is_done,
   }
 
-  is_partner_away =
-    @places.at(@key_of(end.partner) else panic("both ends have keys")).dropped_at is not none
+  is_partner_away = @opposite_place(holder).dropped_at is not none
   is_partner_done = @pipes.at(end.partner).is_done
   catch_up(edit @outboxes, edit tx, id, progress, is_partner_away, missed, is_partner_done)
   @outboxes.post_if_connected(edit tx, end.partner, :back)

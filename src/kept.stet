@@ -110,59 +110,55 @@ pub fn Relay.drop_out(edit self, edit tx: Tx, id: DeviceId) {
 
   key = @key_of(id) else return @leave(edit tx, id, :partner_left)
 
-  // It may be away already, since a cleanup can run twice.
-  if @places.at(key).dropped_at is none and @away_count() >= max_away {
-    return @leave(edit tx, id, :partner_left)
+  // It may be away already, since closing.disconnect runs more than once.
+  if @places.at(key).dropped_at is none {
+    if @away_count() >= max_away { return @leave(edit tx, id, :partner_left) }
+    step_away(edit @places, edit @outboxes, edit tx, key, @pipes.at(id).partner)
+    proof only_the_pair_sees_a_drop(old self, @places, key)
   }
 
-  @step_away(edit tx, key, :partner_left)
   @outboxes.remove(id)
   @to_judge.remove(id)
   tx.wake_all(device_dropped)
 }
 
-// Says goodbye to the connection that holds this place, if there is one, and holds the place.
-fn Relay.step_away(edit self, edit tx: Tx, key: PlaceKey, ending: Ending) {
-  proved require @places.has(key)
-  claim (old @places).get(key) is some(had)
-    and @places.get(key) is some(place)
+// Starts to hold the place, and tells the partner. The caller deals with the holder's connection.
+fn step_away(
+  edit places: Places,
+  edit boxes: Outboxes,
+  edit tx: Tx,
+  key: PlaceKey,
+  partner: DeviceId,
+) {
+  places.at_to_edit(key).dropped_at = Clock.monotonic()
+  boxes.post_if_connected(edit tx, partner, :away)
+}
+
+// Relay claims that each device's messages add up to its true screen. This says how those screens
+// change when a place is marked as dropped: the holder's closes, and its partner's shows `away`.
+proof fn only_the_pair_sees_a_drop(before: Relay, places: Places, key: PlaceKey) {
+  require before.places.get(key) is some(had)
+    and had.dropped_at is none
+    and places.get(key) is some(place)
     and place.dropped_at is not none
     and identical(place, Place { ..had, dropped_at: place.dropped_at })
-    and @spares_others(old self, had.holder)
-  claim every other: PlaceKey {
-    other == key or identical(@places.get(other), (old @places).get(other))
+  require every other: PlaceKey {
+    other == key or identical(places.get(other), before.places.get(other))
   }
 
-  claim identical(self, Relay { ..old self, places: @places, outboxes: @outboxes })
-
-  if @places.at(key).dropped_at is not none { return }
-  holder = copy @places.at(key).holder
-  partner = @pipes.at(holder).partner
-  @places.at_to_edit(key).dropped_at = Clock.monotonic()
-  @outboxes.post(edit tx, holder, :bye(ending))
-  @outboxes.post_if_connected(edit tx, partner, :away)
-
-  prove every other: DeviceId {
-    other == holder
-      or identical(place_in(@pipes, @places, other), place_in(old @pipes, old @places, other))
+  claim every id: DeviceId {
+    before.key_of(id) == key or identical(place_in(before.pipes, places, id), before.place_of(id))
   }
 
-  prove every other: DeviceId {
-    if other != holder and other != partner {
-      pipe_screen(@pipes, @places, other) == pipe_screen(old @pipes, old @places, other)
-        and @outboxes.is_same_for(old @outboxes, other)
-    }
-  }
-
-  prove pipe_screen(@pipes, @places, holder) == :closed and @outboxes.screen(holder) == :closed
-  prove if @outboxes.screen(partner) is some(shown) {
-    shown == pipe_screen(@pipes, @places, partner)
-  }
-
-  prove every other: DeviceId {
-    if @outboxes.screen(other) is some(shown) {
-      shown == screen_in(@waiting, @pipes, @places, other)
-    }
+  claim every id: DeviceId {
+    screen_in(before.waiting, before.pipes, places, id)
+      == if before.key_of(id) == key {
+        :closed
+      } else if before.opposite_key(id) == key {
+        screen.next(before.true_screen(id), :away)
+      } else {
+        before.true_screen(id)
+      }
   }
 }
 
@@ -229,9 +225,41 @@ pub fn Relay.resume(edit self, edit tx: Tx, id: DeviceId, key: PlaceKey, count: 
   missed = partners.document.after(count)
   if @outboxes.backlog(partners.holder) >= max_backlog_to_resume { fail :busy }
 
-  @step_away(edit tx, key, :replaced)
+  spec partner = partners.holder
+  prove @pipes.get(holder)?.partner == partner and @partner_of(holder) == partner
+  @shut_out(edit tx, key)
+  prove @is_same_for(old self, id) and identical(@place_of(partner), (old self).place_of(partner))
   @take_over(edit tx, id, key, count, missed)
+  prove every other: DeviceId {
+    other == holder or other == id or other == partner or @is_same_for(old self, other)
+  }
+
+  prove @has_handed_over(old self, holder, id)
+  prove @has_only_reported(old self, holder, none)
+  prove @partner_of(id) == (old self).partner_of(holder)
   @report(edit tx, id, count)
+}
+
+// If a connection still holds this place, it's told that it has been replaced, and the place is
+// held.
+fn Relay.shut_out(edit self, edit tx: Tx, key: PlaceKey) {
+  proved require @places.has(key)
+  claim (old @places).get(key) is some(had)
+    and @places.get(key) is some(place)
+    and place.dropped_at is not none
+    and identical(place, Place { ..had, dropped_at: place.dropped_at })
+    and @spares_others(old self, had.holder)
+  claim every other: PlaceKey {
+    other == key or identical(@places.get(other), (old @places).get(other))
+  }
+
+  claim identical(self, Relay { ..old self, places: @places, outboxes: @outboxes })
+
+  if @places.at(key).dropped_at is not none { return }
+  holder = copy @places.at(key).holder
+  @outboxes.post(edit tx, holder, :bye(:replaced))
+  step_away(edit @places, edit @outboxes, edit tx, key, @pipes.at(holder).partner)
+  proof only_the_pair_sees_a_drop(old self, @places, key)
 }
 
 // The pipe's end moves to the new connection's id, so the old one is left with nothing to act on.
@@ -282,6 +310,10 @@ fn Relay.take_over(
   place.dropped_at = none
   place.resumed_from = proof_only(count)
 
+  // The rest is only for the prover. It restores Relay's claim that each device's messages add up
+  // to its true screen, which is what says that no byte is lost or repeated.
+  //
+  // No other pipe shares an end or a key with this one, so its places and screens haven't changed.
   prove every other: DeviceId {
     if other != end.partner and other != holder and (old @pipes).get(other) is some(kept) {
       kept.partner != end.partner
@@ -303,6 +335,8 @@ fn Relay.take_over(
     }
   }
 
+  // The new connection has caught up, the partner has heard `back`, and the old connection is
+  // closed.
   prove @outboxes.screen(id) == pipe_screen(@pipes, @places, id)
   prove if @outboxes.screen(end.partner) is some(shown) {
     shown == pipe_screen(@pipes, @places, end.partner)
@@ -310,6 +344,8 @@ fn Relay.take_over(
 
   prove if @outboxes.screen(holder) is some(shown) { shown == :closed }
   prove screen_in(@waiting, @pipes, @places, holder) == :closed
+
+  // Nobody else has been sent anything, so the claim holds for every device.
   prove every other: DeviceId {
     if other != id and other != end.partner and other != holder {
       screen_in(@waiting, @pipes, @places, other)

@@ -2,10 +2,10 @@
 part of relay
 
 // The device names the word, since the offer may have changed while its owner was looking.
-pub fn Relay.confirm(edit self, edit tx: Tx, id: DeviceId, word: Word?, kind: PipeKind) {
+pub fn Relay.confirm(edit self, edit tx: Tx, id: DeviceId, word: GivenWord, kind: PipeKind) {
   claim every other: DeviceId {
     @offer_to(other)
-      == if other == id and (old self).offer_to(id) is some(had) and had.word == word {
+      == if other == id and (old self).offer_to(id) is some(had) and word == :known(had.word) {
         Offer { ..had, is_confirmed: true, asked_for: kind }
       } else {
         (old self).offer_to(other)
@@ -14,13 +14,13 @@ pub fn Relay.confirm(edit self, edit tx: Tx, id: DeviceId, word: Word?, kind: Pi
 
   // The second confirmation puts the pair in line for the verdict that opens their pipe.
   claim if @offer_to(id) is some(offer)
-      and offer.word == word
+      and word == :known(offer.word)
       and @offer_to(offer.partner)?.is_confirmed == true {
     @to_judge.has(id)
   }
 
   offer = @offer_to(id) else return @outboxes.post(edit tx, id, :wrong_word)
-  if offer.word != word { return @outboxes.post(edit tx, id, :wrong_word) }
+  if word != :known(offer.word) { return @outboxes.post(edit tx, id, :wrong_word) }
 
   confirmed = Offer { ..offer, is_confirmed: true, asked_for: kind }
   @waiting.at_to_edit(id).stage = :offered(confirmed)

@@ -21,9 +21,12 @@ fn has_control(text: Str) -> Bool {
 // A kept pipe has receipts, and outlasts a dropped connection.
 pub type PipeKind = plain | kept
 
+// The word that a `confirm` gives. It's unknown if it's not one that the relay ever shows.
+pub type GivenWord = known(Word) | unknown
+
 pub type Command =
   | taps(List<TapTime>)
-  | confirm(Word?, PipeKind)  // This is none if it's not a word that the relay ever shows.
+  | confirm(GivenWord, PipeKind)
   | reject(Note?)
   | send(Chunk)
   | done
@@ -87,58 +90,68 @@ table label(ending: Ending) -> Str {
 
 // Returns the command that the input begins with and its size, or none if it hasn't all arrived.
 pub fn next_command(input: [u8]) -> (Command, Size)? fails Ending {
-  line_end = input.first_items(max_line_size).find('\n') else {
-    if input.size >= max_line_size { fail :bad_command }
-    return none
+  line = try first_line(input)
+  line_size = line.size + 1
+  match parse_line(line) else fail :bad_command {
+    :command(command) => (command, line_size)
+    :chunk_follows(size) => {
+      bytes = try input.slice(line_size, line_size + size)
+      (:send(Frozen.of(copy bytes)), line_size + size)
+    }
   }
-
-  line_size = line_end + 1
-  text = input[..line_end].utf8() else {
-    // A word that isn't even UTF-8 is still just a wrong one.
-    garbled = input[..line_end].utf8_lossy()
-    return (parse_confirm(garbled.words().list()) else fail :bad_command, line_size)
-  }
-
-  parts = text.words().list()
-  ["send", size_text] =
-    parts else return (parse_line(text, parts) else fail :bad_command, line_size)
-
-  size = size_text.parse_digits(10) else fail :bad_command
-  if size > max_chunk_size { fail :bad_command }
-  end = line_size + Size(size)
-  (:send(Frozen.of(copy try input.slice(line_size, end))), end)
 }
 
-fn parse_line(text: Str, parts: [Str]) -> Command? {
+// Returns the line without its newline, or none if it hasn't all arrived.
+fn first_line(input: [u8]) -> [u8]? fails Ending {
+  if input.first_items(max_line_size).find('\n') is some(end) { return input[..end] }
+  if input.size >= max_line_size { fail :bad_command }
+  none
+}
+
+type ChunkSize = Int where 0 <= it <= max_chunk_size
+
+// A line is a whole command, unless it's a `send`.
+type Line = command(Command) | chunk_follows(ChunkSize)
+
+// A line is read as bytes, and only the parts of it that have to be text are decoded.
+fn parse_line(line: [u8]) -> Line? {
+  parts = line.words().list()
   match parts {
-    ["taps", _, ..] => :taps(try parse_times(parts[1..]))
-    ["confirm", ..] => parse_confirm(parts)
-    ["reject"] => :reject(none)
-    ["reject", _, ..] => :reject(try Note.of(text.trim().trim_prefix("reject").trim()))
-    ["done"] => :done
-    ["got", count] => :got(try parse_count(count))
-    ["resume", key, count] => :resume(key, try parse_count(count))
+    ["taps", _, ..] => :command(:taps(try parse_times(parts[1..])))
+    ["confirm", word] => :command(:confirm(parse_word(word), :plain))
+    ["confirm", word, "keep"] => :command(:confirm(parse_word(word), :kept))
+    ["reject"] => :command(:reject(none))
+    ["reject", _, ..] => :command(:reject(try parse_note(line)))
+    ["send", size] => :chunk_follows(try ChunkSize.of(try size.parse_digits(10)))
+    ["done"] => :command(:done)
+    ["got", count] => :command(:got(try parse_count(count)))
+    ["resume", key, count] => :command(:resume(try key.utf8(), try parse_count(count)))
     else => none
   }
 }
 
-fn parse_confirm(parts: [Str]) -> Command? {
-  match parts {
-    ["confirm", word] => :confirm(words.parse(word), :plain)
-    ["confirm", word, "keep"] => :confirm(words.parse(word), :kept)
-    else => none
-  }
-}
-
-fn parse_times(parts: [Str]) -> List<TapTime>? {
+fn parse_times(parts: [[u8]]) -> List<TapTime>? {
   var times = List<TapTime>()
   for part in parts { times.push(try TapTime.of(try part.to_int())) }
   times
 }
 
+// A word that isn't even UTF-8 is still just a wrong one.
+fn parse_word(part: [u8]) -> GivenWord {
+  if part.utf8() is some(text) and words.parse(text) is some(word) {
+    :known(word)
+  } else {
+    :unknown
+  }
+}
+
+fn parse_note(line: [u8]) -> Note? {
+  Note.of((try line.utf8()).trim().trim_prefix("reject").trim())
+}
+
 // A number that doesn't fit in an Int is still a count, and as bad as any other that's too large.
-fn parse_count(text: Str) -> Int? {
-  text.parse_int() catch problem {
+fn parse_count(part: [u8]) -> Int? {
+  (try part.utf8()).parse_int() catch problem {
     if problem is :malformed { none } else { Int.max_value() }
   }
 }

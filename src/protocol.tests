@@ -1,8 +1,8 @@
 test "a command is read once its line is whole" {
   expect next_command(each("", "taps 1")) is none
   expect next_command("taps -5 0 250\r\ntaps") == (:taps([-5, 0, 250]), 15)
-  expect next_command("confirm amber-otter\n") == (:confirm(14, :plain), 20)
-  expect next_command("confirm amber-otter keep\n") == (:confirm(14, :kept), 25)
+  expect next_command("confirm amber-otter\n") == (:confirm(:known(14), :plain), 20)
+  expect next_command("confirm amber-otter keep\n") == (:confirm(:known(14), :kept), 25)
 }
 
 test "the longest rhythm fits on a line" {
@@ -28,8 +28,8 @@ test "a count is any whole number" {
 
 test "any word can be confirmed, though only one from the list can be right" {
   word = each(concat(["yes"]), concat(["keep"]), concat(["Amber-otter"]), [0xff])
-  expect next_command(concat(["confirm ", word, "\n"]))?.0 == :confirm(none, :plain)
-  expect next_command(concat(["confirm ", word, " keep\n"]))?.0 == :confirm(none, :kept)
+  expect next_command(concat(["confirm ", word, "\n"]))?.0 == :confirm(:unknown, :plain)
+  expect next_command(concat(["confirm ", word, " keep\n"]))?.0 == :confirm(:unknown, :kept)
   expect next_command(concat(["confirm ", word, " ", [0xff], "\n"])) fails :bad_command
 }
 

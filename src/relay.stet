@@ -11,7 +11,7 @@ import ./device { Device, DeviceId, Devices, Offer }
 import ./document { Document }
 import ./matching { are_partners }
 import ./outboxes { Outboxes }
-import ./protocol { Chunk, Ending, Message, Note, PipeKind, PlaceKey, Progress }
+import ./protocol { Chunk, Ending, GivenWord, Message, Note, PipeKind, PlaceKey, Progress }
 import ./rhythm { TapTime }
 import ./screen
 import ./words { Word }

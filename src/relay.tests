@@ -83,10 +83,10 @@ fn Counter.send_command(edit self, edit tx: Tx, seat: Seat, action: Action) fail
     :confirm => {
       word = person.word else return
       person.has_confirmed = true
-      @relay.confirm(edit tx, id, word, :plain)
+      @relay.confirm(edit tx, id, :known(word), :plain)
     }
     :confirm_old => if person.word != person.old_word {
-      @relay.confirm(edit tx, id, person.old_word, :plain)
+      @relay.confirm(edit tx, id, :known(person.old_word), :plain)
     }
     :send => @relay.forward(edit tx, id, chunk_from(id))
     :done => @relay.mark_done(edit tx, id)
@@ -276,7 +276,7 @@ test "a note passes once both have confirmed, though their pipe has yet to open"
   var counter = Counter(), tx = Tx.for_test()
   for seat in 0..2 { counter.act(seat, :tap_tune) }
   word = counter.people[0].word else panic("they have a word")
-  for id in 0..2 { counter.relay.confirm(edit tx, id, word, :plain) }
+  for id in 0..2 { counter.relay.confirm(edit tx, id, :known(word), :plain) }
   counter.relay.dismiss(edit tx, 0, :rejected("sorry"))
   counter.relay.judge_all(edit tx)
   expect counter.relay.collect_messages(edit tx, 0) == [Message.confirmed, :bye(:rejected(none))]
@@ -359,7 +359,7 @@ fn Relay.open_kept_pipe(edit self, edit tx: Tx) -> (DeviceId, DeviceId) {
   for id in ids { @tap(edit tx, id, tune) }
   @judge_all(edit tx)
   word = @offer_to(ids[0])?.word else panic("they tapped the same tune")
-  for id in ids { @confirm(edit tx, id, word, :kept) }
+  for id in ids { @confirm(edit tx, id, :known(word), :kept) }
   @judge_all(edit tx)
   for id in ids {
     expect @collect_messages(edit tx, id).last() is some(:open_kept(_))

@@ -225,6 +225,7 @@ pub fn Relay.resume(edit self, edit tx: Tx, id: DeviceId, key: PlaceKey, count: 
   missed = partners.document.after(count)
   if @outboxes.backlog(partners.holder) >= max_backlog_to_resume { fail :busy }
 
+  // The proof steps show that these two calls hand the place over, and touch no count or outsider.
   spec partner = partners.holder
   prove @pipes.get(holder)?.partner == partner and @partner_of(holder) == partner
   @shut_out(edit tx, key)
@@ -234,14 +235,14 @@ pub fn Relay.resume(edit self, edit tx: Tx, id: DeviceId, key: PlaceKey, count: 
     other == holder or other == id or other == partner or @is_same_for(old self, other)
   }
 
-  prove @has_handed_over(old self, holder, id)
-  prove @has_only_reported(old self, holder, none)
+  prove @has_handed_over(old self, holder, id) and @has_only_reported(old self, holder, none)
+
+  // What's left is an ordinary report, to the partner that the old connection had.
   prove @partner_of(id) == (old self).partner_of(holder)
   @report(edit tx, id, count)
 }
 
-// If a connection still holds this place, it's told that it has been replaced, and the place is
-// held.
+// Replaces any connection that still holds this place. Until `take_over`, its device is then away.
 fn Relay.shut_out(edit self, edit tx: Tx, key: PlaceKey) {
   proved require @places.has(key)
   claim (old @places).get(key) is some(had)
@@ -335,8 +336,8 @@ fn Relay.take_over(
     }
   }
 
-  // The new connection has caught up, the partner has heard `back`, and the old connection is
-  // closed.
+  // The new connection has caught up, the partner has heard `back`, and the old one is closed.
+  prove identical(place_in(@pipes, @places, id), @places.get(key))
   prove @outboxes.screen(id) == pipe_screen(@pipes, @places, id)
   prove if @outboxes.screen(end.partner) is some(shown) {
     shown == pipe_screen(@pipes, @places, end.partner)

@@ -77,7 +77,6 @@
   before the count.
 - The relay takes a device's word for what it has, even for bytes that it hasn't been sent yet.
 - A resume that replaces a live connection needs no place among the 1,000 who are away.
-- A resume needs a free connection like any other, so a full relay answers it `busy`.
 - A resume is also answered `busy`, and changes nothing, while 10,000 messages are waiting for a
   partner who has stalled. That takes over 3,000 resumes, and ends when the partner reads, resumes or
   is dropped.

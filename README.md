@@ -1,16 +1,24 @@
 # Pair by Tapping Together
 
-A TCP relay that joins two devices when their owners tap the same irregular rhythm together. It lines
-up each device's taps with everyone else's, and asks for more if the match is doubtful. A clear match
-gets a word on both screens, and once both people confirm it, a private two-way pipe.
+This is a TCP relay for two people who want to pass a document between their devices without spelling
+out a code, as at a noisy trade counter. They tap an irregular rhythm together, and each device sends
+its own tap times. The relay lines those up with everyone else's, and asks for more if the match is
+doubtful. A clear match gets a word on both screens, and once both people confirm it, their devices get
+a private two-way pipe.
+
+## Running it
+These commands build the relay and start it. It runs until you stop it, and saves nothing.
 
     stet build
     tmp/main --listen 127.0.0.1:9000
 
 On an open network, add `--cert cert.pem --key key.pem` to serve TLS. If you move the program, take
-the stet-tls file beside it too. Nothing is saved.
+the stet-tls file beside it too.
 
-This plays two devices in bash. Bob's clock is 50 s ahead, and he misses the fifth tap.
+## Pairing two devices
+Each device connects and sends its taps. Both are shown a word, each confirms it, and their pipe opens.
+To play both devices, run this in bash, in another terminal. Ann's connection is 3 and Bob's is 4. His
+clock is 50 s ahead of hers, and he misses the fifth tap.
 
 ```bash
 exec 3<>/dev/tcp/127.0.0.1/9000 4<>/dev/tcp/127.0.0.1/9000
@@ -21,10 +29,38 @@ for device in 3 4; do
   read -u $device _ word    # word amber-otter, or another
   echo "confirm $word" >&$device
 done
-head -n 2 <&3               # confirmed, open
+read -u 3; read -u 3        # confirmed, open
 printf 'send 6\nhello\ndone\n' >&3
-head -n 5 <&4               # confirmed, open, data 6, hello, done
+echo done >&4
+cat <&4
+exec 3<&- 4<&-
 ```
+
+After a second, it prints the rest of what Bob is sent.
+
+    confirmed
+    open
+    data 6
+    hello
+    done
+    bye finished
+
+## What's proved and what's only tested
+These rules are proved, for any taps and any order of commands:
+- Two devices are paired only when each is the other's best match by a clear margin.
+- Shifting all of one device's timestamps by the same amount never changes its score.
+- No data or note passes until both people have confirmed the same word.
+- The data that a device sends is queued or held for its partner, in order, and for nobody else.
+- When a device resumes a [kept pipe](#kept-pipes), its partner's document is queued from just the byte
+  that it asks for. Only a connection that gives that device's key can take its place.
+
+The proofs begin with a command that has been parsed, and stop where a message is handed to the
+connection. So parsing, sockets and TLS are only tested, and so is whether a message then arrives.
+Timing is only tested too, as are the largest sizes. The matching has been tried on simulated tappers,
+and never on real people's taps.
+
+The last two sections give [the proofs](#the-proofs-in-detail) and [the tests](#the-tests-in-detail) in
+detail. To check them all, run `stet prove --thorough` and `stet test --thorough --scripts`.
 
 ## The protocol
 Each command and message is a line. Keep reading while you send, since messages can come at any time,
@@ -85,7 +121,8 @@ plain `bye rejected`. Its partner gets all that it was already due, and then
   `bye rejected`. A partner who's away never gets it.
 
 The words are the partner's and not the relay's, so show them as that. End a line only at a newline
-byte, since a note may hold Unicode's other line separators.
+byte, since a note may hold Unicode's other line separators, such as U+2028. It may also hold U+202E,
+which reverses the text after it on a screen.
 
 ## Kept pipes
 A kept pipe has receipts, and can be picked up again after a dropped connection. It opens if both
@@ -142,6 +179,7 @@ exec 4<>/dev/tcp/127.0.0.1/9000
 echo "resume $key 3" >&4
 head -n 3 <&4               # resumed 0 0, data 3, lo
 head -n 2 <&3               # back, delivered 3
+exec 3<&- 4<&-
 ```
 
 ## Matching
@@ -169,16 +207,25 @@ your partner doesn't have, `reject` it and connect again.
   that.
 - A device that drops just as a kept pipe finishes gets `unknown-key`, and can't tell that it ended well.
 - A device that stops reading may lose its own `reject` and note. So read on until `bye`.
-- A reader of only a few KB/s may count as stalled. A frozen one in a kept pipe may not count as away,
-  since the sockets' buffers can hold all that its partner may send.
-- A device that taps again on a new connection can match its own old one.
+- A reader of only a few KB/s may count as stalled, and one that was fast and slows down does so sooner.
+  One that read 1.5 KB/s was dropped, and so was one that fell to 5 KB/s after 32 MB. At 10 KB/s, that
+  one got everything.
+- A frozen reader in a kept pipe may not count as away, since the sockets' buffers can hold all that its
+  partner may send.
+- A resume needs a free connection like any other, so a full relay answers it `busy`. Even connections
+  that send nothing can fill the relay, until they expire.
+- A device that taps again on a new connection can match its own old one, while its partner is asked
+  for more.
 - A beat that just alternates long and short counts as irregular, though strangers may share it. Only
   comparing the two screens protects against that.
+- If 1,000 devices all send 64 taps at once, the last verdict takes 20 to 50 s, depending on the machine,
+  while open pipes keep moving.
+- With every pipe full, the relay uses about 600 MB. With 262,144 bytes held for each of 2,000 devices
+  in kept pipes, it uses about 570 MB.
 
-## What's proved
+## The proofs in detail
 The relay keeps a queue of messages for each device, and a line of devices whose taps are to be judged.
-
-**The proofs stop where a message is handed to the connection. That it then arrives is only tested.**
+Where this section says that a device is told something, the message is put in its queue.
 
 **Scores**
 - The score is that of the best alignment under the rules above, for any two rhythms, starting from
@@ -258,41 +305,47 @@ The relay keeps a queue of messages for each device, and a line of devices whose
 The proofs don't rule out a panic, which is a failed check at run time, such as of an index or a sum. A
 step that panics leaves the relay's state as it was.
 
-## What's only tested
-- That anything happens in time: that taps are judged once, a second after the last line, that each
-  device in line gets its turn in the order that it joined, and that a connection wakes for its
-  messages.
-- That other devices are judged again when a rival's taps put their word or their `alone` in doubt.
-- That a device's own stray touch leaves its word standing when it's judged, if the two had tapped
-  just alike.
-- That no free word is likelier to be picked than another.
-- That what a slow receiver sends isn't held up by the document that it's receiving.
-- That a slow receiver gets all that it's due whatever it sends, and when it's dropped instead. The
-  cases that take minutes on real sockets are in slow/sockets.sh.
-- That a device's last commands count when it closes, with TLS as without.
-- That two who have both confirmed don't expire, however late they're judged.
-- When a device is told `bye` for any other reason than a `reject`, including timeouts, a full relay
-  and a shutdown.
-- That a place is held for two minutes, that a closed or stalled connection counts as a drop, and that
-  at most 1,000 devices are away.
-- That half a `send` doesn't count, that a resume has to be a connection's first command, that its
-  messages come in the order given above, and that its chunks are at most 65,536 bytes.
-- That each key is sent to its own device as it was made, with no part fixed, and that a relay that's
-  started again gives new ones.
-- Parsing commands, spelling other messages and words, the `heard` and `wrong-word` replies, sockets and
-  TLS. The tests include devices that act at once, and slow ones.
-- That other devices are sent the very same bytes, whatever document a pair is passing.
-- That real partners' rhythms are alike enough, and strangers' aren't. With 200 simulated sloppy
-  tappers waiting, at least half match after 12 taps and 95% after 32, and none with a stranger. It
-  hasn't been tried on real people's taps.
-- That the rules in src/alignment.stet are the ones meant. A plain scorer that shares no
-  code with them gives the same scores, on rhythms of up to 64 taps.
-- The largest sizes: 1,000 devices with 64 taps each after a false start of 64, and 128 MB each way
-  through a pipe. For kept pipes, 128 MB with 512 resumes, 262,144 chunks of one byte, and 1,000 devices
-  away beside 1,000 connected, each with 262,144 bytes held. For notes, 200 bytes on a line of 2,048,
-  in hundreds of pipes at once. The crowd has 32 taps in `stet test --scripts`, and all 64 in
-  slow/crowd.sh.
+## The tests in detail
+Everything in this section is only tested. The tests include devices that act at once, and slow ones.
 
-If such a crowd all taps at once, the last verdict takes 20 to 50 s, depending on the machine, while
-open pipes keep moving. With every pipe full, the relay uses about 600 MB. With 262,144 bytes held for
-each of 2,000 devices in kept pipes, it uses about 570 MB.
+**Timing**
+- Taps are judged once, a second after the last line, and each device in line gets its turn in the order
+  that it joined. A connection wakes for its messages.
+- Two who have both confirmed don't expire, however late they're judged.
+- What a slow receiver sends isn't held up by the document that it's receiving.
+
+**Matching**
+- Other devices are judged again when a rival's taps put their word or their `alone` in doubt.
+- A device's own stray touch leaves its word standing when it's judged, if the two had tapped just alike.
+- No free word is likelier to be picked than another.
+- Partners' rhythms are alike enough, and strangers' aren't, in a simulation. With 200 sloppy
+  tappers waiting, at least half match after 12 taps and 95% after 32, and none with a stranger.
+- The rules in src/alignment.stet are the ones meant. A plain scorer that shares no code with them gives
+  the same scores, on rhythms of up to 64 taps.
+
+**Connections**
+- Commands are parsed, and messages and words are spelled, as the protocol says. The `heard` and
+  `wrong-word` replies are sent when they should be, and sockets and TLS carry it all.
+- A device is told `bye` when it should be for every other reason than a `reject`, including timeouts, a
+  full relay and a shutdown.
+- A slow receiver gets all that it's due whatever it sends, and one that stalls is dropped. The cases
+  that take minutes on real sockets are in slow/sockets.sh.
+- A device's last commands count when it closes, with TLS as without.
+- Other devices are sent the very same bytes, whatever document a pair is passing.
+
+**Kept pipes**
+- A closed or stalled connection counts as a drop, its place is held for two minutes, and at most 1,000
+  devices are away.
+- Half a `send` doesn't count. A resume has to be a connection's first command, its messages come in the
+  order given above, and its chunks are at most 65,536 bytes.
+- Each key is sent to its own device as it was made, with no part fixed, and a relay that's started again
+  gives new ones.
+
+**The largest sizes**
+- A crowd of 1,000 devices pairs up after a false start. Each rhythm has 32 taps in `stet test --scripts`,
+  and all 64 in slow/crowd.sh.
+- A plain pipe carries 128 MB each way. A kept one carries 128 MB with 512 resumes, and 262,144 chunks of
+  one byte.
+- The relay holds 1,000 devices that are away beside 1,000 that are connected, with 262,144 bytes for
+  each.
+- Hundreds of pipes at once pass a note of 200 bytes, on a line of 2,048.
